@@ -1,0 +1,54 @@
+// The Loudness Delivery Portal, where post houses file loudness reports and a broadcaster reviews
+// them. Any number of copies can share the database. NOTES.md has the rules that must always hold.
+
+import cores
+import settings
+import system
+import server/config
+import server/db { Db }
+import server/http
+import server/members
+import server/members_sql
+import server/session { Sessions }
+import server/session_sql
+import ./access { Role }
+import ./database { accounts }
+import ./sessions
+
+fn add_routes(edit router: http.Router<Text>) {
+  sessions.add_routes(edit router)
+  router.health("/healthz", () => true)
+}
+
+// HOSTS lists the names that the server answers to, and DATABASE_URL names the database.
+pub fn main() {
+  system.private_file_modes()  // so that this machine's other users can't read what it saves
+  host = settings.host("HOST") else "127.0.0.1"
+  port = settings.port("PORT") else 8080
+  http_config = http.Config { max_body: 65_536, staff_role: Int(Role.reviewer) }
+
+  // Check the settings first, since a migration can't be undone.
+  http_config.validate(host)
+  session.bearer_only()
+
+  // Transactions behave as if they ran one at a time, across all copies of the server. So what a
+  // handler has checked is still true when it commits.
+  var opened = db.open_from_settings(db.all_serializable())
+  opened.migrate<database.Migrations>()
+  with Db = opened {
+    members.add_admin_from_env("ADMIN_NAME", "ADMIN_PASSWORD", accounts, Int(Role.administrator))
+  }
+
+  cores.each(config.core_count(port), _ => {
+    with Db = opened, Sessions = session_sql.in_db() {
+      http.serve(
+        host,
+        port,
+        http_config,
+        request => members_sql.identify_caller(request, accounts),
+        http.json_errors,
+        add_routes,
+      )
+    }
+  })
+}

@@ -1,0 +1,23 @@
+// Helpers for the tests that run the real server beside an empty database, on a simulated network
+// and clock.
+import json
+import server/db { Schema }
+import server/scenarios { Reply, TestClient, anonymous, as_user }
+import server/test_db
+import ./database
+import ./main
+
+pub fn with_server(scene: fn()) {
+  settings = ["ADMIN_NAME=admin", "ADMIN_PASSWORD=the password of admin"]
+  test_db.run(main.main, database.Migrations.steps, settings: settings, scene)
+}
+
+pub fn password_of(name: Str) -> Text { "the password of {name}" }
+
+pub fn try_sign_in(name: Str, password: Str) -> Reply {
+  anonymous().post("/sign-in", json.object().put("name", name).put("password", password).finish())
+}
+
+pub fn sign_in(name: Str) -> TestClient {
+  as_user(name).with_login(try_sign_in(name, password_of(name)))
+}

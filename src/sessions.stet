@@ -1,0 +1,28 @@
+// Signing in. Each edit suite signs in by itself, and gets a session of its own.
+import json { Json }
+import server/http { Anyone, NoLimit, Request, Response }
+import server/members
+import server/verbs { Verbs }
+import ./access { Role }
+import ./database { accounts }
+
+pub fn add_routes(edit router: http.Router<Text>) {
+  router.with(members.slow, group => group.write("POST /sign-in", sign_in))
+}
+
+data Identity is Json { id: Text, name: Text, role: Role }
+
+fn identify(member: members.Member) -> Response {
+  identity = Identity { id: member.id, name: member.name, role: access.role_of(member.role) }
+  http.json(200, json.encode(identity))
+}
+
+// The library slows a guesser down, and adds the session's token to the reply.
+fn sign_in(_: Anyone<NoLimit>, request: Request) -> Response {
+  members.log_in(
+    request,
+    members.login_in(request, "name"),
+    accounts,
+    (_, member) => identify(member),
+  )
+}
