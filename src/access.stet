@@ -1,5 +1,15 @@
-// Who is calling, and which rows they may reach.
+// Who is calling, and which rows they may reach. A statement takes each table from one of these
+// functions, and the library adds the post house's condition, so a handler can't forget it.
 import json { Json }
+import sql { Row }
+import server/auth
+import server/http { Staff }
+import server/members
+import server/row_ids { Id }
+import server/tables
+import server/verbs
+
+// ## Callers
 
 // In order of rank, since the library knows a role by its number.
 pub type Role = mixer | reviewer | administrator
@@ -7,4 +17,53 @@ pub Role is Json
 
 pub fn role_of(rank: Int) -> Role {
   Role.all.get(rank) else panic("only a Role's rank is stored")
+}
+
+pub check Administrator { staff: Staff<Text> }
+
+pub Administrator is verbs.Caller<Text> {
+  checks = ["administrator"]
+  role = Int(Role.administrator)
+
+  fn admit(take by: Staff<Text>, _given: (), edit _tx: verbs.NoDatabase) -> Administrator {
+    Administrator { staff: by }
+  }
+}
+
+// It covers mixers and reviewers, but no administrator.
+pub fn Administrator.over_people(self) -> members.Permission { members.as_staff(@staff) }
+
+// ## Post houses and their mixers
+
+pub type House {}
+pub House is auth.TenantKind { name = "post_house" }
+
+pub type PostHouses {}
+pub data PostHouse is Json, Row { id: Id<PostHouses>, name: Text }
+
+PostHouses is tables.Unowned {
+  name = "post_house"
+  Public = PostHouse
+}
+
+// This allows an `Id<PostHouses>`. A change that replies with a row's text needs one.
+pub PostHouses is row_ids.Table {
+  Key = Int
+  fn column() -> row_ids.Column { PostHouses.whole().ids_in("id") }
+}
+
+pub type Mixers {}
+
+Mixers is tables.OfTenant {
+  Tenant = House
+  name = "mixer"
+  tenant_column = "house_id"
+}
+
+pub fn Administrator.post_houses(self) -> sql.Writable<PostHouses, sql.Everyone> {
+  PostHouses.whole().for_staff(@staff)
+}
+
+pub fn Administrator.mixers(self) -> sql.Writable<Mixers, sql.Everyone> {
+  Mixers.whole().for_staff(@staff)
 }

@@ -1,6 +1,7 @@
 // The tables, and the library's accounts that are kept beside them.
 import server/db
 import server/idempotency_sql
+import server/jobs_sql
 import server/members_sql
 import server/session_sql
 
@@ -17,5 +18,16 @@ pub Migrations is db.Schema {
     idempotency_sql.create_table,
     members_sql.create_table,
     session_sql.create_table,
+    jobs_sql.create_calls_table,
+    members_sql.create_reset_table,
+    db.step(
+      "create_post_house",
+      """
+        create table post_house (id bigserial primary key, name text not null unique);
+        create table mixer (
+          member_id text primary key,
+          house_id bigint not null references post_house)
+        """,
+    ),
   ]
 }

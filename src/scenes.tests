@@ -21,3 +21,26 @@ pub fn try_sign_in(name: Str, password: Str) -> Reply {
 pub fn sign_in(name: Str) -> TestClient {
   as_user(name).with_login(try_sign_in(name, password_of(name)))
 }
+
+pub fn add_house(admin: TestClient, name: Str) -> Int {
+  admin.post("/houses", json.object().put("name", name).finish()).int_at("id")
+}
+
+// Invites a mixer at that post house, or else a reviewer.
+pub fn invite(admin: TestClient, name: Str, house_id: Int?) -> Reply {
+  person = json.object().put("name", name)
+  admin.post("/people", match house_id {
+    some(id) => person.put("role", "mixer").put("house_id", id).finish()
+    none => person.put("role", "reviewer").finish()
+  })
+}
+
+pub fn accept_invitation(invitation: Reply, password: Str) -> Reply {
+  body = json.object().put("code", invitation.text_at("code")).put("password", password).finish()
+  anonymous().post("/accept-invitation", body)
+}
+
+pub fn add_person(admin: TestClient, name: Str, house_id: Int?) -> TestClient {
+  expect accept_invitation(invite(admin, name, house_id), password_of(name)).status() == 200
+  sign_in(name)
+}

@@ -1,0 +1,117 @@
+// An administrator adds post houses, and invites their mixers and the broadcaster's reviewers.
+import error
+import json { Json }
+import sql { Row }
+import server/auth
+import server/db { Page, Tx }
+import server/http { Created, Response }
+import server/members
+import server/members_sql
+import server/owned
+import server/password_reset
+import server/verbs { Verbs }
+import ./access { Administrator, PostHouse, Role }
+import ./database { accounts }
+
+pub fn add_routes(edit router: http.Router<Text>) {
+  router.change("POST /houses", add_house)
+  router.read("GET /houses", list_houses)
+
+  // A code is never stored, so a retry can't be sent the same one.
+  router.change("POST /people", invite, key: :ignored)
+  router.read("GET /people", list_people)
+}
+
+type Paging = owned.Wanted<100>
+
+type HouseName = Text where not it.is_blank() and it.char_count() <= 200
+data NewHouse is Json { name: HouseName }
+
+fn add_house(admin: Administrator, edit tx: Tx, new: NewHouse) -> Created<PostHouse> {
+  Created(
+    tx.execute_one<PostHouse>("""
+      insert into {admin.post_houses()} (name) values ({new.name})
+      on conflict (name) do nothing returning *
+      """)
+      else fail error.conflict(code: "taken")
+  )
+}
+
+fn list_houses(admin: Administrator, paging: Paging) -> Page<PostHouse> {
+  db.page<PostHouse>(admin.post_houses(), "id", paging.page())
+}
+
+type Status = invited | active | disabled
+data Person is Json { id: Text, name: Text, role: Role, house_id: Int?, status: Status }
+
+fn Person.of(member: members.Member, house_id: Int?) -> Person {
+  status: Status = if member.disabled {
+    :disabled
+  } else if member.invited {
+    :invited
+  } else {
+    :active
+  }
+
+  Person { id: member.id, name: member.name, role: access.role_of(member.role), house_id, status }
+}
+
+fn house_of(admin: Administrator, edit tx: Tx, id: Str) -> Int? {
+  tx.one<Int>("select house_id from {admin.mixers()} where member_id = {id}")
+}
+
+data NewPerson is Json { name: Text, role: Role, house_id: Int? }
+
+// Replies with a code, which the administrator hands over.
+fn invite(admin: Administrator, edit tx: Tx, new: NewPerson) -> Response {
+  error.check(new.role != :administrator, "An administrator is added by the server's settings.")
+  error.check(
+    (new.role == :mixer) == (new.house_id is not none),
+    "A mixer needs a house_id, and only a mixer has one.",
+  )
+
+  code = auth.new_token()
+  member = password_reset.invite_by_hand(edit tx, new.name, code, admin.over_people(), accounts)
+
+  // The library takes the name of someone who hasn't accepted yet as a second invitation to them.
+  // Here that could give them another role or post house.
+  if member.role != Int(Role.mixer) or house_of(admin, edit tx, member.id) is not none {
+    fail error.conflict(code: "taken")
+  }
+
+  members.set_role(edit tx, member.id, Int(new.role), admin.over_people(), accounts)
+  if new.house_id is some(house_id) {
+    _ = error.check_field(
+      "house_id",
+      tx.find<PostHouse>(admin.post_houses(), house_id),
+      "names no post house",
+    )
+    tx.execute(
+      "insert into {admin.mixers()} (member_id, house_id) values ({member.id}, {house_id})"
+    )
+  }
+
+  person = Person {
+    id: member.id,
+    name: member.name,
+    role: new.role,
+    house_id: new.house_id,
+    status: :invited,
+  }
+
+  http.json(201, json.encode(person)).with_token("code", code)
+}
+
+data Employment is Row { member_id: Text, house_id: Int }
+
+fn list_people(admin: Administrator, paging: Paging) -> Page<Person> {
+  wanted = paging.page()
+  page = members_sql.list(wanted.after else "", wanted.limit)
+  ids = page.items.map(member => copy member.id)
+  employments = db.all<Employment>("select * from {admin.mixers()} where member_id = any({ids})")
+  houses = Map.of(employments, each => (copy each.member_id, each.house_id))
+  Page {
+    items: page.items.map(member => Person.of(member, houses.get(member.id))),
+    next: page.next,
+  }
+}
