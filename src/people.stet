@@ -1,4 +1,5 @@
-// An administrator adds post houses, and invites their mixers and the broadcaster's reviewers.
+// An administrator adds post houses, invites their mixers and the broadcaster's reviewers, and
+// shuts out those who leave.
 import error
 import json { Json }
 import sql { Row }
@@ -19,7 +20,10 @@ pub fn add_routes(edit router: http.Router<Text>) {
 
   // A code is never stored, so a retry can't be sent the same one.
   router.change("POST /people", invite, key: :ignored)
+  router.change("POST /people/:id/invite-again", invite_again, key: :ignored)
   router.read("GET /people", list_people)
+  router.change("POST /people/:id/disable", disable)
+  router.change("POST /people/:id/enable", enable)
 }
 
 type Paging = owned.Wanted<100>
@@ -100,6 +104,27 @@ fn invite(admin: Administrator, edit tx: Tx, new: NewPerson) -> Response {
   }
 
   http.json(201, json.encode(person)).with_token("code", code)
+}
+
+// For a lost code or a forgotten password. The old password stops working, and every session ends.
+fn invite_again(admin: Administrator, edit tx: Tx, id: Str) -> Response {
+  name = error.found(
+    tx.one<Text>("select name from {members_sql.member_names()} person where id = {id}")
+  )
+  code = auth.new_token()
+  members.set_password(edit tx, id, members.no_password(), admin.over_people(), accounts)
+  _ = password_reset.invite_by_hand(edit tx, name, code, admin.over_people(), accounts)
+  http.json_with_token(201, "code", code)
+}
+
+// Ends every session of someone who has left, and keeps them from starting another.
+fn disable(admin: Administrator, edit tx: Tx, id: Str) {
+  members.disable(edit tx, id, admin.over_people(), accounts)
+}
+
+// They may sign in again. The sessions that were ended stay ended.
+fn enable(admin: Administrator, edit tx: Tx, id: Str) {
+  members.enable(edit tx, id, admin.over_people(), accounts)
 }
 
 data Employment is Row { member_id: Text, house_id: Int }

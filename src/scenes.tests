@@ -44,3 +44,5 @@ pub fn add_person(admin: TestClient, name: Str, house_id: Int?) -> TestClient {
   expect accept_invitation(invite(admin, name, house_id), password_of(name)).status() == 200
   sign_in(name)
 }
+
+pub fn id_of(person: TestClient) -> Text { person.get("/me").text_at("id") }

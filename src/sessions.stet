@@ -1,8 +1,10 @@
-// Signing in. Each edit suite signs in by itself, and gets a session of its own.
+// Signing in and out. Each edit suite signs in by itself, and gets a session of its own.
+import error
 import json { Json }
 import server/account
-import server/http { Anyone, NoLimit, Request, Response }
+import server/http { Anyone, NoLimit, Request, Response, SignedIn }
 import server/members
+import server/members_sql
 import server/password_reset
 import server/verbs { Verbs }
 import ./access { Role }
@@ -10,9 +12,13 @@ import ./database { accounts }
 
 pub fn add_routes(edit router: http.Router<Text>) {
   router.with(members.slow, group => {
-    group.write("POST /sign-in", sign_in)
+    group.write("POST /sign-in", begin_session)
     group.write("POST /accept-invitation", accept_invitation)
+    group.write("POST /change-password", change_password)
   })
+
+  router.read("GET /me", show_caller)
+  router.write("POST /sign-out", end_session)
 }
 
 data Identity is Json { id: Text, name: Text, role: Role }
@@ -23,7 +29,7 @@ fn identify(member: members.Member) -> Response {
 }
 
 // The library slows a guesser down, and adds the session's token to the reply.
-fn sign_in(_: Anyone<NoLimit>, request: Request) -> Response {
+fn begin_session(_: Anyone<NoLimit>, request: Request) -> Response {
   members.log_in(
     request,
     members.login_in(request, "name"),
@@ -43,4 +49,26 @@ fn accept_invitation(_: Anyone<NoLimit>, request: Request, sent: Acceptance) -> 
     accounts,
     (_, member) => identify(member),
   )
+}
+
+data PasswordChange is Json { old_password: account.Password, new_password: account.Password }
+
+// Every session of theirs ends, and the reply has a new one's token.
+fn change_password(caller: SignedIn<Text>, request: Request, sent: PasswordChange) -> Response {
+  members.new_password(
+    request,
+    caller,
+    sent.old_password,
+    sent.new_password,
+    accounts,
+    (_, member) => identify(member),
+  )
+}
+
+fn show_caller(caller: SignedIn<Text>) -> Response {
+  identify(error.found(members_sql.get(caller.id)))
+}
+
+fn end_session(caller: SignedIn<Text>, request: Request) -> Response {
+  members.log_out(request, caller, accounts)
 }
