@@ -8,6 +8,7 @@ import server/members
 import server/row_ids { Id }
 import server/tables
 import server/verbs
+import ./loudness { Level, Spread }
 
 // ## Callers
 
@@ -66,4 +67,30 @@ pub fn Administrator.post_houses(self) -> sql.Writable<PostHouses, sql.Everyone>
 
 pub fn Administrator.mixers(self) -> sql.Writable<Mixers, sql.Everyone> {
   Mixers.whole().for_staff(@staff)
+}
+
+// ## Loudness specs
+
+pub type Specs {}
+
+pub data LoudnessSpec is Json, Row {
+  version: Id<Specs>,
+  target_tenths: Level,
+  tolerance_tenths: Spread,
+  ceiling_tenths: Level,
+}
+
+Specs is tables.Unowned {
+  name = "loudness_spec"
+  Public = LoudnessSpec
+}
+
+pub Specs is row_ids.Table {
+  fn column() -> row_ids.Column { Specs.whole().ids_in("version") }
+}
+
+pub fn specs() -> sql.Rows<LoudnessSpec> { Specs.readable() }
+
+pub fn Administrator.specs(self) -> sql.Writable<Specs, sql.Everyone> {
+  Specs.whole().for_staff(@staff)
 }

@@ -1,5 +1,6 @@
 // The tables, and the library's accounts that are kept beside them.
 import server/db
+import server/db_rules
 import server/idempotency_sql
 import server/jobs_sql
 import server/members_sql
@@ -29,5 +30,16 @@ pub Migrations is db.Schema {
           house_id bigint not null references post_house)
         """,
     ),
+    db.step(
+      "create_loudness_spec",
+      """
+        create table loudness_spec (
+          version text primary key,
+          target_tenths integer not null,
+          tolerance_tenths integer not null check (tolerance_tenths >= 0),
+          ceiling_tenths integer not null)
+        """,
+    ),
+    db_rules.on_update("spec_is_final", "loudness_spec", "false"),
   ]
 }

@@ -15,10 +15,12 @@ import ./access { Role }
 import ./database { accounts }
 import ./people
 import ./sessions
+import ./specs
 
 fn add_routes(edit router: http.Router<Text>) {
   sessions.add_routes(edit router)
   people.add_routes(edit router)
+  specs.add_routes(edit router)
   router.health("/healthz", () => true)
 }
 

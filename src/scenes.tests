@@ -1,6 +1,7 @@
 // Helpers for the tests that run the real server beside an empty database, on a simulated network
 // and clock.
 import json
+import sql
 import server/db { Schema }
 import server/scenarios { Reply, TestClient, anonymous, as_user }
 import server/test_db
@@ -46,3 +47,25 @@ pub fn add_person(admin: TestClient, name: Str, house_id: Int?) -> TestClient {
 }
 
 pub fn id_of(person: TestClient) -> Text { person.get("/me").text_at("id") }
+
+// Publishes a spec of -23.0 LUFS, plus or minus 0.5, with a ceiling of -1.0 dBTP.
+pub fn publish_spec(admin: TestClient, version: Str, target_tenths: Int = -230) -> Reply {
+  admin.post(
+    "/specs",
+    json.object()
+      .put("version", version)
+      .put("target_tenths", target_tenths)
+      .put("tolerance_tenths", 5)
+      .put("ceiling_tenths", -10)
+      .finish(),
+  )
+}
+
+// Whether the database itself refuses a statement that no route would send.
+pub fn is_refused(statement: Sql) -> Bool {
+  with db.Pool = db.new_pool(), db.Db = test_db.of_scene() {
+    _ = db.execute(db.unchecked(statement)) catch _ { return true }
+  }
+
+  false
+}

@@ -1,0 +1,39 @@
+// The versions of the broadcaster's loudness spec. A version never changes once it's published, so
+// neither does whether a report passes.
+import error
+import json { Json }
+import server/db { Page, Tx }
+import server/http { Created, SignedIn }
+import server/owned
+import server/verbs { Verbs }
+import ./access { Administrator, LoudnessSpec }
+import ./loudness { Level, Spread }
+
+pub fn add_routes(edit router: http.Router<Text>) {
+  router.change("POST /specs", publish)
+  router.read("GET /specs", list_specs)
+}
+
+pub type Version = Text where 1 <= it.char_count() <= 64 and it == it.trim()
+
+data NewSpec is Json {
+  version: Version,
+  target_tenths: Level,
+  tolerance_tenths: Spread,
+  ceiling_tenths: Level,
+}
+
+fn publish(admin: Administrator, edit tx: Tx, new: NewSpec) -> Created<LoudnessSpec> {
+  Created(
+    tx.execute_one<LoudnessSpec>("""
+      insert into {admin.specs()} (version, target_tenths, tolerance_tenths, ceiling_tenths)
+      values ({new.version}, {new.target_tenths}, {new.tolerance_tenths}, {new.ceiling_tenths})
+      on conflict (version) do nothing returning *
+      """)
+      else fail error.conflict(code: "taken")
+  )
+}
+
+fn list_specs(_: SignedIn<Text>, paging: owned.Wanted<100>) -> Page<LoudnessSpec> {
+  db.page<LoudnessSpec>(access.specs(), "version", paging.page())
+}

@@ -1,0 +1,32 @@
+import server/scenarios
+import ./scenes { add_person, publish_spec, sign_in, with_server }
+
+with scenarios
+
+test "an administrator publishes a version, which everyone can read and nobody can change" {
+  with_server(() => {
+    admin = sign_in("admin")
+    rae = add_person(admin, "rae", none)
+    expect publish_spec(rae, "v1").status() == 403
+    expect publish_spec(admin, "v1").status() == 201
+    expect publish_spec(admin, "v1", -240).status() == 409
+    expect scenes.is_refused("update loudness_spec set target_tenths = -240")
+    expect not scenes.is_refused("delete from loudness_spec where version = 'v2'")
+    expect rae.get("/specs").json_at("items")
+      == `[{"version":"v1","target_tenths":-230,"tolerance_tenths":5,"ceiling_tenths":-10}]`
+  })
+}
+
+test "a spec needs a version, whole tenths and a tolerance that isn't negative" {
+  with_server(() => {
+    admin = sign_in("admin")
+    for body in [
+      `{"version":"","target_tenths":-230,"tolerance_tenths":5,"ceiling_tenths":-10}`,
+      `{"version":"v1 ","target_tenths":-230,"tolerance_tenths":5,"ceiling_tenths":-10}`,
+      `{"version":"v1","target_tenths":-230,"tolerance_tenths":0.5,"ceiling_tenths":-10}`,
+      `{"version":"v1","target_tenths":-230,"tolerance_tenths":-5,"ceiling_tenths":-10}`,
+    ] {
+      expect admin.post("/specs", body).status() == 400
+    }
+  })
+}
