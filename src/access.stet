@@ -1,10 +1,13 @@
 // Who is calling, and which rows they may reach. A statement takes each table from one of these
 // functions, and the library adds the post house's condition, so a handler can't forget it.
+import error
 import json { Json }
 import sql { Row }
 import server/auth
-import server/http { Staff }
+import server/db { Tx }
+import server/http { MaybeStaff, Staff }
 import server/members
+import server/owned
 import server/row_ids { Id }
 import server/tables
 import server/verbs
@@ -34,6 +37,25 @@ pub Administrator is verbs.Caller<Text> {
 // It covers mixers and reviewers, but no administrator.
 pub fn Administrator.over_people(self) -> members.Permission { members.as_staff(@staff) }
 
+// Anyone who's signed in. They read what their role reaches.
+pub check Viewer { reach: Reach }
+type Reach = every_house(Staff<Text>) | one_house(owned.TenantOf<House>)
+
+pub Viewer is verbs.Caller<Text> {
+  checks = ["mixer or staff"]
+  may_write = false
+
+  fn admit(take by: MaybeStaff<Text>, _given: (), edit tx: Tx) -> Viewer {
+    if by.staff is some(staff) { return Viewer { reach: :every_house(staff) } }
+    Viewer { reach: :one_house(house_of(edit tx, by.caller.owner())) }
+  }
+}
+
+// Fails with 403 for someone who isn't a mixer.
+fn house_of(edit tx: Tx, person: auth.Owner) -> owned.TenantOf<House> {
+  Mixers.tenant_of_row(edit tx, person, "true") else fail error.forbidden()
+}
+
 // ## Post houses and their mixers
 
 pub type House {}
@@ -60,6 +82,8 @@ Mixers is tables.OfTenant {
   name = "mixer"
   tenant_column = "house_id"
 }
+
+Mixers is tables.Admits { member_column = "member_id" }
 
 pub fn Administrator.post_houses(self) -> sql.Writable<PostHouses, sql.Everyone> {
   PostHouses.whole().for_staff(@staff)
@@ -93,4 +117,56 @@ pub fn specs() -> sql.Rows<LoudnessSpec> { Specs.readable() }
 
 pub fn Administrator.specs(self) -> sql.Writable<Specs, sql.Everyone> {
   Specs.whole().for_staff(@staff)
+}
+
+// ## Seasons and episodes
+// Each episode is delivered by one post house, and only that house's mixers reach it.
+
+pub type Seasons {}
+pub data Season is Json, Row { id: Id<Seasons>, series: Text, number: Int }
+
+Seasons is tables.Unowned {
+  name = "season"
+  Public = Season
+}
+
+pub Seasons is row_ids.Table {
+  Key = Int
+  fn column() -> row_ids.Column { Seasons.whole().ids_in("id") }
+}
+
+pub type Episodes {}
+
+Episodes is tables.OfTenant {
+  Tenant = House
+  name = "episode"
+  tenant_column = "house_id"
+}
+
+pub Episodes is row_ids.Table {
+  Key = Int
+  fn column() -> row_ids.Column { Episodes.whole().ids_in("id") }
+}
+
+pub fn Administrator.seasons(self) -> sql.Writable<Seasons, sql.Everyone> {
+  Seasons.whole().for_staff(@staff)
+}
+
+pub fn Administrator.episodes(self) -> sql.Writable<Episodes, sql.Everyone> {
+  Episodes.whole().for_staff(@staff)
+}
+
+// A series may be unannounced, so a mixer only sees the seasons that their house works on.
+pub fn Viewer.seasons(self) -> sql.Rows<Season> {
+  match @reach {
+    :every_house(_) => Seasons.readable()
+    :one_house(_) => Seasons.readable().where("id in (select episode.season_id from {@episodes()})")
+  }
+}
+
+pub fn Viewer.episodes(self) -> sql.Rows<Episodes> {
+  match @reach {
+    :every_house(staff) => Episodes.whole().for_staff(staff).read_only()
+    :one_house(house) => Episodes.readable(house)
+  }
 }

@@ -41,5 +41,23 @@ pub Migrations is db.Schema {
         """,
     ),
     db_rules.on_update("spec_is_final", "loudness_spec", "false"),
+    db.step(
+      "create_episode",
+      """
+        create table season (
+          id bigserial primary key,
+          series text not null,
+          number integer not null,
+          unique (series, number));
+        create table episode (
+          id bigserial primary key,
+          house_id bigint not null references post_house,
+          season_id bigint not null references season,
+          number integer not null,
+          title text not null,
+          unique (season_id, number),
+          unique (house_id, id))
+        """,
+    ),
   ]
 }

@@ -14,6 +14,7 @@ import server/session_sql
 import ./access { Role }
 import ./database { accounts }
 import ./people
+import ./seasons
 import ./sessions
 import ./specs
 
@@ -21,6 +22,7 @@ fn add_routes(edit router: http.Router<Text>) {
   sessions.add_routes(edit router)
   people.add_routes(edit router)
   specs.add_routes(edit router)
+  seasons.add_routes(edit router)
   router.health("/healthz", () => true)
 }
 

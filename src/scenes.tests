@@ -69,3 +69,18 @@ pub fn is_refused(statement: Sql) -> Bool {
 
   false
 }
+
+pub fn add_season(admin: TestClient, series: Str) -> Int {
+  admin.post("/seasons", json.object().put("series", series).put("number", 1).finish()).int_at("id")
+}
+
+pub fn add_episode(
+  admin: TestClient,
+  season_id: Int,
+  number: Int,
+  house_id: Int,
+  title: Str = "Low Tide",
+) -> Reply {
+  episode = json.object().put("number", number).put("title", title).put("house_id", house_id)
+  admin.post("/seasons/{season_id}/episodes", episode.finish())
+}

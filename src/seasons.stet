@@ -1,0 +1,70 @@
+// An administrator sets up each season, and says which post house delivers each of its episodes.
+import error
+import json { Json }
+import sql { Row }
+import server/db { Page, Tx }
+import server/http { Created }
+import server/owned
+import server/row_ids { Id }
+import server/verbs { Verbs }
+import ./access { Administrator, Episodes, PostHouse, Season, Viewer }
+
+pub fn add_routes(edit router: http.Router<Text>) {
+  router.change("POST /seasons", add_season)
+  router.query("GET /seasons", list_seasons)
+  router.change("POST /seasons/:id/episodes", add_episode)
+  router.query("GET /seasons/:id/episodes", list_episodes)
+}
+
+type Paging = owned.Wanted<100>
+type Title = Text where not it.is_blank() and it.char_count() <= 200
+type Number = Int where 0 <= it <= 1_000_000  // A pilot may be episode 0.
+
+data NewSeason is Json { series: Title, number: Number }
+
+fn add_season(admin: Administrator, edit tx: Tx, new: NewSeason) -> Created<Season> {
+  Created(
+    tx.execute_one<Season>("""
+      insert into {admin.seasons()} (series, number) values ({new.series}, {new.number})
+      on conflict (series, number) do nothing returning *
+      """)
+      else fail error.conflict(code: "taken")
+  )
+}
+
+fn list_seasons(viewer: Viewer, edit tx: Tx, paging: Paging) -> Page<Season> {
+  tx.page<Season>(viewer.seasons(), "id", paging.page())
+}
+
+data Episode is Json, Row {
+  id: Id<Episodes>,
+  season_id: Int,
+  number: Int,
+  title: Text,
+  house_id: Int,
+}
+
+data NewEpisode is Json { number: Number, title: Title, house_id: Int }
+
+fn add_episode(admin: Administrator, edit tx: Tx, id: Int, new: NewEpisode) -> Created<Episode> {
+  _ = error.found(tx.find<Season>(admin.seasons(), id))
+  _ = error.check_field(
+    "house_id",
+    tx.find<PostHouse>(admin.post_houses(), new.house_id),
+    "names no post house",
+  )
+
+  Created(
+    tx.execute_one<Episode>("""
+      insert into {admin.episodes()} (season_id, number, title, house_id)
+      values ({id}, {new.number}, {new.title}, {new.house_id})
+      on conflict (season_id, number) do nothing returning *
+      """)
+      else fail error.conflict(code: "taken")
+  )
+}
+
+fn list_episodes(viewer: Viewer, edit tx: Tx, id: Int, paging: Paging) -> Page<Episode> {
+  _ = error.found(tx.find<Season>(viewer.seasons(), id))
+  tx.page<Episode>(viewer.episodes().where("season_id = {id}"), "number, id", paging.page())
+}
