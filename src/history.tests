@@ -1,0 +1,56 @@
+const r128 = Limits { target_tenths: -230, tolerance_tenths: 5, ceiling_tenths: -10 }
+
+fn filing_of(spec_version: Str, duration_ms: DurationMs) -> Filing {
+  levels = Levels { integrated_tenths: -230, range_tenths: 80, true_peak_tenths: -30 }
+  Filing { spec_version, duration_ms, levels, filed_by: "ann" }
+}
+
+// The reports' ids count up from 1.
+fn History.add(edit self, spec_version: Str, duration_ms: DurationMs) {
+  @file(@reports.size + 1, filing_of(spec_version, duration_ms), r128)
+}
+
+fn filed(filings: [(Str, DurationMs)]) -> History {
+  var history = History {}
+  for (spec_version, duration_ms) in filings { history.add(spec_version, duration_ms) }
+
+  history
+}
+
+// Each report's standing, with a ! if it's flagged.
+fn History.summary(self) -> Text {
+  @reports
+    .map((_, report) => "{report.standing.name}{if report.is_flagged { "!" } else { "" }}")
+    .join(" ")
+}
+
+test "the same spec version and duration supersedes" {
+  history = filed([("v1", 1000), ("v1", 1000), ("v1", 1000)])
+  expect history.summary() == "superseded superseded current"
+  expect history.reports.map((_, report) => report.supersedes) == [none, 1, 2]
+}
+
+test "a millisecond's difference is set aside and flagged" {
+  expect filed([("v1", 1000), ("v1", each(999, 1001))]).summary() == "current set_aside!"
+}
+
+test "another spec version is flagged, and is current for that version" {
+  expect filed([("v1", 1000), (each("v2", "V1"), 1000)]).summary() == "current current!"
+}
+
+test "a report supersedes its match, even if that isn't the latest" {
+  expect filed([("v1", 1000), ("v1", 2000), ("v1", 1000)]).summary()
+    == "superseded set_aside! current"
+}
+
+test "filing twice doesn't lose a flag" {
+  expect filed([("v1", 1000), ("v1", 2000), ("v1", 2000)]).summary()
+    == "current superseded! set_aside!"
+  expect filed([("v1", 1000), ("v2", 1000), ("v2", 1000)]).summary()
+    == "current superseded! current!"
+}
+
+test "an episode takes 1,000 reports and no more" {
+  var history = filed(List.filled(1_000, ("v1", DurationMs(1000))))
+  expect history.add("v1", 1000) fails error.Error { status: 409, .. }
+}
