@@ -7,4 +7,6 @@ limits src/main.stet
 
   // One file says which rows a statement can reach. Plain SQL can reach any (stet doc POSTGRES).
   only src/access may use server/tables
+  only src/access, src/ledger may use server/db_group
+  only src/ledger may use db_group.update, db_group.update_several, db_group.update_each
   nobody may use db.unchecked

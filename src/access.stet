@@ -5,7 +5,8 @@ import json { Json }
 import sql { Row }
 import server/auth
 import server/db { Tx }
-import server/http { MaybeStaff, Staff }
+import server/db_group
+import server/http { MaybeStaff, SignedIn, Staff }
 import server/members
 import server/owned
 import server/row_ids { Id }
@@ -50,6 +51,19 @@ pub Viewer is verbs.Caller<Text> {
     Viewer { reach: :one_house(house_of(edit tx, by.caller.owner())) }
   }
 }
+
+// Only mixers file reports, so the broadcaster's staff are refused.
+pub check Mixer { pub readonly id: Text, house: owned.TenantOf<House> }
+
+pub Mixer is verbs.Caller<Text> {
+  checks = ["mixer"]
+
+  fn admit(take by: SignedIn<Text>, _given: (), edit tx: Tx) -> Mixer {
+    Mixer { id: by.id, house: house_of(edit tx, by.owner()) }
+  }
+}
+
+pub fn Mixer.viewer(self) -> Viewer { Viewer { reach: :one_house(@house) } }
 
 // Fails with 403 for someone who isn't a mixer.
 fn house_of(edit tx: Tx, person: auth.Owner) -> owned.TenantOf<House> {
@@ -170,3 +184,35 @@ pub fn Viewer.episodes(self) -> sql.Rows<Episodes> {
     :one_house(house) => Episodes.readable(house)
   }
 }
+
+// ## Reports
+// No function here gives them out to write. They only change as a group, in ledger.stet.
+
+pub type Reports {}
+
+Reports is tables.OfTenant {
+  Tenant = House
+  name = "report"
+  tenant_column = "house_id"
+}
+
+pub Reports is row_ids.Table {
+  Key = Int
+  fn column() -> row_ids.Column { Reports.whole().ids_in("id") }
+}
+
+pub fn Viewer.reports(self) -> sql.Rows<Reports> {
+  match @reach {
+    :every_house(staff) => Reports.whole().for_staff(staff).read_only()
+    :one_house(house) => Reports.readable(house)
+  }
+}
+
+fn episode_key(house: owned.TenantOf<House>, episode_id: Int) -> db_group.Key {
+  db_group.owned_tables(Episodes.writable(house))
+    .with_table(Reports.writable(house))
+    .key(["{episode_id}"])
+}
+
+// Another house's episode looks the same as one that doesn't exist.
+pub fn Mixer.episode_key(self, episode_id: Int) -> db_group.Key { episode_key(@house, episode_id) }

@@ -1,5 +1,6 @@
 // The tables, and the library's accounts that are kept beside them.
 import server/db
+import server/db_group
 import server/db_rules
 import server/idempotency_sql
 import server/jobs_sql
@@ -59,5 +60,38 @@ pub Migrations is db.Schema {
           unique (house_id, id))
         """,
     ),
+    db_group.create_table,
+
+    // ledger.stet keeps the rules about reports. These constraints also stop other programs.
+    db.step(
+      "create_report",
+      """
+        create table report (
+          id bigserial primary key,
+          house_id bigint not null,
+          episode_id bigint not null,
+          spec_version text not null references loudness_spec,
+          duration_ms bigint not null,
+          integrated_tenths integer not null,
+          range_tenths integer not null,
+          true_peak_tenths integer not null,
+          filed_by text not null,
+          filed_at timestamptz not null default now(),
+          passes boolean not null,
+          supersedes bigint,
+          is_flagged boolean not null,
+          standing text not null check (standing in ('current', 'set_aside', 'superseded')),
+          foreign key (house_id, episode_id) references episode (house_id, id),
+          unique (house_id, episode_id, spec_version, duration_ms, id),
+          constraint supersedes_same_spec_and_duration
+            foreign key (house_id, episode_id, spec_version, duration_ms, supersedes)
+            references report (house_id, episode_id, spec_version, duration_ms, id),
+          constraint one_current_per_spec
+            exclude (episode_id with =, spec_version with =) where (standing = 'current')
+            deferrable initially deferred);
+        create index report_by_episode on report (episode_id, id)
+        """,
+    ),
+    db_rules.on_delete("report_is_kept", "report", "false"),
   ]
 }

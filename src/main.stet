@@ -14,6 +14,7 @@ import server/session_sql
 import ./access { Role }
 import ./database { accounts }
 import ./people
+import ./reports
 import ./seasons
 import ./sessions
 import ./specs
@@ -23,6 +24,7 @@ fn add_routes(edit router: http.Router<Text>) {
   people.add_routes(edit router)
   specs.add_routes(edit router)
   seasons.add_routes(edit router)
+  reports.add_routes(edit router)
   router.health("/healthz", () => true)
 }
 

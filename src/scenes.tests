@@ -84,3 +84,55 @@ pub fn add_episode(
   episode = json.object().put("number", number).put("title", title).put("house_id", house_id)
   admin.post("/seasons/{season_id}/episodes", episode.finish())
 }
+
+// Ann mixes at Soho Sound, which delivers one episode, and Rae reviews. Specs v1 and v2 have
+// targets of -23.0 and -24.0 LUFS.
+pub data Portal {
+  admin: TestClient,
+  ann: TestClient,
+  rae: TestClient,
+  house_id: Int,
+  season_id: Int,
+  episode_id: Int,
+}
+
+pub fn with_portal(scene: fn(Portal)) {
+  with_server(() => {
+    admin = sign_in("admin")
+    expect publish_spec(admin, "v1").status() == 201
+      and publish_spec(admin, "v2", -240).status() == 201
+    (house_id, season_id) = (add_house(admin, "Soho Sound"), add_season(admin, "Harbor"))
+    episode_id = add_episode(admin, season_id, 1, house_id).int_at("id")
+    (ann, rae) = (add_person(admin, "ann", house_id), add_person(admin, "rae", none))
+    scene(Portal { admin, ann, rae, house_id, season_id, episode_id })
+  })
+}
+
+pub fn report_json(
+  spec_version: Str,
+  duration_ms: Int,
+  integrated_tenths: Int = -230,
+  true_peak_tenths: Int = -30,
+) -> Text {
+  json.object()
+    .put("spec_version", spec_version)
+    .put("duration_ms", duration_ms)
+    .put("integrated_tenths", integrated_tenths)
+    .put("range_tenths", 80)
+    .put("true_peak_tenths", true_peak_tenths)
+    .finish()
+}
+
+pub fn Portal.reports_path(self) -> Text { "/episodes/{@episode_id}/reports" }
+
+pub fn Portal.file(self, spec_version: Str, duration_ms: Int) -> Reply {
+  @ann.post(@reports_path(), report_json(spec_version, duration_ms))
+}
+
+// One field of each of the episode's reports, oldest first.
+pub fn Portal.column(self, field: Str) -> Text {
+  page = @rae.get(@reports_path())
+  List
+    .filled_by(page.int_at("items.size"), i => page.json_at("items.{i}.{field}").replace(`"`, ""))
+    .join(" ")
+}

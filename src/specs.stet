@@ -23,7 +23,13 @@ data NewSpec is Json {
   ceiling_tenths: Level,
 }
 
-fn publish(admin: Administrator, edit tx: Tx, new: NewSpec) -> Created<LoudnessSpec> {
+fn publish(
+  admin: Administrator,
+  edit tx: Tx,
+  new: NewSpec,
+  body: http.Later<json.Doc>,
+) -> Created<LoudnessSpec> {
+  refuse_decimal_levels(body)
   Created(
     tx.execute_one<LoudnessSpec>("""
       insert into {admin.specs()} (version, target_tenths, tolerance_tenths, ceiling_tenths)
@@ -36,4 +42,13 @@ fn publish(admin: Administrator, edit tx: Tx, new: NewSpec) -> Created<LoudnessS
 
 fn list_specs(_: SignedIn<Text>, paging: owned.Wanted<100>) -> Page<LoudnessSpec> {
   db.page<LoudnessSpec>(access.specs(), "version", paging.page())
+}
+
+// A record's reader takes -23.0 for the integer -23. But whoever wrote that meant -23.0 LUFS, which
+// is -230 tenths, so this fails with 400 if a level has a decimal point.
+pub fn refuse_decimal_levels(body: http.Later<json.Doc>) {
+  sent = body.read()
+  for member in sent.root().entries() {
+    if member.name.ends_with("_tenths") { _ = member.value.int() }
+  }
 }

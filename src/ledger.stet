@@ -1,0 +1,73 @@
+// The one way to change an episode's reports. Its claims are proved for every change that the
+// program passes, so a new route that could break one stops the release.
+import error
+import sql { Row }
+import server/db { Tx }
+import server/db_group
+import ./history { History }
+
+// An episode and its reports, which are locked together.
+data Delivery { episode: Episode = Episode { number: 0 }, history: History = History {} }
+data Episode is Row { number: Int }
+
+fn Delivery.tables(edit self, edit tables: db_group.Tables) {
+  tables.required_row("episode (house_id, id)", edit @episode)
+  tables.rows("report (house_id, episode_id, id)", edit @history.reports)
+}
+
+fn Delivery.is_valid(self) -> Bool { @history.is_valid() }
+
+fn keep_rules(edit episode: History, change: pure fn(edit History) fails error.Error) {
+  claim if succeeds and (old episode).is_valid() { episode.is_valid() }
+
+  // There's at most one current report for each spec version.
+  claim every id, report in episode.reports {
+    every other_id, other in episode.reports {
+      if succeeds
+          and (old episode).is_valid()
+          and report.standing == :current
+          and other.standing == :current {
+        id == other_id or report.filing.spec_version != other.filing.spec_version
+      }
+    }
+  }
+
+  // No report is lost or rewritten.
+  claim every id, earlier in old episode.reports {
+    if succeeds {
+      episode.reports.get(id) is some(kept)
+        and kept.filing == earlier.filing
+        and kept.passes == earlier.passes
+        and kept.supersedes == earlier.supersedes
+        and kept.is_flagged == earlier.is_flagged
+        and (earlier.standing != :superseded or kept == earlier)
+    }
+  }
+
+  // A report is only superseded by a new one that has its spec version and its duration.
+  claim every id, earlier in old episode.reports {
+    if succeeds
+        and earlier.standing != :superseded
+        and episode.reports[id].standing == :superseded {
+      episode.reports.any(
+        (new_id, new) => not (old episode).reports.has(new_id)
+          and new.supersedes == id
+          and new.filing.spec_version == earlier.filing.spec_version
+          and new.filing.duration_ms == earlier.filing.duration_ms
+      )
+    }
+  }
+
+  change(edit episode)
+}
+
+// Fails with 404 if the key reaches no episode.
+pub fn update(edit tx: Tx, key: db_group.Key, change: pure fn(edit History) fails error.Error) {
+  _ = db_group.update(edit tx, key, Delivery {}, Delivery.tables, Delivery.is_valid, delivery => {
+    keep_rules(edit delivery.history, change)
+  })
+}
+
+// If another report for the episode is saved first, the transaction is run again and gets a higher
+// id. So an episode's ids are in the order that its reports were filed.
+pub fn next_report_id(edit tx: Tx) -> Int { db_group.next_id(edit tx, "report (id)") }

@@ -1,0 +1,105 @@
+// Mixers file reports, and each episode's history is read back.
+import error
+import json { Json }
+import sql { Row }
+import server/db { Page, Tx }
+import server/http { Created }
+import server/members_sql
+import server/owned
+import server/row_ids { Id }
+import server/verbs { Verbs }
+import ./access { Mixer, Reports, Viewer }
+import ./history { DurationMs, Filing, Standing }
+import ./ledger
+import ./loudness { Level, Levels, Limits, Spread }
+import ./specs { Version }
+
+// A report that's sent again with the same idempotency-key header is only filed once.
+pub fn add_routes(edit router: http.Router<Text>) {
+  router.change("POST /episodes/:id/reports", file_report)
+  router.query("GET /episodes/:id/reports", list_history)
+  router.query("GET /reports/:id", show_report)
+}
+
+pub data ReportView is Row {
+  id: Id<Reports>,
+  episode_id: Int,
+  spec_version: Text,
+  duration_ms: Int,
+  integrated_tenths: Int,
+  range_tenths: Int,
+  true_peak_tenths: Int,
+  passes: Bool,
+  standing: Standing,
+  supersedes: Int?,
+  is_flagged: Bool,
+  filed_by: Text,
+  filed_at: Moment,
+}
+
+pub ReportView is Json { writes_null = true }
+
+// The reports that `viewer` may see, with people's names in place of their ids.
+pub fn visible_to(viewer: Viewer) -> sql.Rows<ReportView> {
+  """
+    select report.id, episode_id, spec_version, duration_ms, integrated_tenths, range_tenths,
+      true_peak_tenths, passes, standing, supersedes, is_flagged, filer.name as filed_by, filed_at
+    from {viewer.reports()}
+    join {members_sql.member_names()} filer on filer.id = report.filed_by
+    """
+}
+
+pub fn show_report(viewer: Viewer, edit tx: Tx, id: Int) -> ReportView {
+  error.found(tx.find<ReportView>(visible_to(viewer), id))
+}
+
+// Oldest first.
+fn list_history(
+  viewer: Viewer,
+  edit tx: Tx,
+  id: Int,
+  paging: owned.Wanted<100>,
+) -> Page<ReportView> {
+  _ = error.found(tx.one<Int>("select id from {viewer.episodes()} where id = {id}"))
+  tx.page<ReportView>(visible_to(viewer).where("episode_id = {id}"), "id", paging.page())
+}
+
+data NewReport is Json {
+  spec_version: Version,
+  duration_ms: DurationMs,
+  integrated_tenths: Level,
+  range_tenths: Spread,
+  true_peak_tenths: Level,
+}
+
+fn file_report(
+  mixer: Mixer,
+  edit tx: Tx,
+  id: Int,
+  new: NewReport,
+  body: http.Later<json.Doc>,
+) -> Created<ReportView> {
+  specs.refuse_decimal_levels(body)
+  limits = error.check_field(
+    "spec_version",
+    tx.one<Limits>("select * from {access.specs()} spec where version = {new.spec_version}"),
+    "names no published spec",
+  )
+
+  levels = Levels {
+    integrated_tenths: new.integrated_tenths,
+    range_tenths: new.range_tenths,
+    true_peak_tenths: new.true_peak_tenths,
+  }
+
+  filing = Filing {
+    spec_version: new.spec_version,
+    duration_ms: new.duration_ms,
+    levels,
+    filed_by: mixer.id,
+  }
+
+  report_id = ledger.next_report_id(edit tx)
+  ledger.update(edit tx, mixer.episode_key(id), episode => episode.file(report_id, filing, limits))
+  Created(show_report(mixer.viewer(), edit tx, report_id))
+}

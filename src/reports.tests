@@ -1,0 +1,85 @@
+import server/scenarios
+import ./scenes { add_house, add_person, is_refused, report_json, with_portal }
+
+with scenarios
+
+test "a report is kept as it was filed, and judged by its own spec version" {
+  with_portal(portal => {
+    id = portal.ann.post(portal.reports_path(), report_json("v1", 2_640_000, -235, -10))
+      .int_at("id")
+    expect portal.rae.get("/reports/{id}").body.contains(
+      `"spec_version":"v1","duration_ms":2640000,"integrated_tenths":-235,"range_tenths":80,"true_peak_tenths":-10,"passes":true,"standing":"current","supersedes":null,"is_flagged":false,"filed_by":"ann"`
+    )
+
+    for (version, integrated, peak) in [("v1", -236, -10), ("v2", -236, -10), ("v2", -236, -9)] {
+      _ = portal.ann.post(portal.reports_path(), report_json(version, 1000, integrated, peak))
+    }
+
+    expect portal.column("passes") == "true false true false"
+  })
+}
+
+test "a resubmission supersedes only with the same spec version and duration" {
+  with_portal(portal => {
+    for (version, duration_ms) in [("v1", 1000), ("v1", 1000), ("v1", 1001), ("v2", 1000)] {
+      expect portal.file(version, duration_ms).status() == 201
+    }
+
+    // Another episode's reports have nothing to do with these.
+    other = scenes.add_episode(portal.admin, portal.season_id, 2, portal.house_id).int_at("id")
+    expect portal.ann.post("/episodes/{other}/reports", report_json("v1", 1000))
+        .json_at("is_flagged")
+      == "false"
+
+    expect portal.column("standing") == "superseded current set_aside current"
+    expect portal.column("supersedes") == "null 1 null null"
+    expect portal.column("is_flagged") == "false false true true"
+  })
+}
+
+test "only its own post house files for an episode, and no other sees it" {
+  with_portal(portal => {
+    id = portal.file("v1", 1000).int_at("id")
+    rival = add_person(portal.admin, "cy", add_house(portal.admin, "Leith Post"))
+    for (person, status) in [(rival, 404), (portal.rae, 403), (portal.admin, 403)] {
+      expect person.post(portal.reports_path(), report_json("v1", 1000)).status() == status
+    }
+
+    expect rival.get(portal.reports_path()).status() == 404
+    expect rival.get("/reports/{id}").status() == 404
+    expect portal.ann.post("/episodes/99/reports", report_json("v1", 1000)).status() == 404
+
+    colleague = add_person(portal.admin, "bo", portal.house_id)
+    expect colleague.post(portal.reports_path(), report_json("v1", 1000)).int_at("supersedes") == id
+  })
+}
+
+test "a report needs a published spec, a duration and whole tenths" {
+  with_portal(portal => {
+    good = report_json("v1", 1000)
+    for bad in [
+      report_json("v3", 1000),
+      report_json("v1", 0),
+      report_json("v1", 1000, Int.min_value()),
+      good.replace("-230", "-23.0"),
+      good.replace("-30", "-9.5"),
+      good.replace("80", "-1"),
+      good.replace("\{", `{"passes":true,`),
+    ] {
+      expect portal.ann.post(portal.reports_path(), bad).status() == 400
+    }
+
+    expect portal.column("id") == ""
+  })
+}
+
+test "the database itself refuses a second current report, or superseding another duration" {
+  with_portal(portal => {
+    for duration_ms in [1000, 2000, 1000] { _ = portal.file("v1", duration_ms) }
+
+    expect is_refused("update report set standing = 'current' where id = 2")
+    expect is_refused("update report set supersedes = 2 where id = 3")
+    expect is_refused("delete from report where id = 2")
+    expect not is_refused("update report set standing = 'set_aside' where id = 3")
+  })
+}
