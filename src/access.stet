@@ -38,6 +38,20 @@ pub Administrator is verbs.Caller<Text> {
 // It covers mixers and reviewers, but no administrator.
 pub fn Administrator.over_people(self) -> members.Permission { members.as_staff(@staff) }
 
+// A reviewer, or an administrator.
+pub check Reviewer { staff: Staff<Text> }
+
+pub Reviewer is verbs.Caller<Text> {
+  checks = ["reviewer"]
+
+  fn admit(take by: Staff<Text>, _given: (), edit _tx: verbs.NoDatabase) -> Reviewer {
+    Reviewer { staff: by }
+  }
+}
+
+pub fn Reviewer.id(self) -> Text { @staff.id }
+pub fn Reviewer.viewer(self) -> Viewer { Viewer { reach: :every_house(@staff) } }
+
 // Anyone who's signed in. They read what their role reaches.
 pub check Viewer { reach: Reach }
 type Reach = every_house(Staff<Text>) | one_house(owned.TenantOf<House>)
@@ -216,3 +230,12 @@ fn episode_key(house: owned.TenantOf<House>, episode_id: Int) -> db_group.Key {
 
 // Another house's episode looks the same as one that doesn't exist.
 pub fn Mixer.episode_key(self, episode_id: Int) -> db_group.Key { episode_key(@house, episode_id) }
+
+// Returns the key of the episode that has this report, whichever post house delivers it.
+pub fn Reviewer.key_of_episode_with(self, edit tx: Tx, report_id: Int) -> db_group.Key {
+  episode_id =
+    error.found(tx.one<Int>("select episode_id from {@viewer().reports()} where id = {report_id}"))
+  house = owned.owner_by_row_in(edit tx, Episodes.whole(), "id", episode_id)
+    else panic("a report's episode has a post house")
+  episode_key(house, episode_id)
+}

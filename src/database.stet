@@ -93,5 +93,18 @@ pub Migrations is db.Schema {
         """,
     ),
     db_rules.on_delete("report_is_kept", "report", "false"),
+    db.step(
+      "add_review",
+      """
+        alter table report
+          add column verdict text not null default 'pending'
+            check (verdict in ('pending', 'accepted', 'returned')),
+          add column note text,
+          add column reviewed_by text,
+          add column reviewed_at timestamptz;
+        create index report_awaiting_reviewer on report (id)
+          where is_flagged and verdict = 'pending' and standing <> 'superseded'
+        """,
+    ),
   ]
 }

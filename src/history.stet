@@ -1,4 +1,5 @@
-// One episode's reports, and the rules for adding to them. Nothing here touches the database.
+// One episode's reports, and the rules for filing and reviewing them. Nothing here touches the
+// database.
 import error
 import json { Json }
 import sql { Row }
@@ -8,6 +9,10 @@ import ./loudness { Levels, Limits }
 pub type Standing = current | set_aside | superseded
 pub Standing is Json
 pub Standing is Row
+
+pub type Verdict = pending | accepted | returned
+pub Verdict is Json
+pub Verdict is Row
 
 pub type DurationMs = Int where it >= 1
 
@@ -19,12 +24,20 @@ pub data Filing is Row {
   filed_by: Text,
 }
 
+pub data Review is Row {
+  verdict: Verdict = :pending,
+  note: Text? = none,
+  reviewed_by: Text? = none,
+  reviewed_at: Moment? = none,
+}
+
 pub data Report is Row {
   filing: Filing,
   passes: Bool,
   supersedes: Int?,
   is_flagged: Bool,
   standing: Standing,
+  review: Review = Review {},
 }
 
 // The keys are the reports' ids.
@@ -45,8 +58,8 @@ spec fn may_supersede(new: Filing, earlier: Report) -> Bool {
     and earlier.filing.duration_ms == new.duration_ms
 }
 
-fn Report.is_current_for(self, spec_version: Str) -> Bool {
-  @standing == :current and @filing.spec_version == spec_version
+spec fn is_current_for(spec_version: Str, report: Report) -> Bool {
+  report.standing == :current and report.filing.spec_version == spec_version
 }
 
 // No two reports are current for one spec version, and a new report never has two to supersede.
@@ -64,8 +77,29 @@ pub fn History.is_valid(self) -> Bool {
 
 // Returns the id of the report that `filing` would supersede.
 fn History.predecessor_of(self, filing: Filing) -> Int? {
+  claim if result is some(id) { @reports.has(id) and may_supersede(filing, @reports[id]) }
+  claim every _, report in @reports {
+    if result is none { not may_supersede(filing, report) }
+  }
+
   for id, report in @reports {
     if report.standing != :superseded and report.filing.measures_same_as(filing) { return id }
+  }
+
+  none
+}
+
+fn History.current_for(self, spec_version: Str) -> Int? {
+  claim if result is some(id) {
+    @reports.has(id) and is_current_for(spec_version, @reports[id])
+  }
+
+  claim every _, report in @reports {
+    if result is none { not is_current_for(spec_version, report) }
+  }
+
+  for id, report in @reports {
+    if report.standing == :current and report.filing.spec_version == spec_version { return id }
   }
 
   none
@@ -75,6 +109,7 @@ fn History.predecessor_of(self, filing: Filing) -> Int? {
 pub fn History.file(edit self, id: Int, filing: Filing, limits: Limits) {
   require not @reports.has(id)
   claim fails == ((old @reports).size >= max_reports)
+  claim if succeeds and (old self).is_valid() { @is_valid() }
 
   // It's kept as it was filed, and passes exactly when it's within the limits.
   claim if succeeds {
@@ -89,6 +124,7 @@ pub fn History.file(edit self, id: Int, filing: Filing, limits: Limits) {
       if may_supersede(filing, earlier) {
         @reports[earlier_id] == Report { ..earlier, standing: :superseded }
           and @reports[id].supersedes == earlier_id
+          and @reports[id].standing == earlier.standing
       } else {
         @reports[earlier_id] == earlier and @reports[id].supersedes != earlier_id
       }
@@ -100,7 +136,26 @@ pub fn History.file(edit self, id: Int, filing: Filing, limits: Limits) {
     @reports[id].supersedes is none and @reports[id].is_flagged == ((old @reports).size > 0)
   }
 
-  // A report is never set aside without a flag.
+  // It's current unless its spec version has a current report already.
+  claim if succeeds and @reports[id].supersedes is none {
+    (@reports[id].standing == :set_aside)
+      == (old @reports).any((_, earlier) => is_current_for(filing.spec_version, earlier))
+  }
+
+  // No filing hides a flag from the reviewer.
+  claim every earlier_id, earlier in old @reports {
+    if succeeds
+        and earlier.is_flagged
+        and earlier.review.verdict == :pending
+        and @reports[id].supersedes == earlier_id {
+      @reports[id].is_flagged
+    }
+  }
+
+  // It starts without a verdict, so it can't inherit an acceptance.
+  claim if succeeds { @reports[id].review.verdict == :pending }
+
+  // A new report is never set aside without a flag.
   claim if succeeds and @reports[id].standing != :current { @reports[id].is_flagged }
 
   if @reports.size >= max_reports {
@@ -114,9 +169,10 @@ pub fn History.file(edit self, id: Int, filing: Filing, limits: Limits) {
     standing = earlier.standing
 
     // Filing the same thing twice mustn't take it off the reviewer's list.
-    is_flagged = earlier.standing == :set_aside or earlier.is_flagged
+    is_flagged =
+      earlier.standing == :set_aside or (earlier.is_flagged and earlier.review.verdict == :pending)
     earlier.standing = :superseded
-  } else if @reports.any((_, report) => report.is_current_for(filing.spec_version)) {
+  } else if @current_for(filing.spec_version) is not none {
     standing = :set_aside
   }
 
@@ -127,4 +183,43 @@ pub fn History.file(edit self, id: Int, filing: Filing, limits: Limits) {
     is_flagged,
     standing,
   }
+}
+
+// Records a reviewer's verdict. Accepting a report that was set aside makes it the current one for
+// its spec version, and sets aside the one that was.
+pub fn History.decide(edit self, id: Int, review: Review) {
+  require @reports.has(id) and review.verdict != :pending
+
+  // A verdict is only refused if the report has one already, or has been superseded.
+  claim fails
+    == ((old @reports)[id].standing == :superseded or (old @reports)[id].review.verdict != :pending)
+  claim if succeeds and (old self).is_valid() { @is_valid() }
+  claim if succeeds { @reports[id].review == review }
+  claim if succeeds and review.verdict == :accepted { @reports[id].standing == :current }
+
+  // Returning a report moves nothing, and accepting one leaves other spec versions alone.
+  claim every other_id, other in old @reports {
+    if review.verdict == :returned
+        or other.filing.spec_version != (old @reports)[id].filing.spec_version {
+      @reports[other_id].standing == other.standing
+    }
+  }
+
+  if @reports[id].standing == :superseded {
+    fail error.conflict("A newer report has superseded this one.", code: "superseded")
+  }
+
+  if @reports[id].review.verdict != :pending {
+    fail error.conflict("This report has been reviewed already.", code: "already_reviewed")
+  }
+
+  if review.verdict == :accepted {
+    if @current_for(@reports[id].filing.spec_version) is some(current_id) {
+      @reports[current_id].standing = :set_aside
+    }
+
+    @reports[id].standing = :current
+  }
+
+  @reports[id].review = review
 }

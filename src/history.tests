@@ -54,3 +54,27 @@ test "an episode takes 1,000 reports and no more" {
   var history = filed(List.filled(1_000, ("v1", DurationMs(1000))))
   expect history.add("v1", 1000) fails error.Error { status: 409, .. }
 }
+
+fn History.give(edit self, id: Int, verdict: Verdict) { @decide(id, Review { verdict }) }
+
+test "accepting a recut makes it current, and supersedes nothing" {
+  var history = filed([("v1", 1000), ("v2", 1000), ("v1", 2000)])
+  history.give(3, :accepted)
+  expect history.summary() == "set_aside current! current!"
+
+  // The flag has been dealt with, but going back to the first cut is news to the reviewer.
+  history.add("v1", 2000)
+  history.add("v1", 1000)
+  expect history.summary() == "superseded current! superseded! current set_aside!"
+}
+
+test "a returned report keeps its standing until it's superseded" {
+  var history = filed([("v1", 1000), ("v1", 2000)])
+  for id in [1, 2] { history.give(id, :returned) }
+
+  expect history.summary() == "current set_aside!"
+  history.add("v1", 1000)
+  history.add("v1", 2000)
+  expect history.summary() == "superseded superseded! current set_aside!"
+  expect history.reports[3].review.verdict == :pending
+}

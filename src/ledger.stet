@@ -44,6 +44,13 @@ fn keep_rules(edit episode: History, change: pure fn(edit History) fails error.E
     }
   }
 
+  // A verdict is final.
+  claim every id, earlier in old episode.reports {
+    if succeeds and earlier.review.verdict != :pending {
+      episode.reports[id].review == earlier.review
+    }
+  }
+
   // A report is only superseded by a new one that has its spec version and its duration.
   claim every id, earlier in old episode.reports {
     if succeeds

@@ -15,6 +15,7 @@ import ./access { Role }
 import ./database { accounts }
 import ./people
 import ./reports
+import ./reviews
 import ./seasons
 import ./sessions
 import ./specs
@@ -25,6 +26,7 @@ fn add_routes(edit router: http.Router<Text>) {
   specs.add_routes(edit router)
   seasons.add_routes(edit router)
   reports.add_routes(edit router)
+  reviews.add_routes(edit router)
   router.health("/healthz", () => true)
 }
 

@@ -9,7 +9,7 @@ import server/owned
 import server/row_ids { Id }
 import server/verbs { Verbs }
 import ./access { Mixer, Reports, Viewer }
-import ./history { DurationMs, Filing, Standing }
+import ./history { DurationMs, Filing, Standing, Verdict }
 import ./ledger
 import ./loudness { Level, Levels, Limits, Spread }
 import ./specs { Version }
@@ -35,6 +35,10 @@ pub data ReportView is Row {
   is_flagged: Bool,
   filed_by: Text,
   filed_at: Moment,
+  verdict: Verdict,
+  note: Text?,
+  reviewed_by: Text?,
+  reviewed_at: Moment?,
 }
 
 pub ReportView is Json { writes_null = true }
@@ -43,9 +47,11 @@ pub ReportView is Json { writes_null = true }
 pub fn visible_to(viewer: Viewer) -> sql.Rows<ReportView> {
   """
     select report.id, episode_id, spec_version, duration_ms, integrated_tenths, range_tenths,
-      true_peak_tenths, passes, standing, supersedes, is_flagged, filer.name as filed_by, filed_at
+      true_peak_tenths, passes, standing, supersedes, is_flagged, filer.name as filed_by, filed_at,
+      verdict, note, reviewer.name as reviewed_by, reviewed_at
     from {viewer.reports()}
     join {members_sql.member_names()} filer on filer.id = report.filed_by
+    left join {members_sql.member_names()} reviewer on reviewer.id = report.reviewed_by
     """
 }
 

@@ -1,0 +1,49 @@
+// Reviewers see what's flagged, and accept or return reports.
+import json { Json }
+import server/db { Page, Tx }
+import server/http
+import server/owned
+import server/row
+import server/verbs { Verbs }
+import ./access { Reviewer }
+import ./history { Review, Verdict }
+import ./ledger
+import ./reports { ReportView }
+
+pub fn add_routes(edit router: http.Router<Text>) {
+  router.query("GET /flagged-reports", list_flagged)
+  router.change("POST /reports/:id/accept", accept_report)
+  router.change("POST /reports/:id/return", return_report)
+}
+
+// The flagged reports that are waiting for a verdict, oldest first.
+fn list_flagged(reviewer: Reviewer, edit tx: Tx, paging: owned.Wanted<100>) -> Page<ReportView> {
+  waiting = reports.visible_to(reviewer.viewer())
+    .where("is_flagged and verdict = 'pending' and standing <> 'superseded'")
+  tx.page<ReportView>(waiting, "id", paging.page())
+}
+
+type Note = Text where not it.is_blank() and it.char_count() <= 2_000
+data Remarks is Json { note: Note? }
+
+fn accept_report(reviewer: Reviewer, edit tx: Tx, id: Int, remarks: Remarks) -> ReportView {
+  decide(reviewer, edit tx, id, :accepted, remarks)
+}
+
+fn return_report(reviewer: Reviewer, edit tx: Tx, id: Int, remarks: Remarks) -> ReportView {
+  decide(reviewer, edit tx, id, :returned, remarks)
+}
+
+fn decide(
+  reviewer: Reviewer,
+  edit tx: Tx,
+  id: Int,
+  verdict: Verdict,
+  remarks: Remarks,
+) -> ReportView {
+  now = row.required(tx.one<Moment>("select now()"))
+  review = Review { verdict, note: remarks.note, reviewed_by: reviewer.id(), reviewed_at: now }
+  key = reviewer.key_of_episode_with(edit tx, id)
+  ledger.update(edit tx, key, episode => episode.decide(id, review))
+  reports.show_report(reviewer.viewer(), edit tx, id)
+}

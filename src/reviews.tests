@@ -1,0 +1,64 @@
+import server/scenarios
+import ./scenes { with_portal }
+
+with scenarios
+
+test "a returned report is corrected, and the correction is accepted" {
+  with_portal(portal => {
+    first =
+      portal.ann.post(portal.reports_path(), scenes.report_json("v1", 1000, -200)).int_at("id")
+    expect portal.rae.post("/reports/{first}/return", `{"note":"3 LU too loud"}`).status() == 200
+    seen = portal.ann.get("/reports/{first}")
+    expect seen.text_at("note") == "3 LU too loud" and seen.text_at("reviewed_by") == "rae"
+    expect seen.text_at("reviewed_at").starts_with("2027-03-01T09:")
+
+    second = portal.file("v1", 1000).int_at("id")
+    expect portal.rae.post("/reports/{second}/accept", `{}`).status() == 200
+    expect portal.column("verdict") == "returned accepted"
+    expect portal.column("standing") == "superseded current"
+  })
+}
+
+test "a flagged report waits for a reviewer, who can make it the current one" {
+  with_portal(portal => {
+    ids = [1000, 2000, 2000].map(duration_ms => portal.file("v1", duration_ms).int_at("id"))
+    flagged = portal.rae.get("/flagged-reports")
+    expect flagged.int_at("items.size") == 1 and flagged.int_at("items.0.id") == ids[2]
+
+    expect portal.rae.post("/reports/{ids[2]}/accept", `{}`).text_at("standing") == "current"
+    expect portal.rae.get("/flagged-reports").int_at("items.size") == 0
+    expect portal.column("standing") == "set_aside superseded current"
+
+    // This moves it the other way, to a row that's saved before the one that was current.
+    expect portal.rae.post("/reports/{ids[0]}/accept", `{}`).status() == 200
+    expect portal.column("standing") == "current superseded set_aside"
+  })
+}
+
+test "a verdict is final, and a superseded report gets none" {
+  with_portal(portal => {
+    (stale, latest) = (portal.file("v1", 1000).int_at("id"), portal.file("v1", 1000).int_at("id"))
+    expect portal.admin.post("/reports/{latest}/return", `{}`).status() == 200
+    for action in ["accept", "return"] {
+      expect portal.rae.post("/reports/{stale}/{action}", `{}`).text_at("code") == "superseded"
+      expect portal.rae.post("/reports/{latest}/{action}", `{}`).text_at("code")
+        == "already_reviewed"
+      expect portal.rae.post("/reports/99/{action}", `{}`).status() == 404
+    }
+
+    expect portal.column("verdict") == "pending returned"
+  })
+}
+
+test "a mixer can't review, and a reviewer's waiver doesn't make a report pass" {
+  with_portal(portal => {
+    id = portal.ann.post(portal.reports_path(), scenes.report_json("v1", 1000, -200)).int_at("id")
+    expect portal.ann.get("/flagged-reports").status() == 403
+    for action in ["accept", "return"] {
+      expect portal.ann.post("/reports/{id}/{action}", `{}`).status() == 403
+    }
+
+    expect portal.rae.post("/reports/{id}/accept", `{"note":"A concert"}`).json_at("passes")
+      == "false"
+  })
+}
