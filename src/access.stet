@@ -113,6 +113,8 @@ Mixers is tables.OfTenant {
 
 Mixers is tables.Admits { member_column = "member_id" }
 
+pub fn Reviewer.post_houses(self) -> sql.Rows<PostHouse> { PostHouses.readable() }
+
 pub fn Administrator.post_houses(self) -> sql.Writable<PostHouses, sql.Everyone> {
   PostHouses.whole().for_staff(@staff)
 }

@@ -2,6 +2,7 @@
 // them. Any number of copies can share the database. NOTES.md has the rules that must always hold.
 
 import cores
+import io
 import settings
 import system
 import server/config
@@ -16,6 +17,7 @@ import ./database { accounts }
 import ./people
 import ./reports
 import ./reviews
+import ./season_sheet
 import ./seasons
 import ./sessions
 import ./specs
@@ -27,6 +29,7 @@ fn add_routes(edit router: http.Router<Text>) {
   seasons.add_routes(edit router)
   reports.add_routes(edit router)
   reviews.add_routes(edit router)
+  season_sheet.add_routes(edit router)
   router.health("/healthz", () => true)
 }
 
@@ -35,11 +38,19 @@ pub fn main() {
   system.private_file_modes()  // so that this machine's other users can't read what it saves
   host = settings.host("HOST") else "127.0.0.1"
   port = settings.port("PORT") else 8080
-  http_config = http.Config { max_body: 65_536, staff_role: Int(Role.reviewer) }
+  spool = season_sheet.Spool { folder: settings.path("DATA") else "data" }
+
+  // The recheck cuts off a download that's under way when its session ends.
+  http_config = http.Config {
+    max_body: 65_536,
+    staff_role: Int(Role.reviewer),
+    recheck_interval: 1s,
+  }
 
   // Check the settings first, since a migration can't be undone.
   http_config.validate(host)
   session.bearer_only()
+  io.make_folders(spool.folder)
 
   // Transactions behave as if they ran one at a time, across all copies of the server. So what a
   // handler has checked is still true when it commits.
@@ -50,7 +61,7 @@ pub fn main() {
   }
 
   cores.each(config.core_count(port), _ => {
-    with Db = opened, Sessions = session_sql.in_db() {
+    with Db = opened, Sessions = session_sql.in_db(), settings.Given = settings.give(spool) {
       http.serve(
         host,
         port,
