@@ -1,0 +1,180 @@
+// The rules that span the whole server: what holds when people act at once, when things fail, and
+// on every route.
+import tasks
+import server/access_test { Customer }
+import server/scenarios { wait }
+import ./scenes { add_person, report_json, sign_in, with_portal, with_server }
+
+with scenarios
+
+test "suites that file the same cut at once leave one chain, with one current report" {
+  with_portal(portal => {
+    suites = [portal.ann, sign_in("ann"), sign_in("ann")]
+    simulate(only: [], () => {
+      statuses = tasks.map_index(
+        3,
+        i => suites[i].post(portal.reports_path(), report_json("v1", 1000)).status(),
+      )
+      expect statuses == [201, 201, 201]
+    })
+
+    ids = portal.column("id").words().list()
+    expect portal.column("standing") == "superseded superseded current"
+    expect portal.column("supersedes") == "null {ids[0]} {ids[1]}"
+  })
+}
+
+test "of two cuts that are filed at once, one is current and the other is flagged" {
+  with_portal(portal => {
+    _ = simulate(only: [], () => tasks.map_index(2, i => portal.file("v1", 1000 + i)))
+    expect portal.column("standing") == "current set_aside"
+    expect portal.column("is_flagged") == "false true"
+  })
+}
+
+test "two reviewers and a mixer at once give a report one verdict at most" {
+  with_portal(portal => {
+    path = "/reports/{portal.file("v1", 1000).int_at("id")}"
+    statuses = simulate(only: [], () => tasks.map_index(3, i => match i {
+      0 => portal.rae.post("{path}/accept", `{}`).status()
+      1 => portal.admin.post("{path}/return", `{}`).status()
+      else => portal.file("v1", 1000).status()
+    }))
+
+    expect portal.column("standing") == "superseded current"
+    expect statuses == match portal.column("verdict") {
+      "accepted pending" => [200, 409, 201]
+      "returned pending" => [409, 200, 201]
+      else => [409, 409, 201]
+    }
+  })
+}
+
+test "whatever fails, a report that's sent again under its key is filed once" {
+  set_time_limit(5m)
+  with_portal(portal => {
+    _ = portal.file("v1", 1000)
+    ann = portal.ann.with_header("idempotency-key", "second try")
+    _ = simulate(() => ann.post(portal.reports_path(), report_json("v1", 1000)))
+    expect ann.post(portal.reports_path(), report_json("v1", 1000)).status() == 201
+    expect portal.column("standing") == "superseded current"
+  })
+}
+
+test "an ended session can't read or file, or have an earlier reply repeated" {
+  with_portal(portal => {
+    ann = portal.ann.with_header("idempotency-key", "first")
+    id = ann.post(portal.reports_path(), report_json("v1", 1000)).int_at("id")
+    people = [ann, portal.rae].map(scenes.id_of)
+    for action in ["disable", "enable"] {
+      for person in people {
+        expect portal.admin.post("/people/{person}/{action}", "").status() == 204
+      }
+
+      for suite in [ann, portal.ann] {
+        expect suite.post(portal.reports_path(), report_json("v1", 1000)).status() == 401
+      }
+
+      expect portal.rae.post("/reports/{id}/accept", `{}`).status() == 401
+      for path in [
+        portal.reports_path(),
+        "/reports/{id}",
+        "/flagged-reports",
+        "/seasons/{portal.season_id}/reports.csv",
+      ] {
+        expect ann.get(path).status() == 401 and portal.rae.get(path).status() == 401
+      }
+    }
+
+    expect portal.admin.get(portal.reports_path()).int_at("items.size") == 1
+  })
+}
+
+test "a report that's still being sent when its session ends isn't filed" {
+  with_portal(portal => {
+    ann_id = scenes.id_of(portal.ann)
+    statuses = tasks.map_index(2, i => {
+      if i == 0 {
+        return portal.ann.with_slow_body(10s)
+          .post(portal.reports_path(), report_json("v1", 1000))
+          .status()
+      }
+
+      wait(9500ms)
+      portal.admin.post("/people/{ann_id}/disable", "").status()
+    })
+
+    // The library drops the request with a 503, and it's the retry that gets the 401.
+    expect statuses == [503, 204] and portal.file("v1", 1000).status() == 401
+    expect portal.column("id") == ""
+  })
+}
+
+test "no report is saved after its mixer's removal has been answered" {
+  with_portal(portal => {
+    ann_id = scenes.id_of(portal.ann)
+    seen = simulate(only: [], () => tasks.map_index(2, i => {
+      if i == 0 { return "{portal.file("v1", 1000).status()}" }
+      expect portal.admin.post("/people/{ann_id}/disable", "").status() == 204
+      portal.column("standing")
+    }))
+
+    expect seen == ["201", "current"] or seen == ["401", ""]
+    expect portal.column("standing") == seen[1]
+  })
+}
+
+fn set_up_house(name: Str) -> Customer {
+  admin = sign_in("admin")
+  house_id = scenes.add_house(admin, name)
+  (mixer, leaver) =
+    (add_person(admin, name, house_id), add_person(admin, "{name}-leaver", house_id))
+  reviewer = add_person(admin, "{name}-reviewer", none)
+  for number in [1, 2] {
+    season_id = scenes.add_season(admin, "{name} {number}")
+    id = scenes.add_episode(admin, season_id, number, house_id, name).int_at("id")
+    for person in [mixer, leaver] {
+      _ = person.post("/episodes/{id}/reports", report_json("v1", 1000))
+    }
+  }
+
+  _ = mixer.get("/seasons?after={mixer.get("/seasons?limit=1").text_at("next")}")
+
+  // They leave here, and not as one of `leavers`, since the test's own calls to the administrator's
+  // routes would end their session before it had been tried.
+  expect admin.post("/people/{scenes.id_of(leaver)}/disable", "").status() == 204
+
+  Customer {
+    people: [mixer],
+    staff: [admin, reviewer],
+    staff_only: [
+      "/houses",
+      "/people/*",
+      "POST /specs",
+      "POST /seasons",
+      "POST /seasons/:id/episodes",
+      "/flagged-reports",
+      "/reports/:id/accept",
+      "/reports/:id/return",
+      "/seasons/:id/reports.csv",
+    ],
+    refused: [(leaver, "/* except /sign-in /accept-invitation /healthz")],
+  }
+}
+
+fn with_spec(scene: fn()) {
+  with_server(() => {
+    _ = scenes.publish_spec(sign_in("admin"), "v1")
+    scene()
+  })
+}
+
+// This finds each route by itself, including any that are added later.
+test "each route keeps post houses apart" {
+  set_time_limit(5m)
+  access_test.run(with_spec, set_up_house, [
+    :shared("GET /specs"),
+    :shared_input("POST /accept-invitation", "code"),  // It works for whoever was handed it.
+    :untested("POST /change-password"),  // It ends the caller's sessions. sessions.tests covers it.
+  ])
+}
