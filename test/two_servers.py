@@ -1,0 +1,135 @@
+#!/usr/bin/env python3
+# Runs two copies of the built server on one database, and fills an episode to its limit from four
+# suites at once. It's given the program's path in PROGRAM, a free port in PORT, and an empty
+# database in DATABASE_URL.
+import csv
+import http.client
+import io
+import json
+import os
+import socket
+import subprocess
+import time
+from concurrent.futures import ThreadPoolExecutor
+
+PORTS = [int(os.environ["PORT"]), int(os.environ["PORT"]) + 1]
+PASSWORD = "a password for this test"
+MAX_REPORTS = 1000
+CUTS = 990  # Nearly every report has a duration of its own, which is the slowest history to check.
+servers = []
+
+
+def start(port):
+    settings = {"PORT": str(port), "DATA": f"data-{port}", "ADMIN_NAME": "admin", "ADMIN_PASSWORD": PASSWORD}
+    server = subprocess.Popen([os.environ["PROGRAM"]], env={**os.environ, **settings})
+    servers.append(server)
+    while server.poll() is None:
+        try:
+            socket.create_connection(("127.0.0.1", port)).close()
+            return
+        except ConnectionRefusedError:
+            time.sleep(0.05)
+    raise AssertionError("the server didn't start")
+
+
+def stop_all():
+    for server in servers:
+        server.kill()
+        server.wait()
+
+
+class Client:
+    def __init__(self, port, name=None):
+        self.port, self.headers = port, {"Content-Type": "application/json"}
+        if name:
+            token = self.post("/sign-in", {"name": name, "password": PASSWORD}, 200)["token"]
+            self.headers["Authorization"] = f"Bearer {token}"
+
+    def call(self, method, path, body, status):
+        connection = http.client.HTTPConnection("127.0.0.1", self.port, timeout=60)
+        connection.request(method, path, None if body is None else json.dumps(body), self.headers)
+        response = connection.getresponse()
+        text = response.read().decode("utf-8-sig")
+        connection.close()
+        assert response.status == status, (method, path, response.status, text)
+        return text
+
+    def get(self, path, status=200):
+        return self.call("GET", path, None, status)
+
+    def post(self, path, body, status=201):
+        return json.loads(self.call("POST", path, body, status) or "null")
+
+
+def add_person(admin, person):
+    invitation = admin.post("/people", person)
+    Client(admin.port).post("/accept-invitation", {"code": invitation["code"], "password": PASSWORD}, 200)
+    return invitation["id"]
+
+
+def report(number):
+    return {
+        "spec_version": "v1",
+        "duration_ms": 2**63 - 1 - number % CUTS,
+        "integrated_tenths": -240 + number % 21,
+        "range_tenths": 10_000,
+        "true_peak_tenths": -12 + number % 4,
+    }
+
+
+def check_sheet(text, note):
+    rows = list(csv.DictReader(io.StringIO(text, newline="")))
+    by_id = {row["report_id"]: row for row in rows}
+    standings = [row["standing"] for row in rows]
+    assert len(by_id) == MAX_REPORTS
+    assert standings.count("current") == 1 and standings.count("superseded") == MAX_REPORTS - CUTS
+    assert rows[-1]["note"] == note
+    for row in rows:
+        is_within = -23.5 <= float(row["integrated_lufs"]) <= -22.5 and float(row["true_peak_dbtp"]) <= -1.0
+        assert (row["passes"] == "yes") == is_within, row
+        assert row["standing"] != "set_aside" or row["flagged"] == "yes", row
+        if row["supersedes"]:
+            earlier = by_id[row["supersedes"]]
+            assert earlier["standing"] == "superseded" and earlier["duration_ms"] == row["duration_ms"], row
+
+
+try:
+    for port in PORTS:
+        start(port)
+
+    admin = Client(PORTS[0], "admin")
+    admin.post("/specs", {"version": "v1", "target_tenths": -230, "tolerance_tenths": 5, "ceiling_tenths": -10})
+    house = admin.post("/houses", {"name": "🎧" * 200})["id"]
+    season = admin.post("/seasons", {"series": "🎬" * 200, "number": 1})["id"]
+    episode = admin.post(f"/seasons/{season}/episodes", {"number": 1, "title": "🌊" * 200, "house_id": house})["id"]
+    ann = add_person(admin, {"name": "ann", "role": "mixer", "house_id": house})
+    add_person(admin, {"name": "rae", "role": "reviewer"})
+    suites, rae = [Client(port, "ann") for port in PORTS * 2], Client(PORTS[1], "rae")
+    history = f"/episodes/{episode}/reports"
+
+    def file_share(suite):
+        return [suites[suite].post(history, report(n))["id"] for n in range(suite, MAX_REPORTS, len(suites))]
+
+    with ThreadPoolExecutor(len(suites)) as pool:
+        last_id = max(max(ids) for ids in pool.map(file_share, range(len(suites))))
+
+    # A full episode takes no more reports, but can still be reviewed.
+    assert suites[0].post(history, report(0), 409)["code"] == "too_many_reports"
+    note = "🔊" * 2000
+    rae.post(f"/reports/{last_id}/return", {"note": note}, 200)
+
+    # Ending the sessions on one server ends them on the other, and a kill loses nothing.
+    admin.post(f"/people/{ann}/disable", None, 204)
+    for suite in suites:
+        suite.get(history, 401)
+
+    stop_all()
+    for port in PORTS:
+        start(port)
+
+    for suite in suites:
+        suite.post(history, report(0), 401)
+
+    check_sheet(rae.get(f"/seasons/{season}/reports.csv"), note)
+finally:
+    stop_all()
