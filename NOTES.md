@@ -24,3 +24,22 @@
 5. A session that has ended never again reads or files a report.
 6. What I filed, and what a reviewer decided about it, is never lost or rewritten.
 7. Another post house never sees our episodes or reports, or files for them.
+
+## Other rules
+- Each episode belongs to one post house, and any of that house's mixers may supersede its reports.
+- A spec version never changes. Its name has to match exactly, including case.
+- A report that fails its spec is still filed, and supersedes like any other.
+- A report under another spec version is flagged, and is current for that version if it's the first.
+- A new report takes the standing of the one that it supersedes, and starts without a verdict, even
+  if that one had been accepted.
+- A returned report keeps its standing until it's superseded, or another duration's is accepted.
+- A verdict is final, and a superseded report can't get one. To undo one, the mixer files again.
+- A level that's written with a decimal point, even -23.0, is refused.
+- A session lasts 30 days. A person has up to 20, and one more ends the least recently used.
+- A read that has begun when its session ends may finish. A download is cut off within seconds.
+- An invitation's code works once, within seven days. Whoever holds it can take the account, and so
+  an administrator can sign in as anyone by inviting them again. A disabled person can't be invited.
+- Administrators come only from `ADMIN_NAME` and `ADMIN_PASSWORD`, and can't disable one another.
+- Nothing is renamed, moved or deleted. A mixer who moves to another post house gets a new account.
+- An episode takes 1,000 reports. A title or a post house's name takes 200 characters, a spec
+  version 64, and a note 2,000. A level is at most 10,000 tenths either way.

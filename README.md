@@ -1,3 +1,85 @@
 # Loudness Delivery Portal
 
-An HTTP service on Postgres, where post houses file loudness reports and a broadcaster reviews them.
+An HTTP service on Postgres. Mixers at post houses file loudness reports for their episodes.
+The broadcaster's reviewers accept or return them, and download a season's reports as a spreadsheet.
+An administrator sets up the people, specs and episodes, and ends a leaver's sessions.
+
+## Running it
+Postgres 14 or later has to be installed. `stet build` writes tmp/main, and this runs it at
+http://127.0.0.1:8080, on a development database:
+
+    ADMIN_NAME=admin ADMIN_PASSWORD='a long admin password' kit/bin/with-database tmp/main
+
+To deploy it, build it with `stet release`, and set `DATABASE_URL`, `HOST`, `PORT` and `HOSTS` (the
+names that it answers to). `DATA` is a folder for spreadsheets that are being downloaded. Put TLS in
+front of it. Any number of copies can share one database.
+
+While it runs, this sets up an episode, files a report, accepts it and downloads the season:
+
+    post() { curl -s "127.0.0.1:8080$2" -H "Authorization: Bearer $1" --json "$3"; echo; }
+    field() { python3 -c "import json, sys; print(json.load(sys.stdin)['$1'])"; }
+
+    admin=$(post '' /sign-in '{"name": "admin", "password": "a long admin password"}' | field token)
+    post $admin /specs '{"version": "R128-2023", "target_tenths": -230, "tolerance_tenths": 5, "ceiling_tenths": -10}'
+    post $admin /houses '{"name": "Soho Sound"}'
+    post $admin /seasons '{"series": "Harbor", "number": 1}'
+    post $admin /seasons/1/episodes '{"number": 1, "title": "Low Tide", "house_id": 1}'
+    code=$(post $admin /people '{"name": "ann", "role": "mixer", "house_id": 1}' | field code)
+
+    post '' /accept-invitation '{"code": "'$code'", "password": "faders all the way up"}'
+    ann=$(post '' /sign-in '{"name": "ann", "password": "faders all the way up"}' | field token)
+    post $ann /episodes/1/reports '{"spec_version": "R128-2023", "duration_ms": 2640000,
+      "integrated_tenths": -232, "range_tenths": 84, "true_peak_tenths": -18}'
+
+    post $admin /reports/1/accept '{}'
+    curl -s 127.0.0.1:8080/seasons/1/reports.csv -H "Authorization: Bearer $admin"
+
+## Routes
+Bodies are JSON, and levels are whole tenths, so -23.0 LUFS is `-230`. A list has up to 100 `items`.
+Pass its `next` as `?after=` for more. To retry a report safely, send an `Idempotency-Key` header.
+
+| Who | Route | Body, or what it does |
+|-|-|-|
+| Anyone | `POST /accept-invitation` | `code`, `password` |
+| | `POST /sign-in` | `name`, `password`. Replies with the `token` of a new session |
+| | `GET /healthz` | |
+| Signed in | `GET /me`, `POST /sign-out` | Signing out ends only this session |
+| | `POST /change-password` | `old_password`, `new_password`. Ends every session, and replies with a new `token` |
+| | `GET /specs`, `GET /seasons`, `GET /seasons/:id/episodes` | A mixer sees only their post house's seasons and episodes |
+| | `GET /episodes/:id/reports`, `GET /reports/:id` | An episode's history, oldest first, or one report |
+| Mixer | `POST /episodes/:id/reports` | `spec_version`, `duration_ms`, `integrated_tenths`, `range_tenths`, `true_peak_tenths` |
+| Reviewer or administrator | `GET /flagged-reports` | The flagged reports that are waiting for a verdict |
+| | `POST /reports/:id/accept`, `POST /reports/:id/return` | `note`, or just `{}` |
+| | `GET /seasons/:id/reports.csv` | Every report of the season, with levels in LUFS, LU and dBTP |
+| Administrator | `POST /specs` | `version`, `target_tenths`, `tolerance_tenths`, `ceiling_tenths` |
+| | `POST /houses`, `GET /houses` | `name` |
+| | `POST /seasons` | `series`, `number` |
+| | `POST /seasons/:id/episodes` | `number`, `title`, and the `house_id` that delivers it |
+| | `POST /people`, `GET /people` | `name`, `role` (`mixer` or `reviewer`), and a mixer's `house_id`. Replies with a `code` to hand over |
+| | `POST /people/:id/invite-again` | Clears their password, ends their sessions, and replies with a new `code` |
+| | `POST /people/:id/disable`, `POST /people/:id/enable` | Ends a leaver's sessions and shuts them out, or lets them sign in again |
+
+A report's `standing` is `current`, `superseded`, or `set_aside` if another duration's report is
+current for its spec version. Its `verdict` is `pending`, `accepted` or `returned`.
+
+## What's proved, and what's tested
+These are proved of the code that changes an episode's history, if that history kept the rules
+before:
+- A new report passes exactly when its loudness is within the target plus or minus the tolerance,
+  and its true peak is at or below the ceiling. Looking up its spec version's limits is only tested.
+- A new report supersedes the earlier one that has its spec version and duration and isn't
+  superseded yet, if there is one. Nothing else ever supersedes a report.
+- Any other resubmission is kept and flagged, and filing again doesn't lose a flag that's waiting
+  for a reviewer.
+- An episode never has two current reports for one spec version.
+- No report is removed, and its measurements, its result and a verdict on it never change.
+
+Postgres also refuses a second current report, a link to a superseded report of another spec version
+or duration, the deletion of a report, and an edit to a spec.
+
+These are only tested:
+- An ended session can't read or file, even on another copy of the server, after a restart, or once
+  the account is enabled again.
+- Each role reaches only its own routes, and each post house only its own episodes.
+- Histories are loaded and saved whole when people file and review at once, or the server crashes.
+- Replies, the list of flagged reports and the spreadsheet show what's stored.
