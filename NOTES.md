@@ -36,10 +36,12 @@
 - A verdict is final, and a superseded report can't get one. To undo one, the mixer files again.
 - A level that's written with a decimal point, even -23.0, is refused.
 - A session lasts 30 days. A person has up to 20, and one more ends the least recently used.
-- A read that has begun when its session ends may finish. A download is cut off within seconds.
+- A read or a download that has begun when its session ends may finish.
 - An invitation's code works once, within seven days. Whoever holds it can take the account, and so
   an administrator can sign in as anyone by inviting them again. A disabled person can't be invited.
 - Administrators come only from `ADMIN_NAME` and `ADMIN_PASSWORD`, and can't disable one another.
 - Nothing is renamed, moved or deleted. A mixer who moves to another post house gets a new account.
 - An episode takes 1,000 reports. A title or a post house's name takes 200 characters, a spec
   version 64, and a note 2,000. A level is at most 10,000 tenths either way.
+- A season's spreadsheet is built in memory. Past about 100 MB, or some 600,000 reports with no
+  notes, the download fails with 507.

@@ -11,8 +11,7 @@ http://127.0.0.1:8080, on a development database:
     ADMIN_NAME=admin ADMIN_PASSWORD='a long admin password' kit/bin/with-database tmp/main
 
 To deploy it, build it with `stet release`, and set `DATABASE_URL`, `HOST`, `PORT` and `HOSTS` (the
-names that it answers to). `DATA` is a folder for spreadsheets that are being downloaded. Put TLS in
-front of it. Any number of copies can share one database.
+names that it answers to). Put TLS in front of it. Any number of copies can share one database.
 
 While it runs, this sets up an episode, files a report, accepts it and downloads the season:
 

@@ -2,7 +2,6 @@
 // them. Any number of copies can share the database. NOTES.md has the rules that must always hold.
 
 import cores
-import io
 import settings
 import system
 import server/config
@@ -38,19 +37,11 @@ pub fn main() {
   system.private_file_modes()  // so that this machine's other users can't read what it saves
   host = settings.host("HOST") else "127.0.0.1"
   port = settings.port("PORT") else 8080
-  spool = season_sheet.Spool { folder: settings.path("DATA") else "data" }
-
-  // The recheck cuts off a download that's under way when its session ends.
-  http_config = http.Config {
-    max_body: 65_536,
-    staff_role: Int(Role.reviewer),
-    recheck_interval: 1s,
-  }
+  http_config = http.Config { max_body: 65_536, staff_role: Int(Role.reviewer) }
 
   // Check the settings first, since a migration can't be undone.
   http_config.validate(host)
   session.bearer_only()
-  io.make_folders(spool.folder)
 
   // Transactions behave as if they ran one at a time, across all copies of the server. So what a
   // handler has checked is still true when it commits.
@@ -61,7 +52,7 @@ pub fn main() {
   }
 
   cores.each(config.core_count(port), _ => {
-    with Db = opened, Sessions = session_sql.in_db(), settings.Given = settings.give(spool) {
+    with Db = opened, Sessions = session_sql.in_db() {
       http.serve(
         host,
         port,

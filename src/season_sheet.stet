@@ -1,24 +1,17 @@
-// A season's reports as a spreadsheet. It's written to a temporary file first, so a season of any
-// size fits, and a slow download holds no connection to the database.
+// A season's reports as a spreadsheet.
 import csv
 import error
-import settings
 import sql { Row }
 import server/db
-import server/exports
 import server/http
-import server/members_sql
 import server/sheets
 import server/verbs { Verbs }
-import ./access { Reviewer, Season, Viewer }
+import ./access { Reviewer, Season }
 import ./reports { ReportView }
 
 pub fn add_routes(edit router: http.Router<Text>) {
-  router.with(exports.long, group => group.stream("GET /seasons/:id/reports.csv", download))
+  router.read("GET /seasons/:id/reports.csv", download)
 }
-
-// Where a sheet is kept while it's downloaded.
-pub data Spool { folder: Path }
 
 data Line is Row { episode_number: Int, title: Text, post_house: Text, report: ReportView }
 
@@ -89,23 +82,17 @@ fn Line.cell(self, column: Column) -> Text {
   }
 }
 
-fn download(reviewer: Reviewer, edit out: http.Stream, id: Int) {
+fn download(reviewer: Reviewer, id: Int) -> http.Response {
   _ = error.found(db.find<Season>(reviewer.viewer().seasons(), id))
-  exports.send_with(
-    settings.Given<Spool>.get().folder,
-    reviewer.id(),
-    exports.File { name: "season-{id}-loudness.csv", content_type: sheets.content_type },
-    spool => {
-      var sheet = csv.Writer.for_people(',', Column.all.map(column => column.format))
-      for column in Column.all { sheet.write_cell(column.name) }
-      sheets.add(edit spool, edit sheet)
+  var sheet = csv.Writer.for_people(',', Column.all.map(column => column.format))
+  for column in Column.all { sheet.write_cell(column.name) }
 
-      db.each_batch(lines_of(reviewer, id), (batch: List<Line>) => {
-        for line in batch { sheet.write_row(Column.all.map(column => line.cell(column))) }
-        sheets.add(edit spool, edit sheet)
-      })
-    },
-    () => members_sql.get(reviewer.id()) is some(member) and not member.disabled,
-    edit out,
-  )
+  sheet.end_row()
+
+  // The batches come from one snapshot, and only the sheet's text is kept in memory.
+  db.each_batch(lines_of(reviewer, id), (batch: List<Line>) => {
+    for line in batch { sheet.write_row(Column.all.map(column => line.cell(column))) }
+  })
+
+  sheets.download("season-{id}-loudness.csv", sheet)
 }

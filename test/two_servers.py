@@ -20,7 +20,7 @@ servers = []
 
 
 def start(port):
-    settings = {"PORT": str(port), "DATA": f"data-{port}", "ADMIN_NAME": "admin", "ADMIN_PASSWORD": PASSWORD}
+    settings = {"PORT": str(port), "ADMIN_NAME": "admin", "ADMIN_PASSWORD": PASSWORD}
     server = subprocess.Popen([os.environ["PROGRAM"]], env={**os.environ, **settings})
     servers.append(server)
     while server.poll() is None:
