@@ -58,6 +58,11 @@ spec fn may_supersede(new: Filing, earlier: Report) -> Bool {
     and earlier.filing.duration_ms == new.duration_ms
 }
 
+// Whether the report is current, and has no flag that's waiting for a reviewer.
+spec fn is_plain_to_correct(earlier: Report) -> Bool {
+  earlier.standing == :current and (not earlier.is_flagged or earlier.review.verdict != :pending)
+}
+
 spec fn is_current_for(spec_version: Str, report: Report) -> Bool {
   report.standing == :current and report.filing.spec_version == spec_version
 }
@@ -134,6 +139,14 @@ pub fn History.file(edit self, id: Int, filing: Filing, limits: Limits) {
   // Any other resubmission is flagged. An episode's first report isn't.
   claim if succeeds and not (old @reports).any((_, earlier) => may_supersede(filing, earlier)) {
     @reports[id].supersedes is none and @reports[id].is_flagged == ((old @reports).size > 0)
+  }
+
+  // One that supersedes is flagged only if the earlier report was set aside or had a flag waiting.
+  // So a plain correction never is.
+  claim every _, earlier in old @reports {
+    if succeeds and (old self).is_valid() and may_supersede(filing, earlier) {
+      @reports[id].is_flagged == not is_plain_to_correct(earlier)
+    }
   }
 
   // It's current unless its spec version has a current report already.

@@ -78,3 +78,10 @@ test "a returned report keeps its standing until it's superseded" {
   expect history.summary() == "superseded superseded! current set_aside!"
   expect history.reports[3].review.verdict == :pending
 }
+
+test "a correction isn't flagged once the earlier flag has had either verdict" {
+  var history = filed([("v1", 1000), ("v2", 1000)])
+  history.give(2, each(Verdict.accepted, Verdict.returned))
+  history.add("v2", 1000)
+  expect history.summary() == "current superseded! current"
+}
