@@ -5,6 +5,8 @@ import sql { Row }
 import server/db { Tx }
 import server/db_group
 import ./history { History }
+import ./loudness
+import ./specs { Published }
 
 // An episode and its reports, which are locked together.
 data Delivery { episode: Episode = Episode { number: 0 }, history: History = History {} }
@@ -17,7 +19,11 @@ fn Delivery.tables(edit self, edit tables: db_group.Tables) {
 
 fn Delivery.is_valid(self) -> Bool { @history.is_valid() }
 
-fn keep_rules(edit episode: History, change: pure fn(edit History) fails error.Error) {
+fn keep_rules(
+  edit episode: History,
+  filed_under: Published?,
+  change: pure fn(edit History, Published?) fails error.Error,
+) {
   claim if succeeds and (old episode).is_valid() { episode.is_valid() }
 
   // There's at most one current report for each spec version.
@@ -65,13 +71,28 @@ fn keep_rules(edit episode: History, change: pure fn(edit History) fails error.E
     }
   }
 
-  change(edit episode)
+  // A new report passes exactly when it's within the limits of the spec version that it names.
+  claim every id, new in episode.reports {
+    if succeeds and not (old episode).reports.has(id) {
+      filed_under is some(published)
+        and new.filing.spec_version == published.version
+        and new.passes == loudness.is_within(new.filing.levels, published.limits)
+    }
+  }
+
+  change(edit episode, filed_under)
 }
 
-// Fails with 404 if the key reaches no episode.
-pub fn update(edit tx: Tx, key: db_group.Key, change: pure fn(edit History) fails error.Error) {
+// Fails with 404 if the key reaches no episode. A change that files a report names its spec version
+// in `filed_under`, and has to use the one that it's handed back, which is the one in the claims.
+pub fn update(
+  edit tx: Tx,
+  key: db_group.Key,
+  filed_under: Published?,
+  change: pure fn(edit History, Published?) fails error.Error,
+) {
   _ = db_group.update(edit tx, key, Delivery {}, Delivery.tables, Delivery.is_valid, delivery => {
-    keep_rules(edit delivery.history, change)
+    keep_rules(edit delivery.history, filed_under, change)
   })
 }
 

@@ -11,7 +11,7 @@ import server/verbs { Verbs }
 import ./access { Mixer, Reports, Viewer }
 import ./history { DurationMs, Filing, Standing, Verdict }
 import ./ledger
-import ./loudness { Level, Levels, Limits, Spread }
+import ./loudness { Level, Levels, Spread }
 import ./specs { Version }
 
 // A report that's sent again with the same idempotency-key header is only filed once.
@@ -86,9 +86,9 @@ fn file_report(
   body: http.Later<json.Doc>,
 ) -> Created<ReportView> {
   specs.refuse_decimal_levels(body)
-  limits = error.check_field(
+  published = error.check_field(
     "spec_version",
-    tx.one<Limits>("select * from {access.specs()} spec where version = {new.spec_version}"),
+    specs.find(edit tx, new.spec_version),
     "names no published spec",
   )
 
@@ -98,14 +98,18 @@ fn file_report(
     true_peak_tenths: new.true_peak_tenths,
   }
 
-  filing = Filing {
-    spec_version: new.spec_version,
-    duration_ms: new.duration_ms,
-    levels,
-    filed_by: mixer.id,
-  }
-
   report_id = ledger.next_report_id(edit tx)
-  ledger.update(edit tx, mixer.episode_key(id), episode => episode.file(report_id, filing, limits))
+  ledger.update(edit tx, mixer.episode_key(id), published, (episode, filed_under) => {
+    under = filed_under else panic("the ledger hands back the version that it was given")
+    filing = Filing {
+      spec_version: under.version,
+      duration_ms: new.duration_ms,
+      levels,
+      filed_by: mixer.id,
+    }
+
+    episode.file(report_id, filing, under.limits)
+  })
+
   Created(show_report(mixer.viewer(), edit tx, report_id))
 }

@@ -7,7 +7,7 @@ import server/http { Created, SignedIn }
 import server/owned
 import server/verbs { Verbs }
 import ./access { Administrator, LoudnessSpec }
-import ./loudness { Level, Spread }
+import ./loudness { Level, Limits, Spread }
 
 pub fn add_routes(edit router: http.Router<Text>) {
   router.change("POST /specs", publish)
@@ -42,6 +42,15 @@ fn publish(
 
 fn list_specs(_: SignedIn<Text>, paging: owned.Wanted<100>) -> Page<LoudnessSpec> {
   db.page<LoudnessSpec>(access.specs(), "version", paging.page())
+}
+
+// A version and its limits. Only `find` makes one, so no route can make up limits, or pair them
+// with another version.
+pub check Published { pub readonly version: Text, pub readonly limits: Limits }
+
+pub fn find(edit tx: Tx, version: Str) -> Published? {
+  limits = try tx.one<Limits>("select * from {access.specs()} spec where version = {version}")
+  Published { version, limits }
 }
 
 // A record's reader takes -23.0 for the integer -23. But whoever wrote that meant -23.0 LUFS, which
