@@ -52,18 +52,18 @@ fn Filing.measures_same_as(self, other: Filing) -> Bool {
 }
 
 // The spec's condition for superseding. The claims use it, so it's written apart from the code's.
-spec fn may_supersede(new: Filing, earlier: Report) -> Bool {
+pub spec fn may_supersede(new: Filing, earlier: Report) -> Bool {
   earlier.standing != :superseded
     and earlier.filing.spec_version == new.spec_version
     and earlier.filing.duration_ms == new.duration_ms
 }
 
 // Whether the report is current, and has no flag that's waiting for a reviewer.
-spec fn is_plain_to_correct(earlier: Report) -> Bool {
+pub spec fn is_plain_to_correct(earlier: Report) -> Bool {
   earlier.standing == :current and (not earlier.is_flagged or earlier.review.verdict != :pending)
 }
 
-spec fn is_current_for(spec_version: Str, report: Report) -> Bool {
+pub spec fn is_current_for(spec_version: Str, report: Report) -> Bool {
   report.standing == :current and report.filing.spec_version == spec_version
 }
 

@@ -4,7 +4,7 @@ import error
 import sql { Row }
 import server/db { Tx }
 import server/db_group
-import ./history { History }
+import ./history { History, Report, Review, is_current_for, is_plain_to_correct, may_supersede }
 import ./loudness
 import ./specs { Published }
 
@@ -77,6 +77,76 @@ fn keep_rules(
       filed_under is some(published)
         and new.filing.spec_version == published.version
         and new.passes == loudness.is_within(new.filing.levels, published.limits)
+    }
+  }
+
+  // A change adds one report at most, so the claims below need only compare it with the old ones.
+  claim every id, _ in episode.reports {
+    every other_id, _ in episode.reports {
+      if succeeds
+          and not (old episode).reports.has(id)
+          and not (old episode).reports.has(other_id) {
+        id == other_id
+      }
+    }
+  }
+
+  // A new report supersedes the one that has its spec version and duration, and takes its standing.
+  // It's then flagged unless it's a plain correction. It leaves every other report alone.
+  claim every id, new in episode.reports {
+    every earlier_id, earlier in old episode.reports {
+      if succeeds and (old episode).is_valid() and not (old episode).reports.has(id) {
+        if may_supersede(new.filing, earlier) {
+          episode.reports[earlier_id] == Report { ..earlier, standing: :superseded }
+            and new.supersedes == earlier_id
+            and new.standing == earlier.standing
+            and new.is_flagged == not is_plain_to_correct(earlier)
+        } else {
+          episode.reports[earlier_id] == earlier
+        }
+      }
+    }
+  }
+
+  // Any other resubmission is flagged, and is current only if its spec version had no current
+  // report. An episode's first report isn't flagged.
+  claim every id, new in episode.reports {
+    if succeeds
+        and not (old episode).reports.has(id)
+        and not (old episode).reports.any((_, earlier) => may_supersede(new.filing, earlier)) {
+      new.supersedes is none
+        and new.is_flagged == ((old episode).reports.size > 0)
+        and new.standing
+          == if (old episode).reports.any(
+            (_, earlier) => is_current_for(new.filing.spec_version, earlier)
+          ) {
+            :set_aside
+          } else {
+            :current
+          }
+    }
+  }
+
+  // Nobody files a report that has its verdict already.
+  claim every id, new in episode.reports {
+    if succeeds and not (old episode).reports.has(id) { new.review == Review {} }
+  }
+
+  // A current report only gives way to another cut when that one is accepted.
+  claim every id, earlier in old episode.reports {
+    if succeeds and earlier.standing == :current and episode.reports[id].standing == :set_aside {
+      any other_id, other in old episode.reports {
+        other.review.verdict == :pending
+          and episode.reports[other_id].review.verdict == :accepted
+          and is_current_for(earlier.filing.spec_version, episode.reports[other_id])
+      }
+    }
+  }
+
+  // And a report that's set aside only becomes current by being accepted.
+  claim every id, earlier in old episode.reports {
+    if succeeds and earlier.standing == :set_aside and episode.reports[id].standing == :current {
+      earlier.review.verdict == :pending and episode.reports[id].review.verdict == :accepted
     }
   }
 
