@@ -22,6 +22,14 @@ import ./sessions
 import ./specs
 
 fn add_routes(edit router: http.Router<Text>) {
+  // Only these routes answer without a session.
+  claim before http.Router.adds(_, route, _) {
+    route.entry is :credential | :maybe_staff | :staff
+      or route.text == "POST /sign-in"
+      or route.text == "POST /accept-invitation"
+      or route.text == "GET /healthz"
+  }
+
   sessions.add_routes(edit router)
   people.add_routes(edit router)
   specs.add_routes(edit router)
