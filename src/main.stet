@@ -6,6 +6,7 @@ import settings
 import system
 import server/config
 import server/db { Db }
+import server/db_group
 import server/http
 import server/members
 import server/members_sql
@@ -13,6 +14,7 @@ import server/session { Sessions }
 import server/session_sql
 import ./access { Role }
 import ./database { accounts }
+import ./ledger
 import ./people
 import ./reports
 import ./reviews
@@ -20,6 +22,9 @@ import ./season_sheet
 import ./seasons
 import ./sessions
 import ./specs
+
+// Reports are only saved by the function that keeps their rules.
+claim never uses db_group.update except [ledger.update]
 
 fn add_routes(edit router: http.Router<Text>) {
   // Only these routes answer without a session.
