@@ -106,5 +106,34 @@ pub Migrations is db.Schema {
           where is_flagged and verdict = 'pending' and standing <> 'superseded'
         """,
     ),
+
+    // Every earlier build keeps these rules too, so it's safe to go back to one.
+    db_rules.on_update(
+      "filing_is_final",
+      "report",
+      """
+        (new.id, new.house_id, new.episode_id, new.spec_version, new.duration_ms,
+          new.integrated_tenths, new.range_tenths, new.true_peak_tenths, new.filed_by, new.filed_at,
+          new.passes, new.supersedes, new.is_flagged)
+        is not distinct from
+        (old.id, old.house_id, old.episode_id, old.spec_version, old.duration_ms,
+          old.integrated_tenths, old.range_tenths, old.true_peak_tenths, old.filed_by, old.filed_at,
+          old.passes, old.supersedes, old.is_flagged)
+        """,
+    ).ignorable(),
+    db_rules.on_update(
+      "verdict_is_final",
+      "report",
+      """
+        (old.verdict = 'pending' and old.standing <> 'superseded')
+        or (new.verdict, new.note, new.reviewed_by, new.reviewed_at)
+          is not distinct from (old.verdict, old.note, old.reviewed_by, old.reviewed_at)
+        """,
+    ).ignorable(),
+    db_rules.on_update(
+      "superseding_is_final",
+      "report",
+      "old.standing <> 'superseded' or new.standing = 'superseded'",
+    ).ignorable(),
   ]
 }

@@ -1,5 +1,5 @@
 import server/scenarios
-import ./scenes { add_house, add_person, is_refused, report_json, with_portal }
+import ./scenes { add_house, add_person, breaks, is_refused, report_json, with_portal }
 
 with scenarios
 
@@ -77,9 +77,12 @@ test "the database itself refuses a second current report, or superseding anothe
   with_portal(portal => {
     for duration_ms in [1000, 2000, 1000] { _ = portal.file("v1", duration_ms) }
 
-    expect is_refused("update report set standing = 'current' where id = 2")
-    expect is_refused("update report set supersedes = 2 where id = 3")
-    expect is_refused("delete from report where id = 2")
+    expect breaks("one_current_per_spec", "update report set standing = 'current' where id = 2")
+    expect breaks(
+      "supersedes_same_spec_and_duration",
+      "update report set supersedes = 2 where id = 3",
+    )
+    expect breaks("report_is_kept", "delete from report where id = 2")
     expect not is_refused("update report set standing = 'set_aside' where id = 3")
   })
 }

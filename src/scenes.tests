@@ -61,13 +61,20 @@ pub fn publish_spec(admin: TestClient, version: Str, target_tenths: Int = -230) 
   )
 }
 
-// Whether the database itself refuses a statement that no route would send.
-pub fn is_refused(statement: Sql) -> Bool {
+// Why the database itself refuses a statement that no route would send, or none if it doesn't.
+fn refusal_of(statement: Sql) -> Text? {
   with db.Pool = db.new_pool(), db.Db = test_db.of_scene() {
-    _ = db.execute(db.unchecked(statement)) catch _ { return true }
+    _ = db.execute(db.unchecked(statement)) catch e { return "{e.detail()}" }
   }
 
-  false
+  none
+}
+
+pub fn is_refused(statement: Sql) -> Bool { refusal_of(statement) is not none }
+
+// Whether it's this rule or constraint that the database refuses the statement by.
+pub fn breaks(rule: Str, statement: Sql) -> Bool {
+  refusal_of(statement) is some(why) and why.contains(rule)
 }
 
 pub fn add_season(admin: TestClient, series: Str) -> Int {

@@ -10,7 +10,7 @@ test "an administrator publishes a version, which everyone can read and nobody c
     expect publish_spec(rae, "v1").status() == 403
     expect publish_spec(admin, "v1").status() == 201
     expect publish_spec(admin, "v1", -240).status() == 409
-    expect scenes.is_refused("update loudness_spec set target_tenths = -240")
+    expect scenes.breaks("spec_is_final", "update loudness_spec set target_tenths = -240")
     expect not scenes.is_refused("delete from loudness_spec where version = 'v2'")
     expect rae.get("/specs").json_at("items")
       == `[{"version":"v1","target_tenths":-230,"tolerance_tenths":5,"ceiling_tenths":-10}]`

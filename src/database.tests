@@ -1,0 +1,74 @@
+// What Postgres itself refuses, whichever program sends it. Each test names the rule that should be
+// broken, so that it can't pass on a mistyped statement, or because another rule refused.
+import sql
+import server/scenarios
+import ./scenes { Portal, breaks, is_refused, with_portal }
+
+with scenarios
+
+// Report 1 is superseded by 3, which is current and accepted. Report 2 is set aside, and pending.
+fn with_reports(scene: fn(Portal)) {
+  with_portal(portal => {
+    for duration_ms in [1000, 2000, 1000] { _ = portal.file("v1", duration_ms) }
+
+    expect portal.rae.post("/reports/3/accept", `{"note":"Good"}`).status() == 200
+    scene(portal)
+  })
+}
+
+test "the database refuses to rewrite what was filed, its result or its flag" {
+  with_reports(portal => {
+    _ = scenes.add_episode(portal.admin, portal.season_id, 2, portal.house_id)
+    changes: List<Sql> = [
+      "id = 99",
+      "episode_id = 2",
+      "spec_version = 'v2'",
+      "duration_ms = 2001",
+      "integrated_tenths = -231",
+      "range_tenths = 81",
+      "true_peak_tenths = -31",
+      "filed_by = 'someone else'",
+      "filed_at = filed_at - interval '1 day'",
+      "passes = false",
+      "is_flagged = false",
+      "supersedes = 2",
+    ]
+
+    for change in changes {
+      expect breaks("filing_is_final", "update report set {change} where id = 2")
+    }
+
+    expect breaks("filing_is_final", "update report set supersedes = null where id = 3")
+  })
+}
+
+test "the database refuses to rewrite a verdict, or to give a superseded report one" {
+  with_reports(_ => {
+    changes: List<Sql> = [
+      "verdict = 'returned'",
+      "note = 'Bad'",
+      "reviewed_by = 'someone else'",
+      "reviewed_at = now() - interval '1 day'",
+    ]
+
+    for change in changes {
+      expect breaks("verdict_is_final", "update report set {change} where id = 3")
+      expect breaks("verdict_is_final", "update report set {change} where id = 1")
+    }
+
+    expect breaks("verdict_is_final", "update report set verdict = 'pending' where id = 3")
+    expect breaks("verdict_is_final", "update report set note = null where id = 3")
+    expect not is_refused("update report set verdict = 'returned', note = 'Bad' where id = 2")
+    expect breaks("verdict_is_final", "update report set verdict = 'accepted' where id = 2")
+  })
+}
+
+test "the database refuses to bring a superseded report back" {
+  with_reports(_ => {
+    // With no current report in the way, only this rule stops it.
+    expect not is_refused("update report set standing = 'set_aside' where id = 3")
+    for standing in ["current", "set_aside"] {
+      expect breaks("superseding_is_final", "update report set standing = {standing} where id = 1")
+    }
+  })
+}
