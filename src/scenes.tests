@@ -3,7 +3,7 @@
 import json
 import sql
 import server/db { Schema }
-import server/scenarios { Reply, TestClient, anonymous, as_user }
+import server/scenarios { Reply, TestClient, anonymous, as_user, kill, start, wait }
 import server/test_db
 import ./database
 import ./main
@@ -11,6 +11,13 @@ import ./main
 pub fn with_server(scene: fn()) {
   settings = ["ADMIN_NAME=admin", "ADMIN_PASSWORD=the password of admin"]
   test_db.run(main.main, database.Migrations.steps, settings: settings, scene)
+}
+
+// Time passes quickest while the server is off.
+pub fn skip_time(time: Duration) {
+  kill()
+  wait(time)
+  start([])
 }
 
 pub fn password_of(name: Str) -> Text { "the password of {name}" }

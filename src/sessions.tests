@@ -1,6 +1,10 @@
 import tasks
-import server/scenarios { as_user, day, kill, start, wait }
-import ./scenes { add_house, add_person, password_of, sign_in, try_sign_in, with_server }
+import server/scenarios { TestClient, as_user, day, kill, start, wait }
+import server/test_db
+import ./scenes {
+  Portal, add_house, add_person, password_of, report_json, sign_in, try_sign_in, with_portal,
+  with_server,
+}
 
 with scenarios
 
@@ -93,15 +97,126 @@ test "a new password or a new invitation ends every session" {
   })
 }
 
-// Time passes quickest while the server is off.
 test "a session lasts thirty days" {
   with_server(() => {
     admin = sign_in("admin")
     for (days, status) in [(29, 200), (2, 401)] {
-      kill()
-      wait(day * days)
-      start([])
+      scenes.skip_time(day * days)
       expect admin.get("/me").status() == status
     }
+  })
+}
+
+test "a 21st session ends the least recently used, and no other" {
+  with_server(() => {
+    admin = sign_in("admin")
+    var suites = [add_person(admin, "rae", none)] + List<TestClient>()
+    for _ in 1..20 {
+      wait(1s)
+      suites.push(sign_in("rae"))
+    }
+
+    // The oldest is used again, which leaves the second as the least recently used.
+    wait(1m)
+    expect suites[0].get("/me").status() == 200
+    suites.push(sign_in("rae"))
+    for at, suite in suites {
+      expect suite.get("/me").status() == if at == 1 { 401 } else { 200 }
+    }
+
+    expect admin.get("/me").status() == 200
+  })
+}
+
+type Ending = sign_out | new_password | new_invitation | old_age | newer_sessions | leaving
+
+// Ends the session, and leaves its owner able to sign in with their usual password.
+fn end_by(ending: Ending, name: Str, session: TestClient) {
+  person = "/people/{scenes.id_of(session)}"
+  match ending {
+    :sign_out => expect session.post("/sign-out", "").status() == 204
+    :new_password => {
+      // Choosing the same password again has to end it too.
+      same = password_of(name)
+      change = json.object().put("old_password", same).put("new_password", same).finish()
+      expect sign_in(name).post("/change-password", change).status() == 200
+    }
+    :new_invitation => {
+      invitation = sign_in("admin").post("{person}/invite-again", "")
+      expect scenes.accept_invitation(invitation, password_of(name)).status() == 200
+    }
+    :old_age => scenes.skip_time(day * 30)
+    :newer_sessions => for _ in 0..20 {
+      wait(1s)
+      _ = sign_in(name)
+    }
+    :leaving => for action in ["disable", "enable"] {
+      expect sign_in("admin").post("{person}/{action}", "").status() == 204
+    }
+  }
+}
+
+// The statuses of every way to read, file or review. The episode has to have report 1.
+fn Portal.try_reports(self, session: TestClient) -> List<Int> {
+  reads = [
+    @reports_path(),
+    "/reports/1",
+    "/flagged-reports",
+    "/seasons/{@season_id}/reports.csv",
+  ].map(path => session.get(path).status())
+
+  // A write's key is the same each time, so a later try asks for the first one's reply.
+  writes = [
+    ("/reports/1/accept", `{}`),
+    ("/reports/1/return", `{}`),
+    (@reports_path()[..], report_json("v1", 2000)[..]),
+  ].map(((path, body)) => session.with_header("idempotency-key", path).post(path, body).status())
+  reads + writes + [session.post(@reports_path(), report_json("v1", 3000)).status()]
+}
+
+test "however a session ends, it never again reads, files or reviews" {
+  set_time_limit(5m)
+  ending = each(Ending.all)
+  with_portal(portal => {
+    _ = portal.file("v1", 1000)
+    for (name, when_live) in [
+      ("ann", [200, 200, 403, 403, 403, 403, 201, 201]),
+      ("rae", [200, 200, 200, 200, 200, 409, 403, 403]),
+    ] {
+      session = sign_in(name)
+      expect portal.try_reports(session) == when_live
+      reports = test_db.rows("select * from report order by id")
+
+      end_by(ending, name, session)
+      expect portal.try_reports(session) == [401; 8]
+
+      // Neither a restart nor a new sign-in brings it back.
+      kill()
+      start([])
+      expect sign_in(name).get(portal.reports_path()).status() == 200
+      expect portal.try_reports(session) == [401; 8]
+      expect test_db.rows("select * from report order by id") == reports
+    }
+  })
+}
+
+// main.tests tries this for a leaver.
+test "a report that's still being sent isn't filed after a sign-out, a new password or a new invitation" {
+  ending = each(Ending.sign_out, Ending.new_password, Ending.new_invitation)
+  with_portal(portal => {
+    statuses = tasks.map_index(2, i => {
+      if i == 0 {
+        return portal.ann.with_slow_body(10s)
+          .post(portal.reports_path(), report_json("v1", 1000))
+          .status()
+      }
+
+      wait(9s)
+      end_by(ending, "ann", portal.ann)
+      portal.file("v1", 1000).status()
+    })
+
+    expect statuses == [503, 401]
+    expect portal.column("id") == ""
   })
 }

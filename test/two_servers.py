@@ -118,6 +118,18 @@ try:
     note = "🔊" * 2000
     rae.post(f"/reports/{last_id}/return", {"note": note}, 200)
 
+    # A session that one server has just served is refused there once the other has ended it.
+    new_password = {"old_password": PASSWORD, "new_password": PASSWORD}
+    add_person(admin, {"name": "bo", "role": "mixer", "house_id": house})
+    for path, body, status in [("/sign-out", None, 204), ("/change-password", new_password, 200)]:
+        bo = Client(PORTS[1], "bo")
+        bo.get(history)
+        bo.port = PORTS[0]
+        bo.post(path, body, status)
+        bo.port = PORTS[1]
+        bo.get(history, 401)
+        bo.post(history, report(0), 401)
+
     # Ending the sessions on one server ends them on the other, and a kill loses nothing.
     admin.post(f"/people/{ann}/disable", None, 204)
     for suite in suites:
