@@ -1,4 +1,5 @@
-import server/scenarios { anonymous }
+import tasks
+import server/scenarios { anonymous, day }
 import ./scenes { accept_invitation, add_person, password_of, sign_in, try_sign_in, with_server }
 
 with scenarios
@@ -66,5 +67,72 @@ test "an invitation has to fit its role" {
     }
 
     expect admin.get("/people").int_at("items.size") == 1
+  })
+}
+
+test "a code works for seven days and no longer" {
+  with_server(() => {
+    admin = sign_in("admin")
+    (prompt, late) = (scenes.invite(admin, "rae", none), scenes.invite(admin, "sam", none))
+    again = admin.post("/people/{scenes.id_of(add_person(admin, "tam", none))}/invite-again", "")
+    scenes.skip_time(day * 7 - 1m)
+    expect accept_invitation(prompt, password_of("rae")).status() == 200
+
+    scenes.skip_time(2m)
+    for (name, invitation) in [("sam", late), ("tam", again)] {
+      expect accept_invitation(invitation, password_of(name)).status() == 403
+      expect try_sign_in(name, password_of(name)).status() == 401
+    }
+
+    renewed = admin.post("/people/{late.text_at("id")}/invite-again", "")
+    expect accept_invitation(renewed, password_of("sam")).status() == 200
+  })
+}
+
+test "a disabled person's unused code is refused, even once they're enabled" {
+  with_server(() => {
+    admin = sign_in("admin")
+    invitation = scenes.invite(admin, "ann", scenes.add_house(admin, "Soho Sound"))
+    person = "/people/{invitation.text_at("id")}"
+    expect admin.post("{person}/disable", "").status() == 204
+    if each(true, false) {
+      expect accept_invitation(invitation, password_of("ann")).status() == 403
+    }
+
+    expect admin.post("{person}/enable", "").status() == 204
+    expect accept_invitation(invitation, password_of("ann")).status() == 403
+    expect try_sign_in("ann", password_of("ann")).status() == 401
+
+    renewed = admin.post("{person}/invite-again", "")
+    expect accept_invitation(renewed, password_of("ann")).status() == 200
+  })
+}
+
+test "a lost code stops working once there's a new one" {
+  with_server(() => {
+    admin = sign_in("admin")
+    first = scenes.invite(admin, "rae", none)
+    path = "/people/{first.text_at("id")}/invite-again"
+    (second, third) = (admin.post(path, ""), admin.post(path, ""))
+    for lost in [first, second] {
+      expect accept_invitation(lost, "the finder's choice").status() == 403
+    }
+
+    expect accept_invitation(third, password_of("rae")).status() == 200
+  })
+}
+
+test "of two people who send one code at once, only one gets the account" {
+  with_server(() => {
+    invitation = scenes.invite(sign_in("admin"), "rae", none)
+    passwords = [password_of("rae"), password_of("a stranger")]
+    statuses = simulate(
+      only: [],
+      () => tasks.map_index(2, i => accept_invitation(invitation, passwords[i]).status()),
+    )
+    expect statuses.sorted() == [200, 403]
+    for at, password in passwords {
+      expect try_sign_in("rae", password).status() == if statuses[at] == 200 { 200 } else { 401 }
+    }
   })
 }
