@@ -86,3 +86,33 @@ test "the database itself refuses a second current report, or superseding anothe
     expect not is_refused("update report set standing = 'set_aside' where id = 3")
   })
 }
+
+test "a report's levels go to 10,000 tenths and no further" {
+  with_portal(portal => {
+    for (integrated, range, peak, status) in scenes.levels_at_the_limits {
+      sent = report_json("v1", 1000, integrated, peak).replace(":80,", ":{range},")
+      expect portal.ann.post(portal.reports_path(), sent).status() == status
+    }
+
+    expect portal.column("integrated_tenths") == "10000 -10000"
+    expect portal.column("range_tenths") == "10000 0"
+    expect portal.column("true_peak_tenths") == "-10000 10000"
+  })
+}
+
+test "a level with a decimal point is refused, however its field is written" {
+  with_portal(portal => {
+    good = report_json("v1", 1000)
+    for bad in [
+      good.replace("-230", "-2.3e1"),
+      good.replace("80", "8.0"),
+      good.replace("-30", "-3.0"),
+      good.replace(`tenths":-230`, `tenth\u0073":-23.0`),
+      good.replace("-230", `-230,"integrated_tenths":-23.0`),
+    ] {
+      expect portal.ann.post(portal.reports_path(), bad).status() == 400
+    }
+
+    expect portal.column("id") == ""
+  })
+}

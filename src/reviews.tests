@@ -62,3 +62,20 @@ test "a mixer can't review, and a reviewer's waiver doesn't make a report pass" 
       == "false"
   })
 }
+
+test "a note takes 2,000 characters, and a refused one leaves the report pending" {
+  action = each("accept", "return")
+  with_portal(portal => {
+    for (note, status) in scenes.texts_around(2_000, 200) {
+      path = "/reports/{portal.file("v1", 1000).int_at("id")}"
+      expect portal.rae.post("{path}/{action}", json.object().put("note", note).finish()).status()
+        == status
+      saved = portal.ann.get(path)
+      if status == 200 {
+        expect saved.text_at("note") == note
+      } else {
+        expect saved.text_at("verdict") == "pending"
+      }
+    }
+  })
+}

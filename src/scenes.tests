@@ -150,3 +150,27 @@ pub fn Portal.column(self, field: Str) -> Text {
     .filled_by(page.int_at("items.size"), i => page.json_at("items.{i}.{field}").replace(`"`, ""))
     .join(" ")
 }
+
+// Texts for a field that takes `limit` characters, each with the status that it should get.
+pub fn texts_around(limit: Size, success: Int = 201) -> List<(Text, Int)> {
+  [
+    ("a".repeat(limit), success),
+    ("🎧".repeat(limit), success),
+    ("a".repeat(limit + 1), 400),
+    ("", 400),
+    (" ", 400),
+    ("a\u{0}b", 400),  // Postgres can't store this one.
+  ]
+}
+
+// A level, a spread and another level, with the status that they should get.
+pub const levels_at_the_limits = [
+  (10_000, 10_000, -10_000, 201),
+  (-10_000, 0, 10_000, 201),
+  (10_001, 0, 0, 400),
+  (-10_001, 0, 0, 400),
+  (0, 10_001, 0, 400),
+  (0, -1, 0, 400),
+  (0, 0, 10_001, 400),
+  (0, 0, -10_001, 400),
+]

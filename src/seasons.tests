@@ -41,3 +41,17 @@ test "an episode needs an administrator, a season, a post house and a free numbe
     expect scenes.add_episode(admin, season, 1, house).status() == 409
   })
 }
+
+test "a title, a series or a post house's name takes 200 characters, and can't be blank" {
+  with_server(() => {
+    admin = sign_in("admin")
+    (house, season) = (add_house(admin, "Soho Sound"), scenes.add_season(admin, "Harbor"))
+    for (text, status) in scenes.texts_around(200) {
+      expect admin.post("/houses", json.object().put("name", text).finish()).status() == status
+      expect admin.post("/seasons", json.object().put("series", text).put("number", 1).finish())
+          .status()
+        == status
+      expect scenes.add_episode(admin, season, text.size, house, text).status() == status
+    }
+  })
+}

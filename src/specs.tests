@@ -1,5 +1,5 @@
 import server/scenarios
-import ./scenes { add_person, publish_spec, sign_in, with_server }
+import ./scenes { add_person, publish_spec, sign_in, with_portal, with_server }
 
 with scenarios
 
@@ -29,5 +29,30 @@ test "a spec needs a version, whole tenths and a tolerance that isn't negative" 
     ] {
       expect admin.post("/specs", body).status() == 400
     }
+  })
+}
+
+test "a version takes 64 characters" {
+  with_portal(portal => {
+    for (version, status) in scenes.texts_around(64) {
+      expect publish_spec(portal.admin, version).status() == status
+      expect portal.file(version, 1000).status() == status
+    }
+  })
+}
+
+test "a spec's levels go to 10,000 tenths and no further" {
+  with_server(() => {
+    admin = sign_in("admin")
+    for (target, tolerance, ceiling, status) in scenes.levels_at_the_limits {
+      sent = json.object()
+        .put("version", "{target} {tolerance} {ceiling}")
+        .put("target_tenths", target)
+        .put("tolerance_tenths", tolerance)
+        .put("ceiling_tenths", ceiling)
+      expect admin.post("/specs", sent.finish()).status() == status
+    }
+
+    expect admin.get("/specs").int_at("items.size") == 2
   })
 }
