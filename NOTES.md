@@ -14,6 +14,9 @@
   password. Here the same step also shuts the account, until an administrator enables it.
 - **What unit is true peak filed in?** The spec gives none, but compares it in tenths. Here it's
   filed as whole tenths of a dBTP, and a fraction is refused and not rounded.
+- **May a post house learn how much the others deliver?** Ids count up across all post houses, so
+  the gaps between a house's own show how many reports, episodes and seasons were added meanwhile.
+  They don't show whose, or what's in them. Hiding that would take ids of another kind.
 
 ## Rules that must always hold
 1. My report is only superseded by one for the same episode, spec version and duration.

@@ -2,7 +2,8 @@
 // on every route.
 import tasks
 import server/access_test { Customer }
-import server/scenarios { wait }
+import server/scenarios { TestClient, anonymous, wait }
+import server/two_worlds
 import ./scenes { add_person, report_json, sign_in, with_portal, with_server }
 
 with scenarios
@@ -158,7 +159,14 @@ fn set_up_house(name: Str) -> Customer {
       "/reports/:id/return",
       "/seasons/:id/reports.csv",
     ],
-    refused: [(leaver, "/* except /sign-in /accept-invitation /healthz")],
+    refused: [
+      (leaver, "/* except /sign-in /accept-invitation /healthz"),
+      (
+        reviewer,
+        "POST PUT PATCH DELETE /* except /sign-in /accept-invitation /sign-out /change-password /reports/:id/accept /reports/:id/return",
+      ),
+      (reviewer, "GET /houses /people/*"),
+    ],
   }
 }
 
@@ -177,4 +185,66 @@ test "each route keeps post houses apart" {
     :shared_input("POST /accept-invitation", "code"),  // It works for whoever was handed it.
     :untested("POST /change-password"),  // It ends the caller's sessions. sessions.tests covers it.
   ])
+}
+
+// Cy mixes at another post house, on another episode of Ann's season.
+fn add_rival() -> TestClient {
+  admin = sign_in("admin")
+  house_id = scenes.add_house(admin, "Leith Post")
+  cy = add_person(admin, "cy", house_id)
+  episode_id = scenes.add_episode(admin, 1, 2, house_id, "High Water").int_at("id")
+  expect cy.post("/episodes/{episode_id}/reports", report_json("v1", 1000)).status() == 201
+  cy
+}
+
+fn with_bare_portal(scene: fn()) { with_portal(_ => scene()) }
+
+test "no reply tells another post house what we filed, or how it was judged" {
+  set_time_limit(5m)
+  two_worlds.run(with_bare_portal, worlds => {
+    (ann, rae, cy) = (sign_in("ann"), sign_in("rae"), add_rival())
+    _ = ann.post("/episodes/1/reports", report_json("v1", 1000))
+    _ = worlds.secretly_either(
+      owner: ann,
+      outsiders: [cy, anonymous()],
+      () => ann.post("/episodes/1/reports", report_json("v1", 1000)),
+      () => {
+        filed = ann.post("/episodes/1/reports", report_json("v2", 2000, -100))
+        expect rae.post("/reports/{filed.int_at("id")}/return", `{"note":"Too loud"}`).status()
+          == 200
+        filed
+      },
+    )
+
+    for version in ["v1", "v2", "v3"] {
+      for episode_id in [1, 2] {
+        _ = cy.post("/episodes/{episode_id}/reports", report_json(version, 2000))
+      }
+    }
+  })
+}
+
+// Ids come from one counter, so the id of Cy's next report does show that someone has filed (see
+// NOTES.md). That route is left out of the generated writes, and the scene tries it on our episode.
+test "another post house can't tell our episode or report from one that doesn't exist" {
+  set_time_limit(5m)
+  two_worlds.run(
+    with_bare_portal,
+    worlds => {
+      (admin, ann, cy) = (sign_in("admin"), sign_in("ann"), add_rival())
+      _ = worlds.secretly(owner: ann, outsiders: [cy, anonymous()], () => {
+        season_id = scenes.add_season(admin, "Unannounced")
+        episode_id = scenes.add_episode(admin, season_id, 1, 1, "Secret").int_at("id")
+        ann.post("/episodes/{episode_id}/reports", report_json("v1", 1000))
+      })
+
+      worlds.also_get([
+        "/seasons?limit=1", "/seasons/2/episodes", "/episodes/3/reports", "/reports/2",
+      ])
+      for version in ["v1", "v3"] {
+        _ = cy.post("/episodes/3/reports", report_json(version, 1000))
+      }
+    },
+    except: ["POST /episodes/:id/reports"],
+  )
 }
