@@ -1,0 +1,164 @@
+// The proofs stop at the ledger. This compares what the whole server says with a plain list, which
+// is written from SPEC.md and NOTES.md and uses none of the server's code.
+import csv
+import server/scenarios { Reply, kill, start }
+import ./scenes { Portal, report_json, with_portal }
+
+with scenarios
+
+type Choice = Int where 0 <= it <= 1  // With only two, steps often choose the same.
+type Pick = Int where 0 <= it <= 7
+data Sent { episode: Choice, version: Choice, cut: Choice, is_loud: Bool, is_peaky: Bool }
+type Step = file(Sent) | refile(Pick) | accept(Pick) | send_back(Pick) | crash
+type Steps = List<Step> where it.size <= 16
+
+data Entry {
+  id: Int,
+  sent: Sent,
+  supersedes: Int? = none,
+  is_flagged: Bool = false,
+  verdict: Text = "pending",
+}
+
+// A report's standing isn't stored here. It follows from which cut is current for its version.
+data Model { entries: List<Entry> = [], current_cuts: Map<(Int, Int), Int> = Map() }
+
+fn Model.standing(self, entry: Entry) -> Text {
+  if @entries.any(later => later.supersedes == entry.id) { return "superseded" }
+  current_cut = @current_cuts[(entry.sent.episode, entry.sent.version)]
+  if current_cut == entry.sent.cut { "current" } else { "set_aside" }
+}
+
+fn Model.is_waiting(self, entry: Entry) -> Bool {
+  entry.is_flagged and entry.verdict == "pending" and @standing(entry) != "superseded"
+}
+
+fn Model.file(edit self, portal: Portal, sent: Sent) {
+  // -23.5 LUFS is the one level that both versions allow. A tenth louder only passes v1.
+  body = report_json(
+    "v{sent.version + 1}",
+    1000 + sent.cut,
+    if sent.is_loud { -234 } else { -235 },
+    if sent.is_peaky { -9 } else { -10 },
+  )
+
+  var entry = Entry {
+    id: portal.ann.post("/episodes/{sent.episode + 1}/reports", body).int_at("id"),
+    sent,
+  }
+
+  history = @entries.filter(each => each.sent.episode == sent.episode)
+  if history.last_where(each => each.sent.version == sent.version and each.sent.cut == sent.cut)
+      is some(earlier) {
+    entry.supersedes = earlier.id
+    entry.is_flagged = @is_waiting(earlier) or @standing(earlier) == "set_aside"
+  } else {
+    entry.is_flagged = not history.is_empty()
+  }
+
+  _ = @current_cuts.get_or_insert((sent.episode, sent.version), sent.cut)
+  @entries.push(entry)
+}
+
+fn Model.review(edit self, portal: Portal, pick: Pick, action: Str) {
+  if @entries.is_empty() { return }
+  at = pick % @entries.size
+  entry = copy @entries[at]
+  is_open = entry.verdict == "pending" and @standing(entry) != "superseded"
+  expect portal.rae.post("/reports/{entry.id}/{action}", `{}`).status()
+    == if is_open { 200 } else { 409 }
+  if not is_open { return }
+
+  @entries[at].verdict = "{action}ed"
+  if action == "accept" {
+    @current_cuts[(entry.sent.episode, entry.sent.version)] = entry.sent.cut
+  }
+}
+
+const fields: List<Text> = ["id", "passes", "standing", "supersedes", "is_flagged", "verdict"]
+const headings: List<Text> = ["report_id", "passes", "standing", "supersedes", "flagged", "verdict"]
+
+fn Model.line(self, entry: Entry) -> Text {
+  passes = not entry.sent.is_peaky and not (entry.sent.is_loud and entry.sent.version == 1)
+  supersedes = entry.supersedes.map(id => "{id}") else "null"
+  "{entry.id} {passes} {@standing(entry)} {supersedes} {entry.is_flagged} {entry.verdict}"
+}
+
+fn lines_in_page(page: Reply) -> List<Text> {
+  List.filled_by(page.int_at("items.size"), i => {
+    fields.map(field => page.json_at("items.{i}.{field}").replace(`"`, "")).join(" ")
+  })
+}
+
+table as_in_json(cell: Str) -> Text {
+  "yes" => "true"
+  "no"  => "false"
+  ""    => "null"
+  else  => cell
+}
+
+fn lines_in_sheet(sheet: Reply) -> List<Text> {
+  rows = csv.rows(sheet.body, ',')
+  columns = headings.map(heading => rows[0].find(heading) else panic("the sheet has each heading"))
+  rows[1..].map(row => columns.map(at => as_in_json(row[at])).join(" "))
+}
+
+fn Model.compare(self, portal: Portal) {
+  for episode in [0, 1] {
+    expect lines_in_page(portal.ann.get("/episodes/{episode + 1}/reports"))
+      == @entries.filter(entry => entry.sent.episode == episode).map(entry => @line(entry))
+  }
+
+  expect lines_in_page(portal.rae.get("/flagged-reports"))
+    == @entries.filter(entry => @is_waiting(entry)).map(entry => @line(entry))
+  expect lines_in_sheet(portal.rae.get("/seasons/{portal.season_id}/reports.csv"))
+    == @entries.sorted_by(entry => entry.sent.episode).map(entry => @line(entry))
+}
+
+fn play(steps: [Step]) {
+  with_portal(portal => {
+    expect scenes.add_episode(portal.admin, portal.season_id, 2, portal.house_id).int_at("id") == 2
+    var model = Model {}
+    for step in steps {
+      match step {
+        :file(sent) => model.file(portal, sent)
+        :refile(pick) => if not model.entries.is_empty() {
+          model.file(portal, model.entries[pick % model.entries.size].sent)
+        }
+        :accept(pick) => model.review(portal, pick, "accept")
+        :send_back(pick) => model.review(portal, pick, "return")
+        :crash => {
+          kill()
+          start([])
+        }
+      }
+
+      model.compare(portal)
+    }
+  })
+}
+
+test "histories, the flagged reports and the sheet agree with a plain list" (steps: Steps) {
+  set_time_limit(5m)
+  play(steps)
+}
+
+test "they agree while two cuts are returned, corrected and accepted in turn" {
+  first = Sent { episode: 0, version: 0, cut: 0, is_loud: true, is_peaky: false }
+  play([
+    :file(first),
+    :file(Sent { ..first, episode: 1, is_peaky: true }),
+    :file(Sent { ..first, cut: 1 }),
+    :file(Sent { ..first, version: 1 }),
+    :send_back(2),
+    :send_back(3),
+    :refile(2),
+    :refile(3),
+    :accept(4),
+    :crash,
+    :refile(0),
+    :accept(0),
+    :accept(6),
+    :refile(6),
+  ])
+}
