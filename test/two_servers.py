@@ -1,7 +1,7 @@
 #!/usr/bin/env python3
 # Runs two copies of the built server on one database, and fills an episode to its limit from four
 # suites at once. It's given the program's path in PROGRAM, a free port in PORT, and an empty
-# database in DATABASE_URL.
+# database in DATABASE_URL. It also needs psql.
 import csv
 import http.client
 import io
@@ -10,7 +10,7 @@ import os
 import socket
 import subprocess
 import time
-from concurrent.futures import ThreadPoolExecutor
+from concurrent.futures import ThreadPoolExecutor, wait
 
 PORTS = [int(os.environ["PORT"]), int(os.environ["PORT"]) + 1]
 PASSWORD = "a password for this test"
@@ -93,6 +93,35 @@ def check_sheet(text, note):
             assert earlier["standing"] == "superseded" and earlier["duration_ms"] == row["duration_ms"], row
 
 
+def check_held_up_report(mixer, reviewer, history, end_session):
+    """Ends the mixer's session while their report has passed its checks, and is waiting to be saved."""
+    command = ["psql", "-XqAt", "-v", "ON_ERROR_STOP=1", os.environ["DATABASE_URL"]]
+    pipes = {"stdin": subprocess.PIPE, "stdout": subprocess.PIPE, "text": True}
+    with ThreadPoolExecutor(2) as pool, subprocess.Popen(command, **pipes) as psql:
+        def ask(statements):
+            print(statements, file=psql.stdin, flush=True)
+            return int(psql.stdout.readline())
+
+        def end_and_look():
+            end_session()
+            return reviewer.get(history)
+
+        ask("begin; lock table report in share mode; select 1;")
+        filing = pool.submit(mixer.post, history, report(0))
+        while not ask("select count(*) from pg_locks where pg_backend_pid() = any(pg_blocking_pids(pid));"):
+            assert not filing.done(), "the report wasn't held up"
+            time.sleep(0.01)
+
+        ending = pool.submit(end_and_look)
+        wait([ending], timeout=0.5)
+        ask("commit; select 1;")
+
+        # The ending waits for the report, so nothing is saved after it has been answered.
+        filing.result()
+        assert ending.result() == reviewer.get(history)
+    mixer.post(history, report(0), 401)
+
+
 try:
     for port in PORTS:
         start(port)
@@ -120,7 +149,7 @@ try:
 
     # A session that one server has just served is refused there once the other has ended it.
     new_password = {"old_password": PASSWORD, "new_password": PASSWORD}
-    add_person(admin, {"name": "bo", "role": "mixer", "house_id": house})
+    bo_id = add_person(admin, {"name": "bo", "role": "mixer", "house_id": house})
     for path, body, status in [("/sign-out", None, 204), ("/change-password", new_password, 200)]:
         bo = Client(PORTS[1], "bo")
         bo.get(history)
@@ -129,6 +158,20 @@ try:
         bo.port = PORTS[1]
         bo.get(history, 401)
         bo.post(history, report(0), 401)
+
+    # This episode is in another season, and so stays out of the sheet.
+    other_season = admin.post("/seasons", {"series": "Harbor", "number": 1})["id"]
+    other = admin.post(f"/seasons/{other_season}/episodes", {"number": 1, "title": "Ebb", "house_id": house})["id"]
+    for path, body, status in [
+        ("/sign-out", None, 204),
+        ("/change-password", new_password, 200),
+        (f"/people/{bo_id}/disable", None, 204),
+        (f"/people/{bo_id}/invite-again", None, 201),
+    ]:
+        admin.post(f"/people/{bo_id}/enable", None, 204)
+        bo = Client(PORTS[1], "bo")
+        sender = admin if path.startswith("/people") else bo
+        check_held_up_report(bo, rae, f"/episodes/{other}/reports", lambda: sender.post(path, body, status))
 
     # Ending the sessions on one server ends them on the other, and a kill loses nothing.
     admin.post(f"/people/{ann}/disable", None, 204)
