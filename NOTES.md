@@ -42,9 +42,10 @@
 - A read or a download that has begun when its session ends may finish.
 - An invitation's code works once, within seven days. Whoever holds it can take the account, and so
   an administrator can sign in as anyone by inviting them again. A disabled person can't be invited.
+- A new invitation, or disabling its owner, ends an unused code for good.
 - Administrators come only from `ADMIN_NAME` and `ADMIN_PASSWORD`, and can't disable one another.
 - Nothing is renamed, moved or deleted. A mixer who moves to another post house gets a new account.
 - An episode takes 1,000 reports. A title or a post house's name takes 200 characters, a spec
-  version 64, and a note 2,000. A level is at most 10,000 tenths either way.
+  version 64, and a note 2,000. None can be blank. A level is at most 10,000 tenths either way.
 - A season's spreadsheet is built in memory. Past about 100 MB, or some 600,000 reports with no
   notes, the download fails with 507.

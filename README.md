@@ -62,23 +62,46 @@ A report's `standing` is `current`, `superseded`, or `set_aside` if another dura
 current for its spec version. Its `verdict` is `pending`, `accepted` or `returned`.
 
 ## What's proved, and what's tested
-These are proved of the code that changes an episode's history, if that history kept the rules
+**Proved** of every change that any route makes to an episode's reports, if they kept the rules
 before:
 - A new report passes exactly when its loudness is within the target plus or minus the tolerance,
-  and its true peak is at or below the ceiling. Looking up its spec version's limits is only tested.
+  and its true peak is at or below the ceiling, by the limits that were looked up for its version.
 - A new report supersedes the earlier one that has its spec version and duration and isn't
-  superseded yet, if there is one. Nothing else ever supersedes a report.
-- Any other resubmission is kept and flagged, and filing again doesn't lose a flag that's waiting
-  for a reviewer.
-- An episode never has two current reports for one spec version.
-- No report is removed, and its measurements, its result and a verdict on it never change.
+  superseded yet, if there is one, and changes no other. Nothing else ever supersedes a report.
+- Any other resubmission is flagged. One that supersedes is flagged exactly when the earlier report
+  was set aside or had a flag waiting, so a plain correction isn't. Nor is an episode's first report.
+- An episode never has two current reports for one spec version, and another duration's report only
+  takes the current one's place by being accepted.
+- A new report has no verdict. No report is removed, a superseded one stays so, and a report's
+  measurements, result, flag and verdict, once given, never change.
 
-Postgres also refuses a second current report, a link to a superseded report of another spec version
-or duration, the deletion of a report, and an edit to a spec.
+It's also proved that the filing rule refuses a report only when the episode is full, that the
+review rule refuses a verdict only on a report that has one or is superseded, and that every route
+asks for a session, except signing in, accepting an invitation and the health check.
 
-These are only tested:
-- An ended session can't read or file, even on another copy of the server, after a restart, or once
-  the account is enabled again.
-- Each role reaches only its own routes, and each post house only its own episodes.
+The proofs start from the values that a route hands over, and stop at the history that's to be
+saved. They don't cover SQL, replies, or how the library decides that a session is still live.
+
+**Checked by Postgres on each write,** whichever program makes it:
+- There's no second current report, and no link to a superseded report of another episode, spec
+  version or duration.
+- A report isn't deleted, and what was filed, its result and its flag aren't rewritten. Nor is a
+  verdict, with its note, reviewer and time. A superseded report stays so, and gets no verdict.
+- A spec isn't edited, or deleted once a report names it.
+
+Postgres doesn't check the result or the flag of a report that another program adds, or that one
+which it marks as superseded has a successor.
+
+**Only tested:**
+- A valid report is filed as it was sent, and the limits that are looked up are its version's.
+- A session can't read, file or review once it has ended, whether by signing out, a new password, a
+  new invitation, age, a 21st session or its owner's leaving, even after a restart or a new sign-in.
+  Those ended by signing out, a new password or leaving are also tried on another copy of the server.
+- An invitation's code works once, for seven days, and not after a newer one or being disabled.
+- Each role reaches only its own routes, and each post house only its own episodes. No reply shows
+  it another's, though gaps in ids show how much the others deliver (NOTES.md).
 - Histories are loaded and saved whole when people file and review at once, or the server crashes.
 - Replies, the list of flagged reports and the spreadsheet show what's stored.
+- The limits on titles, names of post houses, versions, notes and levels.
+
+`stet prove` checks the proofs, and `stet test --scripts` runs the tests, which need `psql` too.
