@@ -220,3 +220,21 @@ test "a report that's still being sent isn't filed after a sign-out, a new passw
     expect portal.column("id") == ""
   })
 }
+
+test "a leaver who holds back the end of a request can't read a report that's filed after they left" {
+  with_portal(portal => {
+    (ann_id, bo) = (scenes.id_of(portal.ann), add_person(portal.admin, "bo", portal.house_id))
+    replies = tasks.map_index(2, i => {
+      if i == 0 {
+        return portal.ann.with_slow_body(3s).call("GET", portal.reports_path(), `{}`)
+      }
+
+      wait(1s)
+      expect portal.admin.post("/people/{ann_id}/disable", "").status() == 204
+      bo.post(portal.reports_path(), report_json("v1", 7_654_321))
+    })
+
+    expect not replies[0].contains("7654321")
+    expect replies.map(reply => reply.status()) == [401, 201]
+  })
+}
