@@ -147,7 +147,7 @@ fn end_by(ending: Ending, name: Str, session: TestClient) {
     }
     :old_age => scenes.skip_time(day * 30)
     :newer_sessions => for _ in 0..20 {
-      wait(1s)
+      wait(10ms)
       _ = sign_in(name)
     }
     :leaving => for action in ["disable", "enable"] {
@@ -156,14 +156,14 @@ fn end_by(ending: Ending, name: Str, session: TestClient) {
   }
 }
 
+// Every way to read reports, in a portal that has report 1.
+fn Portal.paths_to_read(self) -> List<Text> {
+  [@reports_path(), "/reports/1", "/flagged-reports", "/seasons/{@season_id}/reports.csv"]
+}
+
 // The statuses of every way to read, file or review. The episode has to have report 1.
 fn Portal.try_reports(self, session: TestClient) -> List<Int> {
-  reads = [
-    @reports_path(),
-    "/reports/1",
-    "/flagged-reports",
-    "/seasons/{@season_id}/reports.csv",
-  ].map(path => session.get(path).status())
+  reads = @paths_to_read().map(path => session.get(path).status())
 
   // A write's key is the same each time, so a later try asks for the first one's reply.
   writes = [
@@ -236,5 +236,37 @@ test "a leaver who holds back the end of a request can't read a report that's fi
 
     expect not replies[0].contains("7654321")
     expect replies.map(reply => reply.status()) == [401, 201]
+  })
+}
+
+test "however a session ends, the reads that it has waiting are refused, and no other session's are" {
+  set_time_limit(5m)
+  ending = each(Ending.all)
+  with_portal(portal => {
+    _ = portal.file("v1", 1000)
+    (rae, expires_at) = (sign_in("rae"), Clock.now() + day * 30)
+    if ending == :old_age {
+      scenes.skip_time(day * 30 - 1m)
+      wait(expires_at - 1s - Clock.now())
+    }
+
+    // Not even a 404 may tell them what has been filed.
+    paths = portal.paths_to_read() + ["/reports/2"]
+    sessions = [rae, sign_in("admin")]
+    statuses = tasks.map_index(3, i => {
+      if i < 2 {
+        // After a few seconds, the library would check the session again by itself.
+        slow = sessions[i].with_slow_body(2s)
+        return tasks.map_index(paths.size, at => slow.call("GET", paths[at], `{}`).status())
+      }
+
+      wait(500ms)
+      expect rae.get("/me").status() == 200
+      if ending != :old_age { end_by(ending, "rae", rae) }
+      List<Int>()
+    })
+
+    expect statuses[0] == [401, 401, 401, 401, 401]
+    expect statuses[1] == [200, 200, 200, 200, 404]
   })
 }

@@ -11,6 +11,7 @@ import socket
 import subprocess
 import time
 from concurrent.futures import ThreadPoolExecutor, wait
+from contextlib import contextmanager
 
 PORTS = [int(os.environ["PORT"]), int(os.environ["PORT"]) + 1]
 PASSWORD = "a password for this test"
@@ -93,8 +94,9 @@ def check_sheet(text, note):
             assert earlier["standing"] == "superseded" and earlier["duration_ms"] == row["duration_ms"], row
 
 
-def check_held_up_report(mixer, reviewer, history, end_session):
-    """Ends the mixer's session while their report has passed its checks, and is waiting to be saved."""
+@contextmanager
+def held_up(lock_mode, request):
+    """Starts the request, which has to wait for a lock on the reports until the block ends."""
     command = ["psql", "-XqAt", "-v", "ON_ERROR_STOP=1", os.environ["DATABASE_URL"]]
     pipes = {"stdin": subprocess.PIPE, "stdout": subprocess.PIPE, "text": True}
     with ThreadPoolExecutor(2) as pool, subprocess.Popen(command, **pipes) as psql:
@@ -102,23 +104,29 @@ def check_held_up_report(mixer, reviewer, history, end_session):
             print(statements, file=psql.stdin, flush=True)
             return int(psql.stdout.readline())
 
-        def end_and_look():
-            end_session()
-            return reviewer.get(history)
-
-        ask("begin; lock table report in share mode; select 1;")
-        filing = pool.submit(mixer.post, history, report(0))
+        ask(f"begin; lock table report in {lock_mode} mode; select 1;")
+        reply = pool.submit(request)
         while not ask("select count(*) from pg_locks where pg_backend_pid() = any(pg_blocking_pids(pid));"):
-            assert not filing.done(), "the report wasn't held up"
+            assert not reply.done(), "the request wasn't held up"
             time.sleep(0.01)
 
+        yield pool
+        ask("commit; select 1;")
+        reply.result()
+
+
+def check_held_up_report(mixer, reviewer, history, end_session):
+    """Ends the mixer's session while their report has passed its checks, and is waiting to be saved."""
+    def end_and_look():
+        end_session()
+        return reviewer.get(history)
+
+    with held_up("share", lambda: mixer.post(history, report(0))) as pool:
         ending = pool.submit(end_and_look)
         wait([ending], timeout=0.5)
-        ask("commit; select 1;")
 
-        # The ending waits for the report, so nothing is saved after it has been answered.
-        filing.result()
-        assert ending.result() == reviewer.get(history)
+    # The ending waits for the report, so nothing is saved after it has been answered.
+    assert ending.result() == reviewer.get(history)
     mixer.post(history, report(0), 401)
 
 
@@ -172,6 +180,13 @@ try:
         bo = Client(PORTS[1], "bo")
         sender = admin if path.startswith("/people") else bo
         check_held_up_report(bo, rae, f"/episodes/{other}/reports", lambda: sender.post(path, body, status))
+
+    # A read that's waiting for the database is refused if its session ends meanwhile.
+    for path in [history, f"/reports/{last_id}", "/flagged-reports", f"/seasons/{season}/reports.csv"]:
+        reader = Client(PORTS[1], "rae")
+        with held_up("access exclusive", lambda: reader.get(path, 401)):
+            reader.port = PORTS[0]
+            reader.post("/sign-out", None, 204)
 
     # Ending the sessions on one server ends them on the other, and a kill loses nothing.
     admin.post(f"/people/{ann}/disable", None, 204)
