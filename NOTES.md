@@ -39,7 +39,8 @@
 - A verdict is final, and a superseded report can't get one. To undo one, the mixer files again.
 - A level that's written with a decimal point, even -23.0, is refused.
 - A session lasts 30 days. A person has up to 20, and one more ends the least recently used.
-- A read or a download that has begun when its session ends may finish.
+- A request for reports gets 401 if its session ends before they've been read. A reply that's already
+  being sent may finish.
 - An invitation's code works once, within seven days. Whoever holds it can take the account, and so
   an administrator can sign in as anyone by inviting them again. A disabled person can't be invited.
 - A new invitation, or disabling its owner, ends an unused code for good.

@@ -6,12 +6,15 @@ import sql { Row }
 import server/auth
 import server/db { Tx }
 import server/db_group
-import server/http { MaybeStaff, SignedIn, Staff }
+import server/http { MaybeStaff, Request, SignedIn, Staff }
 import server/members
+import server/members_sql
 import server/owned
 import server/row_ids { Id }
+import server/rules
 import server/tables
 import server/verbs
+import ./database { accounts }
 import ./loudness { Level, Spread }
 
 // ## Callers
@@ -50,10 +53,13 @@ pub Reviewer is verbs.Caller<Text> {
 }
 
 pub fn Reviewer.id(self) -> Text { @staff.id }
-pub fn Reviewer.viewer(self) -> Viewer { Viewer { reach: :every_house(@staff) } }
+
+pub fn Reviewer.viewer(self) -> Viewer {
+  Viewer { caller: http.caller_of_staff(@staff), reach: :every_house(@staff) }
+}
 
 // Anyone who's signed in. They read what their role reaches.
-pub check Viewer { reach: Reach }
+pub check Viewer { caller: SignedIn<Text>, reach: Reach }
 type Reach = every_house(Staff<Text>) | one_house(owned.TenantOf<House>)
 
 pub Viewer is verbs.Caller<Text> {
@@ -61,23 +67,46 @@ pub Viewer is verbs.Caller<Text> {
   may_write = false
 
   fn admit(take by: MaybeStaff<Text>, _given: (), edit tx: Tx) -> Viewer {
-    if by.staff is some(staff) { return Viewer { reach: :every_house(staff) } }
-    Viewer { reach: :one_house(house_of(edit tx, by.caller.owner())) }
+    if by.staff is some(staff) {
+      return Viewer { caller: by.caller, reach: :every_house(staff) }
+    }
+
+    Viewer { caller: by.caller, reach: :one_house(house_of(edit tx, by.caller.owner())) }
   }
 }
 
+// Returns what `read` does, or fails with 401 if the viewer's session has ended by then. The
+// library checks it when a request arrives, but the request can then wait for its body or the
+// database.
+pub fn Viewer.while_signed_in<R>(self, request: Request, read: fn() -> R fails error.Error) -> R {
+  // A 404 would tell them something too.
+  found = read() catch e {
+    @require_session(request)
+    fail e
+  }
+
+  @require_session(request)
+  found
+}
+
+fn Viewer.require_session(self, request: Request) {
+  live = members_sql.list_sessions(request, rules.caller(@caller), accounts)
+  if not live.any(session => session.is_current) { fail error.new(401, code: "session_ended") }
+}
+
 // Only mixers file reports, so the broadcaster's staff are refused.
-pub check Mixer { pub readonly id: Text, house: owned.TenantOf<House> }
+pub check Mixer { caller: SignedIn<Text>, house: owned.TenantOf<House> }
 
 pub Mixer is verbs.Caller<Text> {
   checks = ["mixer"]
 
   fn admit(take by: SignedIn<Text>, _given: (), edit tx: Tx) -> Mixer {
-    Mixer { id: by.id, house: house_of(edit tx, by.owner()) }
+    Mixer { caller: by, house: house_of(edit tx, by.owner()) }
   }
 }
 
-pub fn Mixer.viewer(self) -> Viewer { Viewer { reach: :one_house(@house) } }
+pub fn Mixer.id(self) -> Text { @caller.id }
+pub fn Mixer.viewer(self) -> Viewer { Viewer { caller: @caller, reach: :one_house(@house) } }
 
 // Fails with 403 for someone who isn't a mixer.
 fn house_of(edit tx: Tx, person: auth.Owner) -> owned.TenantOf<House> {

@@ -26,6 +26,10 @@ import ./specs
 // Reports are only saved by the function that keeps their rules.
 claim never uses db_group.update except [ledger.update]
 
+// A session can end while its request waits, so reports are only read where it's checked again.
+// The library does that in a change.
+claim before access.Viewer.reports(_) inside access.Viewer.while_signed_in, db.change { true }
+
 fn add_routes(edit router: http.Router<Text>) {
   // Only these routes answer without a session.
   claim before http.Router.adds(_, route, _) {

@@ -3,7 +3,7 @@ import error
 import json { Json }
 import sql { Row }
 import server/db { Page, Tx }
-import server/http { Created }
+import server/http { Created, Request }
 import server/members_sql
 import server/owned
 import server/row_ids { Id }
@@ -17,8 +17,8 @@ import ./specs { Version }
 // A report that's sent again with the same idempotency-key header is only filed once.
 pub fn add_routes(edit router: http.Router<Text>) {
   router.change("POST /episodes/:id/reports", file_report)
-  router.query("GET /episodes/:id/reports", list_history)
-  router.query("GET /reports/:id", show_report)
+  router.read("GET /episodes/:id/reports", list_history)
+  router.read("GET /reports/:id", show_report)
 }
 
 pub data ReportView is Row {
@@ -55,19 +55,25 @@ pub fn visible_to(viewer: Viewer) -> sql.Rows<ReportView> {
     """
 }
 
-pub fn show_report(viewer: Viewer, edit tx: Tx, id: Int) -> ReportView {
+pub fn find(viewer: Viewer, edit tx: Tx, id: Int) -> ReportView {
   error.found(tx.find<ReportView>(visible_to(viewer), id))
+}
+
+fn show_report(viewer: Viewer, request: Request, id: Int) -> ReportView {
+  viewer.while_signed_in(request, () => db.snapshot(tx => find(viewer, edit tx, id)))
 }
 
 // Oldest first.
 fn list_history(
   viewer: Viewer,
-  edit tx: Tx,
+  request: Request,
   id: Int,
   paging: owned.Wanted<100>,
 ) -> Page<ReportView> {
-  _ = error.found(tx.one<Int>("select id from {viewer.episodes()} where id = {id}"))
-  tx.page<ReportView>(visible_to(viewer).where("episode_id = {id}"), "id", paging.page())
+  viewer.while_signed_in(request, () => db.snapshot(tx => {
+    _ = error.found(tx.one<Int>("select id from {viewer.episodes()} where id = {id}"))
+    tx.page<ReportView>(visible_to(viewer).where("episode_id = {id}"), "id", paging.page())
+  }))
 }
 
 data NewReport is Json {
@@ -105,11 +111,11 @@ fn file_report(
       spec_version: under.version,
       duration_ms: new.duration_ms,
       levels,
-      filed_by: mixer.id,
+      filed_by: mixer.id(),
     }
 
     episode.file(report_id, filing, under.limits)
   })
 
-  Created(show_report(mixer.viewer(), edit tx, report_id))
+  Created(find(mixer.viewer(), edit tx, report_id))
 }

@@ -1,7 +1,7 @@
 // Reviewers see what's flagged, and accept or return reports.
 import json { Json }
 import server/db { Page, Tx }
-import server/http
+import server/http { Request }
 import server/owned
 import server/row
 import server/verbs { Verbs }
@@ -11,16 +11,23 @@ import ./ledger
 import ./reports { ReportView }
 
 pub fn add_routes(edit router: http.Router<Text>) {
-  router.query("GET /flagged-reports", list_flagged)
+  router.read("GET /flagged-reports", list_flagged)
   router.change("POST /reports/:id/accept", accept_report)
   router.change("POST /reports/:id/return", return_report)
 }
 
 // The flagged reports that are waiting for a verdict, oldest first.
-fn list_flagged(reviewer: Reviewer, edit tx: Tx, paging: owned.Wanted<100>) -> Page<ReportView> {
-  waiting = reports.visible_to(reviewer.viewer())
-    .where("is_flagged and verdict = 'pending' and standing <> 'superseded'")
-  tx.page<ReportView>(waiting, "id", paging.page())
+fn list_flagged(
+  reviewer: Reviewer,
+  request: Request,
+  paging: owned.Wanted<100>,
+) -> Page<ReportView> {
+  viewer = reviewer.viewer()
+  viewer.while_signed_in(request, () => {
+    waiting = reports.visible_to(viewer)
+      .where("is_flagged and verdict = 'pending' and standing <> 'superseded'")
+    db.page<ReportView>(waiting, "id", paging.page())
+  })
 }
 
 type Note = Text where not it.is_blank() and it.char_count() <= 2_000
@@ -45,5 +52,5 @@ fn decide(
   review = Review { verdict, note: remarks.note, reviewed_by: reviewer.id(), reviewed_at: now }
   key = reviewer.key_of_episode_with(edit tx, id)
   ledger.update(edit tx, key, none, (episode, _) => episode.decide(id, review))
-  reports.show_report(reviewer.viewer(), edit tx, id)
+  reports.find(reviewer.viewer(), edit tx, id)
 }

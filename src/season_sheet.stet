@@ -3,7 +3,7 @@ import csv
 import error
 import sql { Row }
 import server/db
-import server/http
+import server/http { Request }
 import server/sheets
 import server/verbs { Verbs }
 import ./access { Reviewer, Season }
@@ -82,7 +82,7 @@ fn Line.cell(self, column: Column) -> Text {
   }
 }
 
-fn download(reviewer: Reviewer, id: Int) -> http.Response {
+fn sheet_of(reviewer: Reviewer, id: Int) -> csv.Writer {
   _ = error.found(db.find<Season>(reviewer.viewer().seasons(), id))
   var sheet = csv.Writer.for_people(',', Column.all.map(column => column.format))
   for column in Column.all { sheet.write_cell(column.name) }
@@ -94,5 +94,10 @@ fn download(reviewer: Reviewer, id: Int) -> http.Response {
     for line in batch { sheet.write_row(Column.all.map(column => line.cell(column))) }
   })
 
+  sheet
+}
+
+fn download(reviewer: Reviewer, request: Request, id: Int) -> http.Response {
+  sheet = reviewer.viewer().while_signed_in(request, () => sheet_of(reviewer, id))
   sheets.download("season-{id}-loudness.csv", sheet)
 }
