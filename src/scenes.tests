@@ -159,6 +159,9 @@ pub fn texts_around(limit: Size, success: Int = 201) -> List<(Text, Int)> {
     ("a".repeat(limit + 1), 400),
     ("", 400),
     (" ", 400),
+    ("\u{a0}", 400),
+    ("\u{3000}\u{b}", 400),
+    ("\u{200b}", 400),
     ("a\u{0}b", 400),  // Postgres can't store this one.
   ]
 }

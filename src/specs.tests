@@ -23,6 +23,7 @@ test "a spec needs a version, whole tenths and a tolerance that isn't negative" 
     for body in [
       `{"version":"","target_tenths":-230,"tolerance_tenths":5,"ceiling_tenths":-10}`,
       `{"version":"v1 ","target_tenths":-230,"tolerance_tenths":5,"ceiling_tenths":-10}`,
+      `{"version":"v1\u00a0","target_tenths":-230,"tolerance_tenths":5,"ceiling_tenths":-10}`,
       `{"version":"v1","target_tenths":-230,"tolerance_tenths":0.5,"ceiling_tenths":-10}`,
       `{"version":"v1","target_tenths":-230,"tolerance_tenths":-5,"ceiling_tenths":-10}`,
       `{"version":"v1","target_tenths":-230,"tolerance_tenths":5,"ceiling_tenths":-1.0}`,
