@@ -30,7 +30,8 @@
 
 ## Other rules
 - Each episode belongs to one post house, and any of that house's mixers may supersede its reports.
-- A spec version never changes. Its name has to match exactly, including case.
+- A spec version never changes. Its name has to match exactly, including case, and a new one can't
+  begin or end with a space.
 - A report that fails its spec is still filed, and supersedes like any other.
 - A report under another spec version is flagged, and is current for that version if it's the first.
 - A new report takes the standing of the one that it supersedes, and starts without a verdict, even

@@ -12,7 +12,7 @@ import ./access { Mixer, Reports, Viewer }
 import ./history { DurationMs, Filing, Standing, Verdict }
 import ./ledger
 import ./loudness { Level, Levels, Spread }
-import ./specs { Version }
+import ./specs
 
 // A report that's sent again with the same idempotency-key header is only filed once.
 pub fn add_routes(edit router: http.Router<Text>) {
@@ -77,7 +77,7 @@ fn list_history(
 }
 
 data NewReport is Json {
-  spec_version: Version,
+  spec_version: Text,
   duration_ms: DurationMs,
   integrated_tenths: Level,
   range_tenths: Spread,

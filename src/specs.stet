@@ -2,6 +2,7 @@
 // neither does whether a report passes.
 import error
 import json { Json }
+import unicode
 import server/db { Page, Tx }
 import server/http { Created, SignedIn }
 import server/owned
@@ -14,7 +15,7 @@ pub fn add_routes(edit router: http.Router<Text>) {
   router.read("GET /specs", list_specs)
 }
 
-pub type Version = Text where 1 <= it.char_count() <= 64 and it == it.trim()
+type Version = Text where not it.is_blank() and it.char_count() <= 64 and it == unicode.trim(it)
 
 data NewSpec is Json {
   version: Version,

@@ -57,3 +57,12 @@ test "a spec's levels go to 10,000 tenths and no further" {
     expect admin.get("/specs").int_at("items.size") == 2
   })
 }
+
+test "a version that's stored can be filed under, even if it couldn't be published now" {
+  with_portal(portal => {
+    expect not scenes.is_refused(
+      "insert into loudness_spec values ('v1' || chr(160), -230, 5, -10)"
+    )
+    expect portal.file("v1\u{a0}", 1000).status() == 201
+  })
+}
