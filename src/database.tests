@@ -82,3 +82,18 @@ test "the database keeps a report's spec version, and keeps its episode at its p
     expect portal.column("id") == "1 2 3"
   })
 }
+
+test "the database refuses to swap a report's spec for another of the same name" {
+  with_reports(portal => {
+    // A foreign key is only checked at the end of a statement, when the name is back.
+    swap: Sql = """
+      with gone as (delete from loudness_spec where version = 'v1' returning version)
+      insert into loudness_spec select version, 0, 0, 0 from gone
+      """
+    expect breaks("named_spec_is_kept", swap)
+    expect portal.rae.get("/specs").int_at("items.0.target_tenths") == -230
+
+    // No report names this one.
+    expect not is_refused("delete from loudness_spec where version = 'v2'")
+  })
+}
