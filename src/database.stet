@@ -135,5 +135,16 @@ pub Migrations is db.Schema {
       "report",
       "old.standing <> 'superseded' or new.standing = 'superseded'",
     ).ignorable(),
+
+    // Without `restrict`, one statement could delete a spec and add another by its name.
+    db.step(
+      "keep_named_spec",
+      """
+        alter table report
+          drop constraint report_spec_version_fkey,
+          add constraint report_spec_version_fkey
+            foreign key (spec_version) references loudness_spec on delete restrict
+        """,
+    ).ignorable(),
   ]
 }

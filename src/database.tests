@@ -85,12 +85,12 @@ test "the database keeps a report's spec version, and keeps its episode at its p
 
 test "the database refuses to swap a report's spec for another of the same name" {
   with_reports(portal => {
-    // A foreign key is only checked at the end of a statement, when the name is back.
+    // The name is back by the end of the statement.
     swap: Sql = """
       with gone as (delete from loudness_spec where version = 'v1' returning version)
       insert into loudness_spec select version, 0, 0, 0 from gone
       """
-    expect breaks("named_spec_is_kept", swap)
+    expect breaks("report_spec_version_fkey", swap)
     expect portal.rae.get("/specs").int_at("items.0.target_tenths") == -230
 
     // No report names this one.
