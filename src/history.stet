@@ -210,6 +210,11 @@ pub fn History.decide(edit self, id: Int, review: Review) {
   claim if succeeds { @reports[id].review == review }
   claim if succeeds and review.verdict == :accepted { @reports[id].standing == :current }
 
+  // No other report gets a verdict, which would take it off the reviewer's list unseen.
+  claim every other_id, other in old @reports {
+    if other_id != id { @reports[other_id].review == other.review }
+  }
+
   // Returning a report moves nothing, and accepting one leaves other spec versions alone.
   claim every other_id, other in old @reports {
     if review.verdict == :returned

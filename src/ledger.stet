@@ -57,6 +57,16 @@ fn keep_rules(
     }
   }
 
+  // A change gives one verdict at most, so no report is judged along with another.
+  claim every id, earlier in old episode.reports {
+    every other_id, other in old episode.reports {
+      if succeeds and id != other_id {
+        episode.reports[id].review == earlier.review
+          or episode.reports[other_id].review == other.review
+      }
+    }
+  }
+
   // A report is only superseded by a new one that has its spec version and its duration.
   claim every id, earlier in old episode.reports {
     if succeeds
