@@ -17,6 +17,18 @@
 - **May a post house learn how much the others deliver?** Ids count up across all post houses, so
   the gaps between a house's own show how many reports, episodes and seasons were added meanwhile.
   They don't show whose, or what's in them. Hiding that would take ids of another kind.
+- **Should a reviewer be told when an accepted report is superseded?** Here it's a plain correction,
+  so it isn't flagged, even if the new report fails. It shows only in the history and the sheet.
+- **What happens when an administrator leaves?** Here nobody can disable one or end their sessions,
+  and they can sign in as anyone. The alternative is to let administrators disable one another.
+- **What should a full episode do?** Here, after 1,000 reports, it never takes another, so a script
+  that files in a loop can block its real delivery for good. Only a new episode gets around that.
+- **Does rule 5 cover a write that's already waiting for the database?** Signing out, a new password,
+  a new invitation and leaving all wait for it. A 21st session doesn't, and nor can age, so such a
+  write can be saved just after its session ends.
+- **Will another program write reports?** Here none is expected to. Postgres lets one add a wrong
+  result or flag, a report by nobody known, which no reply shows, or a second report of one cut
+  that isn't superseded, which makes filing for that episode fail.
 
 ## Rules that must always hold
 1. My report is only superseded by one for the same episode, spec version and duration.
@@ -39,6 +51,8 @@
 - A returned report keeps its standing until it's superseded, or another duration's is accepted.
 - A verdict is final, and a superseded report can't get one. To undo one, the mixer files again.
 - A level that's written with a decimal point, even -23.0, is refused.
+- Reports that are filed at once are ordered by their ids. Their times may be in another order.
+- A retry under an `Idempotency-Key` is recognized for a day. After that, it's filed again.
 - A session lasts 30 days. A person has up to 20, and one more ends the least recently used.
 - A request for reports gets 401 if its session ends before they've been read. A reply that's already
   being sent may finish.
@@ -47,7 +61,8 @@
 - A new invitation, or disabling its owner, ends an unused code for good.
 - Administrators come only from `ADMIN_NAME` and `ADMIN_PASSWORD`, and can't disable one another.
 - Nothing is renamed, moved or deleted. A mixer who moves to another post house gets a new account.
+- Names of post houses and series are compared exactly, so "Soho" and "soho " are two.
 - An episode takes 1,000 reports. A title or a post house's name takes 200 characters, a spec
   version 64, and a note 2,000. None can be blank. A level is at most 10,000 tenths either way.
-- A season's spreadsheet is built in memory. Past about 100 MB, or some 600,000 reports with no
+- A season's spreadsheet is built in memory. Somewhere past 125 MB, or some 900,000 reports with no
   notes, the download fails with 507.

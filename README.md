@@ -74,10 +74,14 @@ before:
   takes the current one's place by being accepted.
 - A new report has no verdict. No report is removed, a superseded one stays so, and a report's
   measurements, result, flag and verdict, once given, never change.
+- A verdict on one report never gives another a verdict.
 
-It's also proved that the filing rule refuses a report only when the episode is full, that the
-review rule refuses a verdict only on a report that has one or is superseded, and that every route
-asks for a session, except signing in, accepting an invitation and the health check.
+**Also proved:**
+- The filing rule refuses a report only when the episode is full. The review rule refuses a verdict
+  only on a report that has one or is superseded.
+- Every route asks for a session, except signing in, accepting an invitation and the health check.
+- Reports are only read during a write, or by way of the function that checks the session again
+  afterwards. That those checks refuse an ended session is only tested.
 
 The proofs start from the values that a route hands over, and stop at the history that's to be
 saved. They don't cover SQL, replies, or how the library decides that a session is still live.
@@ -89,14 +93,17 @@ saved. They don't cover SQL, replies, or how the library decides that a session 
   verdict, with its note, reviewer and time. A superseded report stays so, and gets no verdict.
 - A spec isn't edited, or deleted once a report names it.
 
-Postgres doesn't check the result or the flag of a report that another program adds, or that one
-which it marks as superseded has a successor.
+Postgres doesn't check the result, the flag or the filer of a report that another program adds, that
+it supersedes the report that it should, or that one which is marked as superseded has a successor.
 
 **Only tested:**
 - A valid report is filed as it was sent, and the limits that are looked up are its version's.
+- A verdict is the one that the reviewer chose, on the report that they named.
 - A session can't read, file or review once it has ended, whether by signing out, a new password, a
   new invitation, age, a 21st session or its owner's leaving, even after a restart or a new sign-in.
   Those ended by signing out, a new password or leaving are also tried on another copy of the server.
+- A read of reports that's still waiting when its session ends is refused. NOTES.md says when a write
+  that's waiting can still be saved.
 - An invitation's code works once, for seven days, and not after a newer one or being disabled.
 - Each role reaches only its own routes, and each post house only its own episodes. No reply shows
   it another's, though gaps in ids show how much the others deliver (NOTES.md).
