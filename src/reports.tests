@@ -90,7 +90,7 @@ test "the database itself refuses a second current report, or superseding anothe
 test "a report's levels go to 10,000 tenths and no further" {
   with_portal(portal => {
     for (integrated, range, peak, status) in scenes.levels_at_the_limits {
-      sent = report_json("v1", 1000, integrated, peak).replace(":80,", ":{range},")
+      sent = report_json("v1", 1000, integrated, peak, range)
       expect portal.ann.post(portal.reports_path(), sent).status() == status
     }
 

@@ -1,5 +1,5 @@
 import server/scenarios
-import ./scenes { with_portal }
+import ./scenes { mix, outcome_of, with_portal }
 
 with scenarios
 
@@ -32,6 +32,23 @@ test "a flagged report waits for a reviewer, who can make it the current one" {
     // This moves it the other way, to a row that's saved before the one that was current.
     expect portal.rae.post("/reports/{ids[0]}/accept", `{}`).status() == 200
     expect portal.column("standing") == "current superseded set_aside"
+  })
+}
+
+test "a report that supersedes an accepted one waits for a reviewer, as does its correction" {
+  with_portal(portal => {
+    accepted = portal.send(mix())
+    expect portal.accept(accepted).status() == 200
+
+    loud = portal.send(mix(loudness: -180))
+    expect outcome_of(loud) == "201 current failing flagged pending"
+    expect loud.int_at("supersedes") == accepted.int_at("id")
+    expect portal.flagged_ids() == [loud.int_at("id")]
+
+    corrected = portal.send(mix(loudness: -231))
+    expect outcome_of(corrected) == "201 current passing flagged pending"
+    expect corrected.int_at("supersedes") == loud.int_at("id")
+    expect portal.flagged_ids() == [corrected.int_at("id")]
   })
 }
 

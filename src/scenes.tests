@@ -127,12 +127,13 @@ pub fn report_json(
   duration_ms: Int,
   integrated_tenths: Int = -230,
   true_peak_tenths: Int = -30,
+  range_tenths: Int = 80,
 ) -> Text {
   json.object()
     .put("spec_version", spec_version)
     .put("duration_ms", duration_ms)
     .put("integrated_tenths", integrated_tenths)
-    .put("range_tenths", 80)
+    .put("range_tenths", range_tenths)
     .put("true_peak_tenths", true_peak_tenths)
     .finish()
 }
@@ -141,6 +142,29 @@ pub fn Portal.reports_path(self) -> Text { "/episodes/{@episode_id}/reports" }
 
 pub fn Portal.file(self, spec_version: Str, duration_ms: Int) -> Reply {
   @ann.post(@reports_path(), report_json(spec_version, duration_ms))
+}
+
+// A report of a 44-minute cut under v1, which passes unless it's given other levels.
+pub fn mix(loudness: Int = -230, range: Int = 80, peak: Int = -20) -> Text {
+  report_json("v1", 2_640_000, loudness, peak, range)
+}
+
+pub fn Portal.send(self, report: Str) -> Reply { @ann.post(@reports_path(), report) }
+
+pub fn Portal.accept(self, report: Reply, remarks: Str = `{}`) -> Reply {
+  @rae.post("/reports/{report.int_at("id")}/accept", remarks)
+}
+
+// A reply's status, and what it says of its report, as in "201 current passing flagged pending".
+pub fn outcome_of(reply: Reply) -> Text {
+  result = if reply.json_at("passes") == "true" { "passing" } else { "failing" }
+  flag = if reply.json_at("is_flagged") == "true" { "flagged" } else { "unflagged" }
+  "{reply.status()} {reply.text_at("standing")} {result} {flag} {reply.text_at("verdict")}"
+}
+
+pub fn Portal.flagged_ids(self) -> List<Int> {
+  page = @rae.get("/flagged-reports")
+  List.filled_by(page.int_at("items.size"), i => page.int_at("items.{i}.id"))
 }
 
 // One field of each of the episode's reports, oldest first.
