@@ -81,6 +81,21 @@ fn keep_rules(
     }
   }
 
+  // An acceptance is never lost unseen. Whatever takes that report's place waits for a reviewer.
+  claim every id, earlier in old episode.reports {
+    if succeeds
+        and earlier.review.verdict == :accepted
+        and earlier.standing != :superseded
+        and episode.reports[id].standing == :superseded {
+      episode.reports.any(
+        (_, new) => new.supersedes == id
+          and new.is_flagged
+          and new.review.verdict == :pending
+          and new.standing != :superseded
+      )
+    }
+  }
+
   // A new report passes exactly when it's within the limits of the spec version that it names.
   claim every id, new in episode.reports {
     if succeeds and not (old episode).reports.has(id) {

@@ -51,7 +51,8 @@ fn Model.file(edit self, portal: Portal, sent: Sent) {
   if history.last_where(each => each.sent.version == sent.version and each.sent.cut == sent.cut)
       is some(earlier) {
     entry.supersedes = earlier.id
-    entry.is_flagged = @is_waiting(earlier) or @standing(earlier) == "set_aside"
+    entry.is_flagged =
+      earlier.verdict == "accepted" or @is_waiting(earlier) or @standing(earlier) == "set_aside"
   } else {
     entry.is_flagged = not history.is_empty()
   }
