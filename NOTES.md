@@ -17,8 +17,6 @@
 - **May a post house learn how much the others deliver?** Ids count up across all post houses, so
   the gaps between a house's own show how many reports, episodes and seasons were added meanwhile.
   They don't show whose, or what's in them. Hiding that would take ids of another kind.
-- **Should a reviewer be told when an accepted report is superseded?** Here it's a plain correction,
-  so it isn't flagged, even if the new report fails. It shows only in the history and the sheet.
 - **What happens when an administrator leaves?** Here nobody can disable one or end their sessions,
   and they can sign in as anyone. The alternative is to let administrators disable one another.
 - **What should a full episode do?** Here, after 1,000 reports, it never takes another, so a script
@@ -39,6 +37,7 @@
 5. A session that has ended never again reads or files a report.
 6. What I filed, and what a reviewer decided about it, is never lost or rewritten.
 7. Another post house never sees our episodes or reports, or files for them.
+8. When a report that I accepted is superseded, the new one is flagged.
 
 ## Other rules
 - Each episode belongs to one post house, and any of that house's mixers may supersede its reports.
@@ -48,6 +47,8 @@
 - A report under another spec version is flagged, and is current for that version if it's the first.
 - A new report takes the standing of the one that it supersedes, and starts without a verdict, even
   if that one had been accepted.
+- A report keeps the flag that it was filed with, so one that an older build filed over an accepted
+  report may have none.
 - A returned report keeps its standing until it's superseded, or another duration's is accepted.
 - A verdict is final, and a superseded report can't get one. To undo one, the mixer files again.
 - A level that's written with a decimal point, even -23.0, is refused.

@@ -69,7 +69,8 @@ before:
 - A new report supersedes the earlier one that has its spec version and duration and isn't
   superseded yet, if there is one, and changes no other. Nothing else ever supersedes a report.
 - Any other resubmission is flagged. One that supersedes is flagged exactly when the earlier report
-  was set aside or had a flag waiting, so a plain correction isn't. Nor is an episode's first report.
+  was accepted, was set aside or had a flag waiting, so a plain correction isn't. Nor is an episode's
+  first report.
 - An episode never has two current reports for one spec version, and another duration's report only
   takes the current one's place by being accepted.
 - A new report has no verdict. No report is removed, a superseded one stays so, and a report's

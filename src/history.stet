@@ -58,9 +58,11 @@ pub spec fn may_supersede(new: Filing, earlier: Report) -> Bool {
     and earlier.filing.duration_ms == new.duration_ms
 }
 
-// Whether the report is current, and has no flag that's waiting for a reviewer.
+// Whether the report is current, isn't accepted, and has no flag that's waiting for a reviewer.
 pub spec fn is_plain_to_correct(earlier: Report) -> Bool {
-  earlier.standing == :current and (not earlier.is_flagged or earlier.review.verdict != :pending)
+  earlier.standing == :current
+    and earlier.review.verdict != :accepted
+    and (not earlier.is_flagged or earlier.review.verdict != :pending)
 }
 
 pub spec fn is_current_for(spec_version: Str, report: Report) -> Bool {
@@ -141,8 +143,8 @@ pub fn History.file(edit self, id: Int, filing: Filing, limits: Limits) {
     @reports[id].supersedes is none and @reports[id].is_flagged == ((old @reports).size > 0)
   }
 
-  // One that supersedes is flagged only if the earlier report was set aside or had a flag waiting.
-  // So a plain correction never is.
+  // One that supersedes is flagged only if the earlier report was set aside, was accepted or had a
+  // flag waiting. So a plain correction never is.
   claim every _, earlier in old @reports {
     if succeeds and (old self).is_valid() and may_supersede(filing, earlier) {
       @reports[id].is_flagged == not is_plain_to_correct(earlier)
@@ -181,9 +183,12 @@ pub fn History.file(edit self, id: Int, filing: Filing, limits: Limits) {
     edit earlier = @reports[earlier_id]
     standing = earlier.standing
 
-    // Filing the same thing twice mustn't take it off the reviewer's list.
-    is_flagged =
-      earlier.standing == :set_aside or (earlier.is_flagged and earlier.review.verdict == :pending)
+    is_flagged = earlier.standing == :set_aside or match earlier.review.verdict {
+      :pending => earlier.is_flagged  // Filing again mustn't take it off the reviewer's list.
+      :accepted => true  // The reviewer still believes that the episode is good to air.
+      :returned => false
+    }
+
     earlier.standing = :superseded
   } else if @current_for(filing.spec_version) is not none {
     standing = :set_aside

@@ -62,10 +62,10 @@ test "accepting a recut makes it current, and supersedes nothing" {
   history.give(3, :accepted)
   expect history.summary() == "set_aside current! current!"
 
-  // The flag has been dealt with, but going back to the first cut is news to the reviewer.
+  // Replacing the accepted cut is news to the reviewer, and so is going back to the first.
   history.add("v1", 2000)
   history.add("v1", 1000)
-  expect history.summary() == "superseded current! superseded! current set_aside!"
+  expect history.summary() == "superseded current! superseded! current! set_aside!"
 }
 
 test "a returned report keeps its standing until it's superseded" {
@@ -79,9 +79,12 @@ test "a returned report keeps its standing until it's superseded" {
   expect history.reports[3].review.verdict == :pending
 }
 
-test "a correction isn't flagged once the earlier flag has had either verdict" {
+test "a correction is flagged after an acceptance, and not after a return" {
+  (verdict, flag) = each((Verdict.accepted, "!"), (Verdict.returned, ""))
   var history = filed([("v1", 1000), ("v2", 1000)])
-  history.give(2, each(Verdict.accepted, Verdict.returned))
-  history.add("v2", 1000)
-  expect history.summary() == "current superseded! current"
+  for id in [1, 2] { history.give(id, verdict) }
+
+  for spec_version in ["v1", "v2"] { history.add(spec_version, 1000) }
+
+  expect history.summary() == "superseded superseded! current{flag} current{flag}"
 }
