@@ -1,5 +1,5 @@
 import tasks
-import server/scenarios { anonymous, day }
+import server/scenarios { TestClient, anonymous, day }
 import ./scenes { accept_invitation, add_person, password_of, sign_in, try_sign_in, with_server }
 
 with scenarios
@@ -134,5 +134,35 @@ test "of two people who send one code at once, only one gets the account" {
     for at, password in passwords {
       expect try_sign_in("rae", password).status() == if statuses[at] == 200 { 200 } else { 401 }
     }
+  })
+}
+
+// Each person's status, in the order that they joined.
+fn statuses_seen_by(admin: TestClient) -> List<Text> {
+  page = admin.get("/people")
+  List.filled_by(page.int_at("items.size"), i => page.text_at("items.{i}.status"))
+}
+
+test "an administrator who leaves is shut out by another, whatever the settings say" {
+  with_server(() => {
+    sessions = [sign_in("admin"), sign_in("admin")]
+    admin2 = scenes.add_admin("admin2")
+    leaver = "/people/{scenes.id_of(sessions[0])}"
+    expect admin2.post("/people/{scenes.id_of(admin2)}/disable", "").status() == 403
+    expect admin2.post("{leaver}/invite-again", "").status() == 403
+
+    expect admin2.post("{leaver}/disable", "").status() == 204
+    expect sessions.all(session => session.get("/me").status() == 401)
+    expect admin2.post("{leaver}/invite-again", "").status() == 403
+    expect try_sign_in("admin", password_of("admin")).status() == 403
+    for name in ["admin", "Admin"] {
+      scenes.restart_with_admin(name)
+      expect statuses_seen_by(admin2) == ["disabled", "active"]
+      expect try_sign_in(name, password_of("admin")).status() == 403
+    }
+
+    expect admin2.post("{leaver}/enable", "").status() == 204
+    expect statuses_seen_by(sign_in("admin")) == ["active", "active"]
+    expect sessions.all(session => session.get("/me").status() == 401)
   })
 }

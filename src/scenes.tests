@@ -30,6 +30,16 @@ pub fn sign_in(name: Str) -> TestClient {
   as_user(name).with_login(try_sign_in(name, password_of(name)))
 }
 
+// Restarts the server with this administrator in its settings.
+pub fn restart_with_admin(name: Str) {
+  start(["ADMIN_NAME={name}", "ADMIN_PASSWORD={password_of(name)}"])
+}
+
+pub fn add_admin(name: Str) -> TestClient {
+  restart_with_admin(name)
+  sign_in(name)
+}
+
 pub fn add_house(admin: TestClient, name: Str) -> Int {
   admin.post("/houses", json.object().put("name", name).finish()).int_at("id")
 }
