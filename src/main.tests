@@ -143,7 +143,10 @@ fn set_up_house(name: Str) -> Customer {
 
   // They leave here, and not as one of `leavers`, since the test's own calls to the administrator's
   // routes would end their session before it had been tried.
-  expect admin.post("/people/{scenes.id_of(leaver)}/disable", "").status() == 204
+  former_admin = sign_in("{name}-admin")
+  for person in [leaver, former_admin] {
+    expect admin.post("/people/{scenes.id_of(person)}/disable", "").status() == 204
+  }
 
   Customer {
     people: [mixer],
@@ -161,6 +164,7 @@ fn set_up_house(name: Str) -> Customer {
     ],
     refused: [
       (leaver, "/* except /sign-in /accept-invitation /healthz"),
+      (former_admin, "/* except /sign-in /accept-invitation /healthz"),
       (
         reviewer,
         "POST PUT PATCH DELETE /* except /sign-in /accept-invitation /sign-out /change-password /reports/:id/accept /reports/:id/return",
@@ -170,8 +174,10 @@ fn set_up_house(name: Str) -> Customer {
   }
 }
 
-fn with_spec(scene: fn()) {
+fn with_spec_and_admins(scene: fn()) {
   with_server(() => {
+    for name in access_test.names { scenes.restart_with_admin("{name}-admin") }
+
     _ = scenes.publish_spec(sign_in("admin"), "v1")
     scene()
   })
@@ -180,7 +186,7 @@ fn with_spec(scene: fn()) {
 // This finds each route by itself, including any that are added later.
 test "each route keeps post houses apart" {
   set_time_limit(5m)
-  access_test.run(with_spec, set_up_house, [
+  access_test.run(with_spec_and_admins, set_up_house, [
     :shared("GET /specs"),
     :shared_input("POST /accept-invitation", "code"),  // It works for whoever was handed it.
     :untested("POST /change-password"),  // It ends the caller's sessions. sessions.tests covers it.

@@ -166,3 +166,116 @@ test "an administrator who leaves is shut out by another, whatever the settings 
     expect sessions.all(session => session.get("/me").status() == 401)
   })
 }
+
+type Who = Int where 0 <= it <= 2
+data Order { by: Who, of: Who }
+type Step = disable(Order) | enable(Order) | invite_again(Order) | restart_as(Who)
+type Steps = List<Step> where it.size <= 12
+
+const admin_names: List<Text> = ["admin", "admin2", "admin3"]
+
+// Each administrator keeps a session until it's ended, and signs in again once they're enabled.
+fn play(steps: [Step]) {
+  with_server(() => {
+    var admins = admin_names.map(name => scenes.add_admin(name)), is_enabled = [true; 3]
+    var ended = List<TestClient>()
+    ids = admins.map(scenes.id_of)
+    for step in steps {
+      (order, action) = match step {
+        :disable(order) => (order, "disable")
+        :enable(order) => (order, "enable")
+        :invite_again(order) => (order, "invite-again")
+        :restart_as(who) => {
+          scenes.restart_with_admin(admin_names[who])
+          (Order { by: who, of: who }, "enable")  // Nor does that let them enable themselves.
+        }
+      }
+
+      status = admins[order.by].post("/people/{ids[order.of]}/{action}", "").status()
+      if not is_enabled[order.by] {
+        expect status == 401
+      } else if order.by == order.of or action == "invite-again" {
+        expect status == 403
+      } else {
+        expect status == 204
+        if action == "disable" {
+          ended.push(admins[order.of])
+        } else if not is_enabled[order.of] {
+          admins[order.of] = sign_in(admin_names[order.of])
+        }
+
+        is_enabled[order.of] = action == "enable"
+      }
+
+      expect ended.all(session => session.get("/me").status() == 401)
+      for who, admin in admins {
+        if is_enabled[who] {
+          expect statuses_seen_by(admin).map(status_seen => status_seen == "active") == is_enabled
+        } else {
+          expect try_sign_in(admin_names[who], password_of(admin_names[who])).status() == 403
+        }
+      }
+
+      expect is_enabled.has(true)
+    }
+  })
+}
+
+test "whatever administrators do to one another, the disabled are out, and one is left" (
+  steps: Steps,
+) {
+  set_time_limit(5m)
+  play(steps)
+}
+
+test "the last administrator can't be disabled, and can bring the others back" {
+  play([
+    :disable(Order { by: 2, of: 0 }),
+    :disable(Order { by: 1, of: 2 }),
+    :disable(Order { by: 1, of: 2 }),
+    :disable(Order { by: 0, of: 1 }),
+    :disable(Order { by: 1, of: 1 }),
+    :enable(Order { by: 0, of: 2 }),
+    :restart_as(0),
+    :invite_again(Order { by: 1, of: 0 }),
+    :enable(Order { by: 1, of: 0 }),
+    :enable(Order { by: 1, of: 0 }),
+    :disable(Order { by: 0, of: 1 }),
+  ])
+}
+
+test "administrators can't disable themselves by another spelling of their id" {
+  with_server(() => {
+    admin = sign_in("admin")
+    id = scenes.id_of(admin)
+    for spelling, status in Map.of_pairs([
+      ("%6D{id[1..]}", 403),
+      ("m{id[1..].upper_ascii()}", 404),
+      (id.upper_ascii(), 404),
+      ("{id}%20", 404),
+      ("admin", 404),
+    ]) {
+      expect admin.post("/people/{spelling}/disable", "").status() == status
+    }
+
+    expect statuses_seen_by(admin) == ["active"]
+  })
+}
+
+test "of two administrators who disable each other at once, only one succeeds" {
+  set_time_limit(5m)
+  with_server(() => {
+    admins = [sign_in("admin"), scenes.add_admin("admin2")]
+    ids = admins.map(scenes.id_of)
+    statuses = simulate(
+      only: [],
+      () => tasks.map_index(2, i => admins[i].post("/people/{ids[1 - i]}/disable", "").status()),
+    )
+
+    expect statuses.sorted() == [204, 401]
+    winner = if statuses[0] == 204 { 0 } else { 1 }
+    seen = statuses_seen_by(admins[winner])
+    expect seen[winner] == "active" and seen[1 - winner] == "disabled"
+    expect admins[1 - winner].get("/me").status() == 401
+  })
+}

@@ -1,7 +1,7 @@
 #!/usr/bin/env python3
-# Runs two copies of the built server on one database, and fills an episode to its limit from four
-# suites at once. It's given the program's path in PROGRAM, a free port in PORT, and an empty
-# database in DATABASE_URL. It also needs psql.
+# Runs two copies of the built server on one database, ends sessions across them, and fills an
+# episode to its limit from four suites at once. It's given the program's path in PROGRAM, a free
+# port in PORT, and an empty database in DATABASE_URL. It also needs psql.
 import csv
 import http.client
 import io
@@ -14,14 +14,18 @@ from concurrent.futures import ThreadPoolExecutor, wait
 from contextlib import contextmanager
 
 PORTS = [int(os.environ["PORT"]), int(os.environ["PORT"]) + 1]
+ADMINS = dict(zip(PORTS, ["admin", "admin2"]))  # Each copy's settings name another administrator.
 PASSWORD = "a password for this test"
 MAX_REPORTS = 1000
 CUTS = 990  # Nearly every report has a duration of its own, which is the slowest history to check.
+COUNT_WAITING = """
+    select count(distinct pid) from pg_locks join pg_database on pg_database.oid = database
+    where not granted and datname = current_database();"""
 servers = []
 
 
 def start(port):
-    settings = {"PORT": str(port), "ADMIN_NAME": "admin", "ADMIN_PASSWORD": PASSWORD}
+    settings = {"PORT": str(port), "ADMIN_NAME": ADMINS[port], "ADMIN_PASSWORD": PASSWORD}
     server = subprocess.Popen([os.environ["PROGRAM"]], env={**os.environ, **settings})
     servers.append(server)
     while server.poll() is None:
@@ -46,13 +50,17 @@ class Client:
             token = self.post("/sign-in", {"name": name, "password": PASSWORD}, 200)["token"]
             self.headers["Authorization"] = f"Bearer {token}"
 
-    def call(self, method, path, body, status):
+    def send(self, method, path, body):
         connection = http.client.HTTPConnection("127.0.0.1", self.port, timeout=60)
         connection.request(method, path, None if body is None else json.dumps(body), self.headers)
         response = connection.getresponse()
         text = response.read().decode("utf-8-sig")
         connection.close()
-        assert response.status == status, (method, path, response.status, text)
+        return response.status, text
+
+    def call(self, method, path, body, status):
+        actual, text = self.send(method, path, body)
+        assert actual == status, (method, path, actual, text)
         return text
 
     def get(self, path, status=200):
@@ -95,8 +103,8 @@ def check_sheet(text, note):
 
 
 @contextmanager
-def held_up(lock_mode, request):
-    """Starts the request, which has to wait for a lock on the reports until the block ends."""
+def held_up(lock_mode, *requests, table="report"):
+    """Starts the requests, which wait for a lock on the table, or for each other, until the block ends."""
     command = ["psql", "-XqAt", "-v", "ON_ERROR_STOP=1", os.environ["DATABASE_URL"]]
     pipes = {"stdin": subprocess.PIPE, "stdout": subprocess.PIPE, "text": True}
     with ThreadPoolExecutor(2) as pool, subprocess.Popen(command, **pipes) as psql:
@@ -104,15 +112,16 @@ def held_up(lock_mode, request):
             print(statements, file=psql.stdin, flush=True)
             return int(psql.stdout.readline())
 
-        ask(f"begin; lock table report in {lock_mode} mode; select 1;")
-        reply = pool.submit(request)
-        while not ask("select count(*) from pg_locks where pg_backend_pid() = any(pg_blocking_pids(pid));"):
-            assert not reply.done(), "the request wasn't held up"
+        ask(f"begin; lock table {table} in {lock_mode} mode; select 1;")
+        replies = [pool.submit(request) for request in requests]
+        while ask(COUNT_WAITING) < len(requests):
+            assert not any(reply.done() for reply in replies), "a request wasn't held up"
             time.sleep(0.01)
 
         yield pool
         ask("commit; select 1;")
-        reply.result()
+        for reply in replies:
+            reply.result()
 
 
 def check_held_up_report(mixer, reviewer, history, end_session):
@@ -130,10 +139,32 @@ def check_held_up_report(mixer, reviewer, history, end_session):
     mixer.post(history, report(0), 401)
 
 
+def check_mutual_disabling():
+    """Has each copy's administrator disable the other's at once, and then enables the loser."""
+    admins = [Client(port, name) for port, name in ADMINS.items()]
+    ids = [json.loads(admin.get("/me"))["id"] for admin in admins]
+    statuses = [None, None]
+
+    def disable_other(i):
+        statuses[i], _ = admins[i].send("POST", f"/people/{ids[1 - i]}/disable", None)
+
+    # Neither can save until both have begun.
+    with held_up("share", lambda: disable_other(0), lambda: disable_other(1), table="st_member"):
+        pass
+
+    assert sorted(statuses) == [204, 401], statuses
+    winner, loser = statuses.index(204), statuses.index(401)
+    people = json.loads(admins[winner].get("/people"))["items"]
+    assert [person["id"] for person in people if person["status"] == "disabled"] == [ids[loser]]
+    admins[winner].post(f"/people/{ids[loser]}/enable", None, 204)
+    admins[loser].get("/me", 401)
+
+
 try:
     for port in PORTS:
         start(port)
 
+    check_mutual_disabling()
     admin = Client(PORTS[0], "admin")
     admin.post("/specs", {"version": "v1", "target_tenths": -230, "tolerance_tenths": 5, "ceiling_tenths": -10})
     house = admin.post("/houses", {"name": "🎧" * 200})["id"]
