@@ -17,8 +17,9 @@
 - **May a post house learn how much the others deliver?** Ids count up across all post houses, so
   the gaps between a house's own show how many reports, episodes and seasons were added meanwhile.
   They don't show whose, or what's in them. Hiding that would take ids of another kind.
-- **What happens when an administrator leaves?** Here nobody can disable one or end their sessions,
-  and they can sign in as anyone. The alternative is to let administrators disable one another.
+- **Should disabling an administrator end the invitations that they made?** Here it has the same
+  effects as for a mixer, so those codes work for the rest of their seven days, and a leaver who kept
+  one can take that account. README.md says to invite those people again.
 - **What should a full episode do?** Here, after 1,000 reports, it never takes another, so a script
   that files in a loop can block its real delivery for good. Only a new episode gets around that.
 - **Does rule 5 cover a write that's already waiting for the database?** Signing out, a new password,
@@ -38,6 +39,7 @@
 6. What I filed, and what a reviewer decided about it, is never lost or rewritten.
 7. Another post house never sees our episodes or reports, or files for them.
 8. When a report that I accepted is superseded, the new one is flagged.
+9. The last enabled administrator is never disabled, and one who's disabled can do nothing.
 
 ## Other rules
 - Each episode belongs to one post house, and any of that house's mixers may supersede its reports.
@@ -58,9 +60,13 @@
 - A request for reports gets 401 if its session ends before they've been read. A reply that's already
   being sent may finish.
 - An invitation's code works once, within seven days. Whoever holds it can take the account, and so
-  an administrator can sign in as anyone by inviting them again. A disabled person can't be invited.
+  an administrator can sign in as any mixer or reviewer by inviting them again. A disabled person
+  can't be invited.
 - A new invitation, or disabling its owner, ends an unused code for good.
-- Administrators come only from `ADMIN_NAME` and `ADMIN_PASSWORD`, and can't disable one another.
+- Administrators come only from `ADMIN_NAME` and `ADMIN_PASSWORD`. Disabling or enabling oneself gets
+  403, and so does inviting any administrator again.
+- If two administrators disable each other at once, one gets 204 and the other 401. That can take a
+  second.
 - Nothing is renamed, moved or deleted. A mixer who moves to another post house gets a new account.
 - Names of post houses and series are compared exactly, so "Soho" and "soho " are two.
 - An episode takes 1,000 reports. A title or a post house's name takes 200 characters, a spec

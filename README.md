@@ -13,6 +13,12 @@ http://127.0.0.1:8080, on a development database:
 To deploy it, build it with `stet release`, and set `DATABASE_URL`, `HOST`, `PORT` and `HOSTS` (the
 names that it answers to). Put TLS in front of it. Any number of copies can share one database.
 
+**To replace an administrator,** restart the server with a new `ADMIN_NAME` that nobody has, and its
+`ADMIN_PASSWORD`. That adds one, and removes none. Sign in as the new one, find the leaver's id in
+`GET /people`, and send `POST /people/:id/disable`. They stay disabled even if their name is put back
+in the settings. The invitation codes that they've seen still work, so invite again anyone who's
+listed as `invited`, and anyone whose account they may have taken.
+
 While it runs, this sets up an episode, files a report, accepts it and downloads the season:
 
     post() { curl -s "127.0.0.1:8080$2" -H "Authorization: Bearer $1" --json "$3"; echo; }
@@ -55,8 +61,8 @@ Pass its `next` as `?after=` for more. To retry a report safely, send an `Idempo
 | | `POST /seasons` | `series`, `number` |
 | | `POST /seasons/:id/episodes` | `number`, `title`, and the `house_id` that delivers it |
 | | `POST /people`, `GET /people` | `name`, `role` (`mixer` or `reviewer`), and a mixer's `house_id`. Replies with a `code` to hand over |
-| | `POST /people/:id/invite-again` | Clears their password, ends their sessions, and replies with a new `code` |
-| | `POST /people/:id/disable`, `POST /people/:id/enable` | Ends a leaver's sessions and shuts them out, or lets them sign in again |
+| | `POST /people/:id/invite-again` | Clears their password, ends their sessions, and replies with a new `code`. Not for an administrator |
+| | `POST /people/:id/disable`, `POST /people/:id/enable` | Ends a leaver's sessions and shuts them out, or lets them sign in again. For anyone but yourself |
 
 A report's `standing` is `current`, `superseded`, or `set_aside` if another duration's report is
 current for its spec version. Its `verdict` is `pending`, `accepted` or `returned`.
@@ -81,6 +87,8 @@ before:
 - The filing rule refuses a report only when the episode is full. The review rule refuses a verdict
   only on a report that has one or is superseded.
 - Every route asks for a session, except signing in, accepting an invitation and the health check.
+- No administrator disables their own id, and only the routes that disable and enable have power
+  over another administrator's account.
 - Reports are only read during a write, or by way of the function that checks the session again
   afterwards. That those checks refuse an ended session is only tested.
 
@@ -105,6 +113,8 @@ it supersedes the report that it should, or that one which is marked as supersed
   Those ended by signing out, a new password or leaving are also tried on another copy of the server.
 - A read of reports that's still waiting when its session ends is refused. NOTES.md says when a write
   that's waiting can still be saved.
+- A disabled administrator is refused by every route, and one administrator is always left, even if
+  two disable each other at once on two copies of the server.
 - An invitation's code works once, for seven days, and not after a newer one or being disabled.
 - Each role reaches only its own routes, and each post house only its own episodes. No reply shows
   it another's, though gaps in ids show how much the others deliver (NOTES.md).

@@ -9,4 +9,5 @@ limits src/main.stet
   only src/access may use server/tables
   only src/access, src/ledger may use server/db_group
   only src/ledger may use db_group.update, db_group.update_several, db_group.update_each
+  only src/access may use members.allowed_by_app
   nobody may use db.unchecked

@@ -41,6 +41,16 @@ pub Administrator is verbs.Caller<Text> {
 // It covers mixers and reviewers, but no administrator.
 pub fn Administrator.over_people(self) -> members.Permission { members.as_staff(@staff) }
 
+// For disabling or enabling the person who has this id, who may be another administrator. Nobody
+// gets it for themselves, and a change only commits while its caller is enabled, so one
+// administrator is always left.
+pub fn Administrator.over_other(self, id: Str) -> members.Permission {
+  claim fails == (id == @staff.id)
+
+  if id == @staff.id { fail error.forbidden("outranked", code: "outranked") }
+  members.allowed_by_app()
+}
+
 // A reviewer, or an administrator.
 pub check Reviewer { staff: Staff<Text> }
 

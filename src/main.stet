@@ -30,6 +30,14 @@ claim never uses db_group.update except [ledger.update]
 // The library does that in a change.
 claim before access.Viewer.reports(_) inside access.Viewer.while_signed_in, db.change { true }
 
+// Every disabling is checked in its own transaction, so nobody disables themselves.
+claim before members.disable(_, id, _, _) inside db.change {
+  access.Administrator.over_other(_, id) returned _
+}
+
+// No other route has power over an administrator's account, so nobody can take one over.
+claim never uses members.allowed_by_app except [people.disable, people.enable]
+
 fn add_routes(edit router: http.Router<Text>) {
   // Only these routes answer without a session.
   claim before http.Router.adds(_, route, _) {

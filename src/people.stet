@@ -119,12 +119,12 @@ fn invite_again(admin: Administrator, edit tx: Tx, id: Str) -> Response {
 
 // Ends every session of someone who has left, and keeps them from starting another.
 fn disable(admin: Administrator, edit tx: Tx, id: Str) {
-  members.disable(edit tx, id, admin.over_people(), accounts)
+  members.disable(edit tx, id, admin.over_other(id), accounts)
 }
 
 // They may sign in again. The sessions that were ended stay ended.
 fn enable(admin: Administrator, edit tx: Tx, id: Str) {
-  members.enable(edit tx, id, admin.over_people(), accounts)
+  members.enable(edit tx, id, admin.over_other(id), accounts)
 }
 
 data Employment is Row { member_id: Text, house_id: Int }
