@@ -1,5 +1,5 @@
 import tasks
-import server/scenarios { TestClient, anonymous, day }
+import server/scenarios { TestClient, anonymous, day, wait }
 import ./scenes { accept_invitation, add_person, password_of, sign_in, try_sign_in, with_server }
 
 with scenarios
@@ -277,5 +277,32 @@ test "of two administrators who disable each other at once, only one succeeds" {
     seen = statuses_seen_by(admins[winner])
     expect seen[winner] == "active" and seen[1 - winner] == "disabled"
     expect admins[1 - winner].get("/me").status() == 401
+  })
+}
+
+test "a disabled administrator can't finish a request that they've held back" {
+  scenes.with_portal(portal => {
+    (leaver_id, admin2) = (scenes.id_of(portal.admin), scenes.add_admin("admin2"))
+    paths = ["/people", "/houses", "/specs", "/seasons", "/seasons/1/episodes", "/flagged-reports"]
+    writes = [
+      "/people/{leaver_id}/enable",
+      "/people/{scenes.id_of(admin2)}/disable",
+      "/people/{scenes.id_of(portal.rae)}/invite-again",
+    ]
+
+    // After a few seconds, the library would check the session again by itself.
+    slow = portal.admin.with_slow_body(2s)
+    statuses = tasks.map_index(3, i => match i {
+      0 => tasks.map_index(paths.size, at => slow.call("GET", paths[at], `{}`).status())
+      1 => tasks.map_index(writes.size, at => slow.post(writes[at], `{}`).status())
+      else => {
+        wait(500ms)
+        [admin2.post("/people/{leaver_id}/disable", "").status()]
+      }
+    })
+
+    expect statuses[2] == [204]
+    expect statuses[1] == [401, 401, 401]
+    expect statuses[0] == [401, 401, 401, 401, 401, 401]
   })
 }
