@@ -26,9 +26,17 @@ import ./specs
 // Reports are only saved by the function that keeps their rules.
 claim never uses db_group.update except [ledger.update]
 
-// A session can end while its request waits, so reports are only read where it's checked again.
-// The library does that in a change.
+// A session can end while its request waits, so these are only read where it's checked again. The
+// library does that in a change.
 claim before access.Viewer.reports(_) inside access.Viewer.while_signed_in, db.change { true }
+claim before access.Viewer.episodes(_) inside access.Viewer.while_signed_in, db.change { true }
+claim before access.Viewer.seasons(_) inside access.Viewer.while_signed_in, db.change { true }
+claim before access.specs() inside access.Viewer.while_signed_in, db.change { true }
+claim before members_sql.list(_, _) inside access.Viewer.while_signed_in, db.change { true }
+
+claim before access.Administrator.post_houses(_) inside access.Viewer.while_signed_in, db.change {
+  true
+}
 
 // Every disabling is checked in its own transaction, so nobody disables themselves.
 claim before members.disable(_, id, _, _) inside db.change {
