@@ -57,8 +57,8 @@
 - Reports that are filed at once are ordered by their ids. Their times may be in another order.
 - A retry under an `Idempotency-Key` is recognized for a day. After that, it's filed again.
 - A session lasts 30 days. A person has up to 20, and one more ends the least recently used.
-- A request for reports gets 401 if its session ends before they've been read. A reply that's already
-  being sent may finish.
+- A request for reports, or for any list, gets 401 if its session ends before they've been read. A
+  reply that's already being sent may finish.
 - An invitation's code works once, within seven days. Whoever holds it can take the account, and so
   an administrator can sign in as any mixer or reviewer by inviting them again. A disabled person
   can't be invited.

@@ -89,8 +89,9 @@ before:
 - Every route asks for a session, except signing in, accepting an invitation and the health check.
 - No administrator disables their own id, and only the routes that disable and enable have power
   over another administrator's account.
-- Reports are only read during a write, or by way of the function that checks the session again
-  afterwards. That those checks refuse an ended session is only tested.
+- Reports, and the lists of episodes, seasons, specs, post houses and people, are only read during a
+  write, or by way of the function that checks the session again afterwards. That those checks refuse
+  an ended session is only tested.
 
 The proofs start from the values that a route hands over, and stop at the history that's to be
 saved. They don't cover SQL, replies, or how the library decides that a session is still live.
@@ -113,8 +114,8 @@ it supersedes the report that it should, or that one which is marked as supersed
   Those ended by signing out, a new password or leaving are also tried on another copy of the server.
 - A read of reports that's still waiting when its session ends is refused. NOTES.md says when a write
   that's waiting can still be saved.
-- A disabled administrator is refused by every route, and one administrator is always left, even if
-  two disable each other at once on two copies of the server.
+- A disabled administrator is refused by every route, and can't finish a request that was waiting.
+  One administrator is always left, even if two disable each other at once on two copies of the server.
 - An invitation's code works once, for seven days, and not after a newer one or being disabled.
 - Each role reaches only its own routes, and each post house only its own episodes. No reply shows
   it another's, though gaps in ids show how much the others deliver (NOTES.md).

@@ -38,6 +38,8 @@ pub Administrator is verbs.Caller<Text> {
   }
 }
 
+pub fn Administrator.viewer(self) -> Viewer { Viewer.of_staff(@staff) }
+
 // It covers mixers and reviewers, but no administrator.
 pub fn Administrator.over_people(self) -> members.Permission { members.as_staff(@staff) }
 
@@ -63,10 +65,7 @@ pub Reviewer is verbs.Caller<Text> {
 }
 
 pub fn Reviewer.id(self) -> Text { @staff.id }
-
-pub fn Reviewer.viewer(self) -> Viewer {
-  Viewer { caller: http.caller_of_staff(@staff), reach: :every_house(@staff) }
-}
+pub fn Reviewer.viewer(self) -> Viewer { Viewer.of_staff(@staff) }
 
 // Anyone who's signed in. They read what their role reaches.
 pub check Viewer { caller: SignedIn<Text>, reach: Reach }
@@ -83,6 +82,10 @@ pub Viewer is verbs.Caller<Text> {
 
     Viewer { caller: by.caller, reach: :one_house(house_of(edit tx, by.caller.owner())) }
   }
+}
+
+fn Viewer.of_staff(staff: Staff<Text>) -> Viewer {
+  Viewer { caller: http.caller_of_staff(staff), reach: :every_house(staff) }
 }
 
 // Returns what `read` does, or fails with 401 if the viewer's session has ended by then. The

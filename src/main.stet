@@ -34,6 +34,8 @@ claim before access.Viewer.seasons(_) inside access.Viewer.while_signed_in, db.c
 claim before access.specs() inside access.Viewer.while_signed_in, db.change { true }
 claim before members_sql.list(_, _) inside access.Viewer.while_signed_in, db.change { true }
 
+claim before access.Reviewer.post_houses(_) inside access.Viewer.while_signed_in, db.change { true }
+
 claim before access.Administrator.post_houses(_) inside access.Viewer.while_signed_in, db.change {
   true
 }

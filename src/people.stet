@@ -5,7 +5,7 @@ import json { Json }
 import sql { Row }
 import server/auth
 import server/db { Page, Tx }
-import server/http { Created, Response }
+import server/http { Created, Request, Response }
 import server/members
 import server/members_sql
 import server/owned
@@ -41,8 +41,10 @@ fn add_house(admin: Administrator, edit tx: Tx, new: NewHouse) -> Created<PostHo
   )
 }
 
-fn list_houses(admin: Administrator, paging: Paging) -> Page<PostHouse> {
-  db.page<PostHouse>(admin.post_houses(), "id", paging.page())
+fn list_houses(admin: Administrator, request: Request, paging: Paging) -> Page<PostHouse> {
+  admin.viewer().while_signed_in(request, () => {
+    db.page<PostHouse>(admin.post_houses(), "id", paging.page())
+  })
 }
 
 type Status = invited | active | disabled
@@ -129,7 +131,11 @@ fn enable(admin: Administrator, edit tx: Tx, id: Str) {
 
 data Employment is Row { member_id: Text, house_id: Int }
 
-fn list_people(admin: Administrator, paging: Paging) -> Page<Person> {
+fn list_people(admin: Administrator, request: Request, paging: Paging) -> Page<Person> {
+  admin.viewer().while_signed_in(request, () => page_of_people(admin, paging))
+}
+
+fn page_of_people(admin: Administrator, paging: Paging) -> Page<Person> {
   wanted = paging.page()
   page = members_sql.list(wanted.after else "", wanted.limit)
   ids = page.items.map(member => copy member.id)

@@ -283,18 +283,23 @@ test "of two administrators who disable each other at once, only one succeeds" {
 test "a disabled administrator can't finish a request that they've held back" {
   scenes.with_portal(portal => {
     (leaver_id, admin2) = (scenes.id_of(portal.admin), scenes.add_admin("admin2"))
-    paths = ["/people", "/houses", "/specs", "/seasons", "/seasons/1/episodes", "/flagged-reports"]
+    paths = [
+      "/me", "/people", "/houses", "/specs", "/seasons", "/seasons/1/episodes", "/flagged-reports",
+    ]
     writes = [
       "/people/{leaver_id}/enable",
       "/people/{scenes.id_of(admin2)}/disable",
       "/people/{scenes.id_of(portal.rae)}/invite-again",
+      "/change-password",
     ]
+
+    change = `{"old_password":"the password of admin","new_password":"a better password"}`
 
     // After a few seconds, the library would check the session again by itself.
     slow = portal.admin.with_slow_body(2s)
     statuses = tasks.map_index(3, i => match i {
       0 => tasks.map_index(paths.size, at => slow.call("GET", paths[at], `{}`).status())
-      1 => tasks.map_index(writes.size, at => slow.post(writes[at], `{}`).status())
+      1 => tasks.map_index(writes.size, at => slow.post(writes[at], change).status())
       else => {
         wait(500ms)
         [admin2.post("/people/{leaver_id}/disable", "").status()]
@@ -302,7 +307,7 @@ test "a disabled administrator can't finish a request that they've held back" {
     })
 
     expect statuses[2] == [204]
-    expect statuses[1] == [401, 401, 401]
-    expect statuses[0] == [401, 401, 401, 401, 401, 401]
+    expect statuses[1] == [401, 401, 401, 401]
+    expect statuses[0] == [401, 401, 401, 401, 401, 401, 401]
   })
 }

@@ -3,7 +3,7 @@ import error
 import json { Json }
 import sql { Row }
 import server/db { Page, Tx }
-import server/http { Created }
+import server/http { Created, Request }
 import server/owned
 import server/row_ids { Id }
 import server/verbs { Verbs }
@@ -11,9 +11,9 @@ import ./access { Administrator, Episodes, PostHouse, Season, Viewer }
 
 pub fn add_routes(edit router: http.Router<Text>) {
   router.change("POST /seasons", add_season)
-  router.query("GET /seasons", list_seasons)
+  router.read("GET /seasons", list_seasons)
   router.change("POST /seasons/:id/episodes", add_episode)
-  router.query("GET /seasons/:id/episodes", list_episodes)
+  router.read("GET /seasons/:id/episodes", list_episodes)
 }
 
 type Paging = owned.Wanted<100>
@@ -32,8 +32,8 @@ fn add_season(admin: Administrator, edit tx: Tx, new: NewSeason) -> Created<Seas
   )
 }
 
-fn list_seasons(viewer: Viewer, edit tx: Tx, paging: Paging) -> Page<Season> {
-  tx.page<Season>(viewer.seasons(), "id", paging.page())
+fn list_seasons(viewer: Viewer, request: Request, paging: Paging) -> Page<Season> {
+  viewer.while_signed_in(request, () => db.page<Season>(viewer.seasons(), "id", paging.page()))
 }
 
 data Episode is Json, Row {
@@ -64,7 +64,9 @@ fn add_episode(admin: Administrator, edit tx: Tx, id: Int, new: NewEpisode) -> C
   )
 }
 
-fn list_episodes(viewer: Viewer, edit tx: Tx, id: Int, paging: Paging) -> Page<Episode> {
-  _ = error.found(tx.find<Season>(viewer.seasons(), id))
-  tx.page<Episode>(viewer.episodes().where("season_id = {id}"), "number, id", paging.page())
+fn list_episodes(viewer: Viewer, request: Request, id: Int, paging: Paging) -> Page<Episode> {
+  viewer.while_signed_in(request, () => db.snapshot(tx => {
+    _ = error.found(tx.find<Season>(viewer.seasons(), id))
+    tx.page<Episode>(viewer.episodes().where("season_id = {id}"), "number, id", paging.page())
+  }))
 }

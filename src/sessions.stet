@@ -66,7 +66,11 @@ fn change_password(caller: SignedIn<Text>, request: Request, sent: PasswordChang
 }
 
 fn show_caller(caller: SignedIn<Text>) -> Response {
-  identify(error.found(members_sql.get(caller.id)))
+  member = error.found(members_sql.get(caller.id))
+
+  // They may have been disabled while the request waited.
+  if member.disabled { fail error.new(401, code: "session_ended") }
+  identify(member)
 }
 
 fn end_session(caller: SignedIn<Text>, request: Request) -> Response {

@@ -4,10 +4,10 @@ import error
 import json { Json }
 import unicode
 import server/db { Page, Tx }
-import server/http { Created, SignedIn }
+import server/http { Created, Request }
 import server/owned
 import server/verbs { Verbs }
-import ./access { Administrator, LoudnessSpec }
+import ./access { Administrator, LoudnessSpec, Viewer }
 import ./loudness { Level, Limits, Spread }
 
 pub fn add_routes(edit router: http.Router<Text>) {
@@ -41,8 +41,10 @@ fn publish(
   )
 }
 
-fn list_specs(_: SignedIn<Text>, paging: owned.Wanted<100>) -> Page<LoudnessSpec> {
-  db.page<LoudnessSpec>(access.specs(), "version", paging.page())
+fn list_specs(viewer: Viewer, request: Request, paging: owned.Wanted<100>) -> Page<LoudnessSpec> {
+  viewer.while_signed_in(request, () => {
+    db.page<LoudnessSpec>(access.specs(), "version", paging.page())
+  })
 }
 
 // A version and its limits. Only `find` makes one, so no route can make up limits, or pair them
