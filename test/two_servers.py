@@ -19,8 +19,8 @@ PASSWORD = "a password for this test"
 MAX_REPORTS = 1000
 CUTS = 990  # Nearly every report has a duration of its own, which is the slowest history to check.
 COUNT_WAITING = """
-    select count(distinct pid) from pg_locks join pg_database on pg_database.oid = database
-    where not granted and datname = current_database();"""
+    select count(*) from pg_locks where not granted and pid in (
+        select pid from pg_locks join pg_database on pg_database.oid = database where datname = current_database());"""
 servers = []
 
 
