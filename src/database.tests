@@ -9,8 +9,7 @@ with scenarios
 // Report 1 is superseded by 3, which is current and accepted. Report 2 is set aside, and pending.
 fn with_reports(scene: fn(Portal)) {
   with_portal(portal => {
-    for duration_ms in [1000, 2000, 1000] { _ = portal.file("v1", duration_ms) }
-
+    _ = portal.file_each([1000, 2000, 1000])
     expect portal.rae.post("/reports/3/accept", `{"note":"Good"}`).status() == 200
     scene(portal)
   })

@@ -1,13 +1,13 @@
 const r128 = Limits { target_tenths: -230, tolerance_tenths: 5, ceiling_tenths: -10 }
 
-fn filing_of(spec_version: Str, duration_ms: DurationMs) -> Filing {
-  levels = Levels { integrated_tenths: -230, range_tenths: 80, true_peak_tenths: -30 }
+fn filing_of(spec_version: Str, duration_ms: DurationMs, range_tenths: Int) -> Filing {
+  levels = Levels { integrated_tenths: -230, range_tenths, true_peak_tenths: -30 }
   Filing { spec_version, duration_ms, levels, filed_by: "ann" }
 }
 
-// The reports' ids count up from 1.
+// The reports' ids count up from 1, and no two have the same range.
 fn History.add(edit self, spec_version: Str, duration_ms: DurationMs) {
-  @file(@reports.size + 1, filing_of(spec_version, duration_ms), r128)
+  @file(@reports.size + 1, filing_of(spec_version, duration_ms, @reports.size), r128)
 }
 
 fn filed(filings: [(Str, DurationMs)]) -> History {

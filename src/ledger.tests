@@ -8,8 +8,17 @@ with scenarios
 
 type Choice = Int where 0 <= it <= 1  // With only two, steps often choose the same.
 type Pick = Int where 0 <= it <= 7
-data Sent { episode: Choice, version: Choice, cut: Choice, is_loud: Bool, is_peaky: Bool }
-type Step = file(Sent) | refile(Pick) | accept(Pick) | send_back(Pick) | crash
+
+data Sent {
+  episode: Choice,
+  version: Choice,
+  cut: Choice,
+  is_loud: Bool,
+  is_peaky: Bool,
+  range: Choice = 0,
+}
+
+type Step = file(Sent) | refile(Pick) | correct(Pick) | accept(Pick) | send_back(Pick) | crash
 type Steps = List<Step> where it.size <= 16
 
 data Entry {
@@ -40,6 +49,7 @@ fn Model.file(edit self, portal: Portal, sent: Sent) {
     1000 + sent.cut,
     if sent.is_loud { -234 } else { -235 },
     if sent.is_peaky { -9 } else { -10 },
+    80 + sent.range,
   )
 
   var entry = Entry {
@@ -126,6 +136,10 @@ fn play(steps: [Step]) {
         :refile(pick) => if not model.entries.is_empty() {
           model.file(portal, model.entries[pick % model.entries.size].sent)
         }
+        :correct(pick) => if not model.entries.is_empty() {
+          sent = model.entries[pick % model.entries.size].sent
+          model.file(portal, Sent { ..sent, range: 1 - sent.range })
+        }
         :accept(pick) => model.review(portal, pick, "accept")
         :send_back(pick) => model.review(portal, pick, "return")
         :crash => {
@@ -157,7 +171,7 @@ test "they agree while two cuts are returned, corrected and accepted in turn" {
     :refile(3),
     :accept(4),
     :crash,
-    :refile(0),
+    :correct(0),
     :accept(0),
     :accept(6),
     :refile(6),

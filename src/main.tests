@@ -14,7 +14,7 @@ test "suites that file the same cut at once leave one chain, with one current re
     simulate(only: [], () => {
       statuses = tasks.map_index(
         3,
-        i => suites[i].post(portal.reports_path(), report_json("v1", 1000)).status(),
+        i => suites[i].post(portal.reports_path(), scenes.mix(range: i)).status(),
       )
       expect statuses == [201, 201, 201]
     })
@@ -39,7 +39,7 @@ test "two reviewers and a mixer at once give a report one verdict at most" {
     statuses = simulate(only: [], () => tasks.map_index(3, i => match i {
       0 => portal.rae.post("{path}/accept", `{}`).status()
       1 => portal.admin.post("{path}/return", `{}`).status()
-      else => portal.file("v1", 1000).status()
+      else => portal.file("v1", 1000, range: 81).status()
     }))
 
     expect portal.column("standing") == "superseded current"
@@ -54,7 +54,7 @@ test "two reviewers and a mixer at once give a report one verdict at most" {
 test "whatever fails, a report that's sent again under its key is filed once" {
   set_time_limit(5m)
   with_portal(portal => {
-    _ = portal.file("v1", 1000)
+    _ = portal.file("v1", 1000, range: 81)
     ann = portal.ann.with_header("idempotency-key", "second try")
     _ = simulate(() => ann.post(portal.reports_path(), report_json("v1", 1000)))
     expect ann.post(portal.reports_path(), report_json("v1", 1000)).status() == 201
@@ -209,7 +209,7 @@ test "no reply tells another post house what we filed, or how it was judged" {
   set_time_limit(5m)
   two_worlds.run(with_bare_portal, worlds => {
     (ann, rae, cy) = (sign_in("ann"), sign_in("rae"), add_rival())
-    _ = ann.post("/episodes/1/reports", report_json("v1", 1000))
+    _ = ann.post("/episodes/1/reports", report_json("v1", 1000, range_tenths: 81))
     _ = worlds.secretly_either(
       owner: ann,
       outsiders: [cy, anonymous()],

@@ -21,8 +21,8 @@ test "a report is kept as it was filed, and judged by its own spec version" {
 
 test "a resubmission supersedes only with the same spec version and duration" {
   with_portal(portal => {
-    for (version, duration_ms) in [("v1", 1000), ("v1", 1000), ("v1", 1001), ("v2", 1000)] {
-      expect portal.file(version, duration_ms).status() == 201
+    for i, (version, duration_ms) in [("v1", 1000), ("v1", 1000), ("v1", 1001), ("v2", 1000)] {
+      expect portal.file(version, duration_ms, range: i).status() == 201
     }
 
     // Another episode's reports have nothing to do with these.
@@ -75,8 +75,7 @@ test "a report needs a published spec, a duration and whole tenths" {
 
 test "the database itself refuses a second current report, or superseding another duration" {
   with_portal(portal => {
-    for duration_ms in [1000, 2000, 1000] { _ = portal.file("v1", duration_ms) }
-
+    _ = portal.file_each([1000, 2000, 1000])
     expect breaks("one_current_per_spec", "update report set standing = 'current' where id = 2")
     expect breaks(
       "supersedes_same_spec_and_duration",

@@ -21,7 +21,7 @@ test "a returned report is corrected, and the correction is accepted" {
 
 test "a flagged report waits for a reviewer, who can make it the current one" {
   with_portal(portal => {
-    ids = [1000, 2000, 2000].map(duration_ms => portal.file("v1", duration_ms).int_at("id"))
+    ids = portal.file_each([1000, 2000, 2000])
     flagged = portal.rae.get("/flagged-reports")
     expect flagged.int_at("items.size") == 1 and flagged.int_at("items.0.id") == ids[2]
 
@@ -54,7 +54,8 @@ test "a report that supersedes an accepted one waits for a reviewer, as does its
 
 test "a verdict is final, and a superseded report gets none" {
   with_portal(portal => {
-    (stale, latest) = (portal.file("v1", 1000).int_at("id"), portal.file("v1", 1000).int_at("id"))
+    ids = portal.file_each([1000, 1000])
+    (stale, latest) = (ids[0], ids[1])
     expect portal.admin.post("/reports/{latest}/return", `{}`).status() == 200
     for action in ["accept", "return"] {
       expect portal.rae.post("/reports/{stale}/{action}", `{}`).text_at("code") == "superseded"
@@ -83,8 +84,8 @@ test "a mixer can't review, and a reviewer's waiver doesn't make a report pass" 
 test "a note takes 2,000 characters, and a refused one leaves the report pending" {
   action = each("accept", "return")
   with_portal(portal => {
-    for (note, status) in scenes.texts_around(2_000, 200) {
-      path = "/reports/{portal.file("v1", 1000).int_at("id")}"
+    for i, (note, status) in scenes.texts_around(2_000, 200) {
+      path = "/reports/{portal.file("v1", 1000, range: i).int_at("id")}"
       expect portal.rae.post("{path}/{action}", json.object().put("note", note).finish()).status()
         == status
       saved = portal.ann.get(path)

@@ -150,16 +150,21 @@ pub fn report_json(
 
 pub fn Portal.reports_path(self) -> Text { "/episodes/{@episode_id}/reports" }
 
-pub fn Portal.file(self, spec_version: Str, duration_ms: Int) -> Reply {
-  @ann.post(@reports_path(), report_json(spec_version, duration_ms))
+pub fn Portal.send(self, report: Str) -> Reply { @ann.post(@reports_path(), report) }
+
+pub fn Portal.file(self, spec_version: Str, duration_ms: Int, range: Int = 80) -> Reply {
+  @send(report_json(spec_version, duration_ms, range_tenths: range))
+}
+
+// Files a report of each duration under v1, and returns their ids. No two have the same range.
+pub fn Portal.file_each(self, durations: [Int]) -> List<Int> {
+  List.filled_by(durations.size, i => @file("v1", durations[i], range: i).int_at("id"))
 }
 
 // A report of a 44-minute cut under v1, which passes unless it's given other levels.
 pub fn mix(loudness: Int = -230, range: Int = 80, peak: Int = -20) -> Text {
   report_json("v1", 2_640_000, loudness, peak, range)
 }
-
-pub fn Portal.send(self, report: Str) -> Reply { @ann.post(@reports_path(), report) }
 
 pub fn Portal.accept(self, report: Reply, remarks: Str = `{}`) -> Reply {
   @rae.post("/reports/{report.int_at("id")}/accept", remarks)

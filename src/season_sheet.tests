@@ -18,8 +18,8 @@ test "the sheet has each of a season's reports, by episode, and no other season'
     cy = add_person(portal.admin, "cy", leith)
     for season_id in [portal.season_id, scenes.add_season(portal.admin, "Other")] {
       pilot = add_episode(portal.admin, season_id, 0, leith, "Pilot").int_at("id")
-      for _ in 0..2 {
-        _ = cy.post("/episodes/{pilot}/reports", report_json("v2", 500, -240, -5))
+      for range in [79, 80] {
+        _ = cy.post("/episodes/{pilot}/reports", report_json("v2", 500, -240, -5, range))
       }
     }
 
@@ -33,7 +33,7 @@ test "the sheet has each of a season's reports, by episode, and no other season'
     expect sheet.body.starts_with("\u{feff}")
     expect rows_in(sheet) == [
       "episode|title|post_house|report_id|spec_version|duration_ms|integrated_lufs|range_lu|true_peak_dbtp|passes|standing|supersedes|flagged|filed_by|filed_at|verdict|note|reviewed_by|reviewed_at",
-      "0|Pilot|Leith Post|1|v2|500|-24.0|8.0|-0.5|no|superseded||no|cy|2027-03-01|pending|||",
+      "0|Pilot|Leith Post|1|v2|500|-24.0|7.9|-0.5|no|superseded||no|cy|2027-03-01|pending|||",
       "0|Pilot|Leith Post|2|v2|500|-24.0|8.0|-0.5|no|superseded|1|no|cy|2027-03-01|pending|||",
       "0|Pilot|Leith Post|7|v2|500|-24.5|8.0|-1.0|yes|current|2|no|cy|2027-03-01|pending|||",
       "1|Low Tide|Soho Sound|5|v1|1000|-23.0|8.0|-3.0|yes|current||no|ann|2027-03-01|pending|||",

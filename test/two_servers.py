@@ -124,19 +124,19 @@ def held_up(lock_mode, *requests, table="report"):
             reply.result()
 
 
-def check_held_up_report(mixer, reviewer, history, end_session):
+def check_held_up_report(mixer, reviewer, history, sent, end_session):
     """Ends the mixer's session while their report has passed its checks, and is waiting to be saved."""
     def end_and_look():
         end_session()
         return reviewer.get(history)
 
-    with held_up("share", lambda: mixer.post(history, report(0))) as pool:
+    with held_up("share", lambda: mixer.post(history, sent)) as pool:
         ending = pool.submit(end_and_look)
         wait([ending], timeout=0.5)
 
     # The ending waits for the report, so nothing is saved after it has been answered.
     assert ending.result() == reviewer.get(history)
-    mixer.post(history, report(0), 401)
+    mixer.post(history, sent, 401)
 
 
 def check_mutual_disabling():
@@ -201,16 +201,16 @@ try:
     # This episode is in another season, and so stays out of the sheet.
     other_season = admin.post("/seasons", {"series": "Harbor", "number": 1})["id"]
     other = admin.post(f"/seasons/{other_season}/episodes", {"number": 1, "title": "Ebb", "house_id": house})["id"]
-    for path, body, status in [
+    for n, (path, body, status) in enumerate([
         ("/sign-out", None, 204),
         ("/change-password", new_password, 200),
         (f"/people/{bo_id}/disable", None, 204),
         (f"/people/{bo_id}/invite-again", None, 201),
-    ]:
+    ]):
         admin.post(f"/people/{bo_id}/enable", None, 204)
         bo = Client(PORTS[1], "bo")
         sender = admin if path.startswith("/people") else bo
-        check_held_up_report(bo, rae, f"/episodes/{other}/reports", lambda: sender.post(path, body, status))
+        check_held_up_report(bo, rae, f"/episodes/{other}/reports", report(n), lambda: sender.post(path, body, status))
 
     # A read that's waiting for the database is refused if its session ends meanwhile.
     for path in [history, f"/reports/{last_id}", "/flagged-reports", f"/seasons/{season}/reports.csv"]:
