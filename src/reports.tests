@@ -1,5 +1,7 @@
 import server/scenarios
-import ./scenes { add_house, add_person, breaks, is_refused, report_json, with_portal }
+import ./scenes {
+  add_house, add_person, breaks, is_refused, mix, outcome_of, report_json, with_portal,
+}
 
 with scenarios
 
@@ -34,6 +36,68 @@ test "a resubmission supersedes only with the same spec version and duration" {
     expect portal.column("standing") == "superseded current set_aside current"
     expect portal.column("supersedes") == "null 1 null null"
     expect portal.column("is_flagged") == "false false true true"
+  })
+}
+
+test "an exact repeat files nothing, and gets the report that's already there" {
+  with_portal(portal => {
+    recut = report_json("v1", 2_640_040, -230, -20)
+    (first, second) = (portal.send(mix()), portal.send(recut))
+    expect outcome_of(second) == "201 set_aside passing flagged pending"
+
+    (second_again, first_again) = (portal.send(recut), portal.send(mix()))
+    expect outcome_of(second_again) == "200 set_aside passing flagged pending"
+    expect outcome_of(first_again) == "200 current passing unflagged pending"
+    expect second_again.body == second.body and first_again.body == first.body
+    expect portal.column("standing") == "current set_aside"
+    expect portal.flagged_ids() == [second.int_at("id")]
+  })
+}
+
+test "a report that has a verdict is filed again, but only once" {
+  (action, flag) = each(("accept", "flagged"), ("return", "unflagged"))
+  with_portal(portal => {
+    first = portal.send(mix()).int_at("id")
+    expect portal.rae.post("/reports/{first}/{action}", `{}`).status() == 200
+
+    (second, repeat) = (portal.send(mix()), portal.send(mix()))
+    expect outcome_of(second) == "201 current passing {flag} pending"
+    expect second.int_at("supersedes") == first
+    expect repeat.status() == 200 and repeat.body == second.body
+    expect portal.column("standing") == "superseded current"
+  })
+}
+
+test "a report with another level or another filer isn't a repeat, and nor is a superseded one" {
+  with_portal(portal => {
+    for changed in [mix(), mix(loudness: -231), mix(), mix(range: 81), mix(), mix(peak: -21)] {
+      expect outcome_of(portal.send(changed)) == "201 current passing unflagged pending"
+    }
+
+    bo = add_person(portal.admin, "bo", portal.house_id)
+    for mixer in [bo, portal.ann] {
+      expect mixer.post(portal.reports_path(), mix(peak: -21)).status() == 201
+    }
+
+    expect portal.column("supersedes") == "null 1 2 3 4 5 6 7"
+  })
+}
+
+test "a retry under its key gets the first reply, whether that filed a report or found one" {
+  with_portal(portal => {
+    suites = ["a", "b"].map(key => portal.ann.with_header("idempotency-key", key))
+    replies = suites.map(suite => suite.post(portal.reports_path(), mix()))
+    expect replies.map(reply => reply.status()) == [201, 200]
+
+    // Without its key, either would now be filed.
+    expect portal.accept(replies[0]).status() == 200
+    for i, suite in suites {
+      retry = suite.post(portal.reports_path(), mix())
+      expect retry.status() == replies[i].status() and retry.body == replies[i].body
+      expect suite.post(portal.reports_path(), mix(range: 81)).text_at("code") == "key_reused"
+    }
+
+    expect portal.column("verdict") == "accepted"
   })
 }
 

@@ -10,6 +10,7 @@ import os
 import socket
 import subprocess
 import time
+from collections import Counter
 from concurrent.futures import ThreadPoolExecutor, wait
 from contextlib import contextmanager
 
@@ -160,6 +161,33 @@ def check_mutual_disabling():
     admins[loser].get("/me", 401)
 
 
+def mix(range_tenths):
+    levels = {"integrated_tenths": -230, "range_tenths": range_tenths, "true_peak_tenths": -20}
+    return {"spec_version": "v1", "duration_ms": 2_640_000, **levels}
+
+
+def check_stuck_script(sessions, colleague, history):
+    """Sends one report more often than an episode could take it, and then three that differ."""
+    with ThreadPoolExecutor(8) as pool:
+        replies = list(pool.map(lambda n: sessions[n % 2].send("POST", history, mix(80)), range(1200)))
+
+    assert Counter(status for status, _ in replies) == {201: 1, 200: 1199}
+    filed = json.loads(colleague.get(history))["items"]
+    assert all([json.loads(text)] == filed for _, text in replies)
+
+    for mixer, range_tenths in [(sessions[0], 81), (colleague, 81), (sessions[0], 80)]:
+        filed.append(mixer.post(history, mix(range_tenths)))
+        assert filed[-1]["supersedes"] == filed[-2]["id"] and not filed[-1]["is_flagged"]
+
+    assert len(json.loads(colleague.get(history))["items"]) == 4
+
+
+def check_repeat_when_full(mixer, history):
+    filed = [mixer.post(history, mix(n)) for n in range(MAX_REPORTS)]
+    assert mixer.post(history, mix(999), 200) == filed[-1]
+    assert mixer.post(history, mix(998), 409)["code"] == "too_many_reports"
+
+
 try:
     for port in PORTS:
         start(port)
@@ -198,9 +226,16 @@ try:
         bo.get(history, 401)
         bo.post(history, report(0), 401)
 
-    # This episode is in another season, and so stays out of the sheet.
+    # These episodes are in another season, and so stay out of the sheet.
     other_season = admin.post("/seasons", {"series": "Harbor", "number": 1})["id"]
-    other = admin.post(f"/seasons/{other_season}/episodes", {"number": 1, "title": "Ebb", "house_id": house})["id"]
+    other, stuck, full = [
+        admin.post(f"/seasons/{other_season}/episodes", {"number": n, "title": "Ebb", "house_id": house})["id"]
+        for n in [1, 2, 3]
+    ]
+
+    check_stuck_script(suites[:2], Client(PORTS[0], "bo"), f"/episodes/{stuck}/reports")
+    check_repeat_when_full(suites[0], f"/episodes/{full}/reports")
+
     for n, (path, body, status) in enumerate([
         ("/sign-out", None, 204),
         ("/change-password", new_password, 200),
