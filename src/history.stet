@@ -58,6 +58,16 @@ pub spec fn may_supersede(new: Filing, earlier: Report) -> Bool {
     and earlier.filing.duration_ms == new.duration_ms
 }
 
+// Whether `new` only says again what this report says, from the same person and before any verdict.
+pub spec fn is_exact_repeat(new: Filing, earlier: Report) -> Bool {
+  may_supersede(new, earlier)
+    and earlier.review.verdict == :pending
+    and earlier.filing.filed_by == new.filed_by
+    and earlier.filing.levels.integrated_tenths == new.levels.integrated_tenths
+    and earlier.filing.levels.range_tenths == new.levels.range_tenths
+    and earlier.filing.levels.true_peak_tenths == new.levels.true_peak_tenths
+}
+
 // Whether the report is current, isn't accepted, and has no flag that's waiting for a reviewer.
 pub spec fn is_plain_to_correct(earlier: Report) -> Bool {
   earlier.standing == :current

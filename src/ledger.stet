@@ -4,7 +4,9 @@ import error
 import sql { Row }
 import server/db { Tx }
 import server/db_group
-import ./history { History, Report, Review, is_current_for, is_plain_to_correct, may_supersede }
+import ./history {
+  History, Report, Review, is_current_for, is_exact_repeat, is_plain_to_correct, may_supersede,
+}
 import ./loudness
 import ./specs { Published }
 
@@ -149,6 +151,15 @@ fn keep_rules(
           } else {
             :current
           }
+    }
+  }
+
+  // An exact repeat never takes up room in an episode.
+  claim every id, new in episode.reports {
+    every _, earlier in old episode.reports {
+      if succeeds and (old episode).is_valid() and not (old episode).reports.has(id) {
+        not is_exact_repeat(new.filing, earlier)
+      }
     }
   }
 

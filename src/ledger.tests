@@ -1,7 +1,7 @@
 // The proofs stop at the ledger. This compares what the whole server says with a plain list, which
 // is written from SPEC.md and NOTES.md and uses none of the server's code.
 import csv
-import server/scenarios { Reply, kill, start }
+import server/scenarios { Reply, TestClient, kill, start }
 import ./scenes { Portal, report_json, with_portal }
 
 with scenarios
@@ -16,6 +16,7 @@ data Sent {
   is_loud: Bool,
   is_peaky: Bool,
   range: Choice = 0,
+  mixer: Choice = 0,
 }
 
 type Step = file(Sent) | refile(Pick) | correct(Pick) | accept(Pick) | send_back(Pick) | crash
@@ -30,7 +31,11 @@ data Entry {
 }
 
 // A report's standing isn't stored here. It follows from which cut is current for its version.
-data Model { entries: List<Entry> = [], current_cuts: Map<(Int, Int), Int> = Map() }
+data Model {
+  mixers: [TestClient; 2],
+  entries: List<Entry> = [],
+  current_cuts: Map<(Int, Int), Int> = Map(),
+}
 
 fn Model.standing(self, entry: Entry) -> Text {
   if @entries.any(later => later.supersedes == entry.id) { return "superseded" }
@@ -42,7 +47,7 @@ fn Model.is_waiting(self, entry: Entry) -> Bool {
   entry.is_flagged and entry.verdict == "pending" and @standing(entry) != "superseded"
 }
 
-fn Model.file(edit self, portal: Portal, sent: Sent) {
+fn Model.file(edit self, sent: Sent) {
   // -23.5 LUFS is the one level that both versions allow. A tenth louder only passes v1.
   body = report_json(
     "v{sent.version + 1}",
@@ -52,14 +57,16 @@ fn Model.file(edit self, portal: Portal, sent: Sent) {
     80 + sent.range,
   )
 
-  var entry = Entry {
-    id: portal.ann.post("/episodes/{sent.episode + 1}/reports", body).int_at("id"),
-    sent,
-  }
-
+  reply = @mixers[sent.mixer].post("/episodes/{sent.episode + 1}/reports", body)
+  var entry = Entry { id: reply.int_at("id"), sent }
   history = @entries.filter(each => each.sent.episode == sent.episode)
   if history.last_where(each => each.sent.version == sent.version and each.sent.cut == sent.cut)
       is some(earlier) {
+    if earlier.sent == sent and earlier.verdict == "pending" {
+      expect reply.status() == 200 and entry.id == earlier.id
+      return
+    }
+
     entry.supersedes = earlier.id
     entry.is_flagged =
       earlier.verdict == "accepted" or @is_waiting(earlier) or @standing(earlier) == "set_aside"
@@ -67,6 +74,7 @@ fn Model.file(edit self, portal: Portal, sent: Sent) {
     entry.is_flagged = not history.is_empty()
   }
 
+  expect reply.status() == 201
   _ = @current_cuts.get_or_insert((sent.episode, sent.version), sent.cut)
   @entries.push(entry)
 }
@@ -129,16 +137,19 @@ fn Model.compare(self, portal: Portal) {
 fn play(steps: [Step]) {
   with_portal(portal => {
     expect scenes.add_episode(portal.admin, portal.season_id, 2, portal.house_id).int_at("id") == 2
-    var model = Model {}
+    var model = Model {
+      mixers: [portal.ann, scenes.add_person(portal.admin, "bo", portal.house_id)],
+    }
+
     for step in steps {
       match step {
-        :file(sent) => model.file(portal, sent)
+        :file(sent) => model.file(sent)
         :refile(pick) => if not model.entries.is_empty() {
-          model.file(portal, model.entries[pick % model.entries.size].sent)
+          model.file(model.entries[pick % model.entries.size].sent)
         }
         :correct(pick) => if not model.entries.is_empty() {
           sent = model.entries[pick % model.entries.size].sent
-          model.file(portal, Sent { ..sent, range: 1 - sent.range })
+          model.file(Sent { ..sent, range: 1 - sent.range })
         }
         :accept(pick) => model.review(portal, pick, "accept")
         :send_back(pick) => model.review(portal, pick, "return")
@@ -175,5 +186,10 @@ test "they agree while two cuts are returned, corrected and accepted in turn" {
     :accept(0),
     :accept(6),
     :refile(6),
+    :refile(6),
+    :refile(1),
+    :refile(5),
+    :refile(0),
+    :file(Sent { ..first, mixer: 1 }),
   ])
 }
