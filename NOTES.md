@@ -20,8 +20,6 @@
 - **Should disabling an administrator end the invitations that they made?** Here it has the same
   effects as for a mixer, so those codes work for the rest of their seven days, and a leaver who kept
   one can take that account. README.md says to invite those people again.
-- **What should a full episode do?** Here, after 1,000 reports, it never takes another, so a script
-  that files in a loop can block its real delivery for good. Only a new episode gets around that.
 - **Does rule 5 cover a write that's already waiting for the database?** Signing out, a new password,
   a new invitation and leaving all wait for it. A 21st session doesn't, and nor can age, so such a
   write can be saved just after its session ends.
@@ -40,6 +38,8 @@
 7. Another post house never sees our episodes or reports, or files for them.
 8. When a report that I accepted is superseded, the new one is flagged.
 9. The last enabled administrator is never disabled, and one who's disabled can do nothing.
+10. Sending my report again unchanged, while it has no verdict and isn't superseded, never changes
+    the episode's history.
 
 ## Other rules
 - Each episode belongs to one post house, and any of that house's mixers may supersede its reports.
@@ -55,7 +55,8 @@
 - A verdict is final, and a superseded report can't get one. To undo one, the mixer files again.
 - A level that's written with a decimal point, even -23.0, is refused.
 - Reports that are filed at once are ordered by their ids. Their times may be in another order.
-- A retry under an `Idempotency-Key` is recognized for a day. After that, it's filed again.
+- A retry under an `Idempotency-Key` is recognized for a day. After that, it's a new request.
+- An exact repeat of a report that's set aside leaves it so, and adds no flag.
 - A session lasts 30 days. A person has up to 20, and one more ends the least recently used.
 - A request for reports, or for any list, gets 401 if its session ends before they've been read. A
   reply that's already being sent may finish.

@@ -67,6 +67,11 @@ Pass its `next` as `?after=` for more. To retry a report safely, send an `Idempo
 A report's `standing` is `current`, `superseded`, or `set_aside` if another duration's report is
 current for its spec version. Its `verdict` is `pending`, `accepted` or `returned`.
 
+Filing a report gets 201. An exact repeat files nothing, and gets 200 with the report that's already
+there, even if the episode is full. It's an exact repeat when the report that it would supersede has
+no verdict, was filed by the same person, and has the same three levels. Reports that differ can
+still fill an episode, which takes 1,000 and then refuses more with 409.
+
 ## What's proved, and what's tested
 **Proved** of every change that any route makes to an episode's reports, if they kept the rules
 before:
@@ -77,6 +82,7 @@ before:
 - Any other resubmission is flagged. One that supersedes is flagged exactly when the earlier report
   was accepted, was set aside or had a flag waiting, so a plain correction isn't. Nor is an episode's
   first report.
+- An exact repeat is never added.
 - An episode never has two current reports for one spec version, and another duration's report only
   takes the current one's place by being accepted.
 - A new report has no verdict. No report is removed, a superseded one stays so, and a report's
@@ -84,8 +90,9 @@ before:
 - A verdict on one report never gives another a verdict.
 
 **Also proved:**
-- The filing rule refuses a report only when the episode is full. The review rule refuses a verdict
-  only on a report that has one or is superseded.
+- The filing rule answers an exact repeat with the report that's there, and changes nothing. It files
+  any other report, unless the episode is full.
+- The review rule refuses a verdict only on a report that has one or is superseded.
 - Every route asks for a session, except signing in, accepting an invitation and the health check.
 - No administrator disables their own id, and only the routes that disable and enable have power
   over another administrator's account.
@@ -107,7 +114,7 @@ Postgres doesn't check the result, the flag or the filer of a report that anothe
 it supersedes the report that it should, or that one which is marked as superseded has a successor.
 
 **Only tested:**
-- A valid report is filed as it was sent, and the limits that are looked up are its version's.
+- A valid report is filed as it was sent, by whoever sent it, and the limits that are looked up are its version's.
 - A verdict is the one that the reviewer chose, on the report that they named.
 - A session can't read, file or review once it has ended, whether by signing out, a new password, a
   new invitation, age, a 21st session or its owner's leaving, even after a restart or a new sign-in.

@@ -123,7 +123,7 @@ fn History.current_for(self, spec_version: Str) -> Int? {
 }
 
 // Adds a report under `id`, judged by `limits`, which are those of its spec version.
-pub fn History.file(edit self, id: Int, filing: Filing, limits: Limits) {
+fn History.file(edit self, id: Int, filing: Filing, limits: Limits) {
   require not @reports.has(id)
   claim fails == ((old @reports).size >= max_reports)
   claim if succeeds and (old self).is_valid() { @is_valid() }
@@ -211,6 +211,39 @@ pub fn History.file(edit self, id: Int, filing: Filing, limits: Limits) {
     is_flagged,
     standing,
   }
+}
+
+// Files a report under `id`, unless it's an exact repeat of one that's here. Returns the id that it
+// has in either case.
+pub fn History.submit(edit self, id: Int, filing: Filing, limits: Limits) -> Int {
+  require not @reports.has(id)
+
+  // Sending a report again unchanged never changes the history, and isn't refused when it's full.
+  claim every earlier_id, earlier in old @reports {
+    if (old self).is_valid()
+        and earlier.filing == filing
+        and earlier.review.verdict == :pending
+        and earlier.standing != :superseded {
+      succeeds and result == earlier_id and identical(self, old self)
+    }
+  }
+
+  // Nothing else is taken for a repeat. It's filed, if there's room.
+  claim if not (old @reports).any((_, earlier) => is_exact_repeat(filing, earlier)) {
+    if (old @reports).size >= max_reports {
+      fails
+    } else {
+      succeeds and result == id and @reports[id].filing == filing
+    }
+  }
+
+  if @predecessor_of(filing) is some(earlier_id) {
+    earlier = @reports[earlier_id]
+    if earlier.review.verdict == :pending and earlier.filing == filing { return earlier_id }
+  }
+
+  @file(id, filing, limits)
+  id
 }
 
 // Records a reviewer's verdict. Accepting a report that was set aside makes it the current one for

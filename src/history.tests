@@ -7,7 +7,7 @@ fn filing_of(spec_version: Str, duration_ms: DurationMs, range_tenths: Int) -> F
 
 // The reports' ids count up from 1, and no two have the same range.
 fn History.add(edit self, spec_version: Str, duration_ms: DurationMs) {
-  @file(@reports.size + 1, filing_of(spec_version, duration_ms, @reports.size), r128)
+  _ = @submit(@reports.size + 1, filing_of(spec_version, duration_ms, @reports.size), r128)
 }
 
 fn filed(filings: [(Str, DurationMs)]) -> History {
@@ -50,9 +50,14 @@ test "filing twice doesn't lose a flag" {
     == "current superseded! current!"
 }
 
-test "an episode takes 1,000 reports and no more" {
+test "an episode takes 1,000 reports and no more, but still knows a repeat" {
   var history = filed(List.filled(1_000, ("v1", DurationMs(1000))))
   expect history.add("v1", 1000) fails error.Error { status: 409, .. }
+  expect history.submit(1_001, filing_of("v1", 1000, 999), r128) == 1_000
+  expect history.submit(1_001, filing_of("v1", 1000, 998), r128) fails error.Error {
+    status: 409,
+    ..,
+  }
 }
 
 fn History.give(edit self, id: Int, verdict: Verdict) { @decide(id, Review { verdict }) }

@@ -21,11 +21,11 @@ fn Delivery.tables(edit self, edit tables: db_group.Tables) {
 
 fn Delivery.is_valid(self) -> Bool { @history.is_valid() }
 
-fn keep_rules(
+fn keep_rules<T: Owned>(
   edit episode: History,
   filed_under: Published?,
-  change: pure fn(edit History, Published?) fails error.Error,
-) {
+  change: pure fn(edit History, Published?) -> T fails error.Error,
+) -> T {
   claim if succeeds and (old episode).is_valid() { episode.is_valid() }
 
   // There's at most one current report for each spec version.
@@ -189,17 +189,25 @@ fn keep_rules(
   change(edit episode, filed_under)
 }
 
-// Fails with 404 if the key reaches no episode. A change that files a report names its spec version
-// in `filed_under`, and has to use the one that it's handed back, which is the one in the claims.
-pub fn update(
+// Returns what `change` does, or fails with 404 if the key reaches no episode. A change that files
+// a report names its spec version in `filed_under`, and has to use the one that it's handed back,
+// which is the one in the claims.
+pub fn update<T: Owned>(
   edit tx: Tx,
   key: db_group.Key,
   filed_under: Published?,
-  change: pure fn(edit History, Published?) fails error.Error,
-) {
-  _ = db_group.update(edit tx, key, Delivery {}, Delivery.tables, Delivery.is_valid, delivery => {
-    keep_rules(edit delivery.history, filed_under, change)
-  })
+  change: pure fn(edit History, Published?) -> T fails error.Error,
+) -> T {
+  (answer, _) = db_group.update(
+    edit tx,
+    key,
+    Delivery {},
+    Delivery.tables,
+    Delivery.is_valid,
+    delivery => { keep_rules(edit delivery.history, filed_under, change) },
+  )
+
+  answer
 }
 
 // If another report for the episode is saved first, the transaction is run again and gets a higher

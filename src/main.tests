@@ -135,7 +135,9 @@ fn set_up_house(name: Str) -> Customer {
     season_id = scenes.add_season(admin, "{name} {number}")
     id = scenes.add_episode(admin, season_id, number, house_id, name).int_at("id")
     for person in [mixer, leaver] {
-      _ = person.post("/episodes/{id}/reports", report_json("v1", 1000))
+      for range in [80, 81] {
+        _ = person.post("/episodes/{id}/reports", scenes.mix(range: range))
+      }
     }
   }
 

@@ -3,7 +3,7 @@ import error
 import json { Json }
 import sql { Row }
 import server/db { Page, Tx }
-import server/http { Created, Request }
+import server/http { Request, Response }
 import server/members_sql
 import server/owned
 import server/row_ids { Id }
@@ -84,13 +84,25 @@ data NewReport is Json {
   true_peak_tenths: Level,
 }
 
+// An exact repeat gets the report that's already there.
+type Submitted = filed(ReportView) | repeated(ReportView)
+
+Submitted is http.Reply {
+  fn respond(take self) -> Response {
+    match self {
+      :filed(report) => http.json(201, json.encode(report))
+      :repeated(report) => http.json(200, json.encode(report))
+    }
+  }
+}
+
 fn file_report(
   mixer: Mixer,
   edit tx: Tx,
   id: Int,
   new: NewReport,
   body: http.Later<json.Doc>,
-) -> Created<ReportView> {
+) -> Submitted {
   specs.refuse_decimal_levels(body)
   published = error.check_field(
     "spec_version",
@@ -104,8 +116,8 @@ fn file_report(
     true_peak_tenths: new.true_peak_tenths,
   }
 
-  report_id = ledger.next_report_id(edit tx)
-  ledger.update(edit tx, mixer.episode_key(id), published, (episode, filed_under) => {
+  new_id = ledger.next_report_id(edit tx)
+  report_id = ledger.update(edit tx, mixer.episode_key(id), published, (episode, filed_under) => {
     under = filed_under else panic("the ledger hands back the version that it was given")
     filing = Filing {
       spec_version: under.version,
@@ -114,8 +126,9 @@ fn file_report(
       filed_by: mixer.id(),
     }
 
-    episode.file(report_id, filing, under.limits)
+    episode.submit(new_id, filing, under.limits)
   })
 
-  Created(find(mixer.viewer(), edit tx, report_id))
+  report = find(mixer.viewer(), edit tx, report_id)
+  if report_id == new_id { :filed(report) } else { :repeated(report) }
 }
