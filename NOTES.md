@@ -8,8 +8,6 @@
 - **Can a mixer lose a flag by filing the same thing twice?** The spec only flags a resubmission
   that supersedes nothing. Here one is also flagged if the report that it supersedes was set aside,
   or had a flag that no reviewer had dealt with.
-- **May a reviewer accept a report that doesn't pass?** Here they may, as a waiver. It still shows
-  as not passing.
 - **May a leaver sign in again?** The spec only ends their sessions, which would leave them their
   password. Here the same step also shuts the account, until an administrator enables it.
 - **What unit is true peak filed in?** The spec gives none, but compares it in tenths. Here it's
@@ -52,6 +50,9 @@
 - A report keeps the flag that it was filed with, so one that an older build filed over an accepted
   report may have none.
 - A returned report keeps its standing until it's superseded, or another duration's is accepted.
+- A reviewer may accept a report that doesn't pass, as a waiver, and it still shows as not passing.
+  Without a note, that gets 400 for the field `note`, or 409 if the report can't take a verdict
+  anyway. Waivers that an older build stored without one stay.
 - A verdict is final, and a superseded report can't get one. To undo one, the mixer files again.
 - A level that's written with a decimal point, even -23.0, is refused.
 - Reports that are filed at once are ordered by their ids. Their times may be in another order.

@@ -54,7 +54,7 @@ Pass its `next` as `?after=` for more. To retry a report safely, send an `Idempo
 | | `GET /episodes/:id/reports`, `GET /reports/:id` | An episode's history, oldest first, or one report |
 | Mixer | `POST /episodes/:id/reports` | `spec_version`, `duration_ms`, `integrated_tenths`, `range_tenths`, `true_peak_tenths` |
 | Reviewer or administrator | `GET /flagged-reports` | The flagged reports that are waiting for a verdict |
-| | `POST /reports/:id/accept`, `POST /reports/:id/return` | `note`, or just `{}` |
+| | `POST /reports/:id/accept`, `POST /reports/:id/return` | `note`, or just `{}`. Accepting a report that doesn't pass needs a `note` |
 | | `GET /seasons/:id/reports.csv` | Every report of the season, with levels in LUFS, LU and dBTP |
 | Administrator | `POST /specs` | `version`, `target_tenths`, `tolerance_tenths`, `ceiling_tenths` |
 | | `POST /houses`, `GET /houses` | `name` |
@@ -87,12 +87,14 @@ before:
   takes the current one's place by being accepted.
 - A new report has no verdict. No report is removed, a superseded one stays so, and a report's
   measurements, result, flag and verdict, once given, never change.
+- A report that doesn't pass never becomes accepted without a note.
 - A verdict on one report never gives another a verdict.
 
 **Also proved:**
 - The filing rule answers an exact repeat with the report that's there, and changes nothing. It files
   any other report, unless the episode is full.
-- The review rule refuses a verdict only on a report that has one or is superseded.
+- The review rule refuses a verdict only on a report that has one or is superseded, or when it
+  accepts a failing report with no note. A refusal changes nothing.
 - Every route asks for a session, except signing in, accepting an invitation and the health check.
 - No administrator disables their own id, and only the routes that disable and enable have power
   over another administrator's account.

@@ -62,6 +62,15 @@ test "the database refuses to rewrite a verdict, or to give a superseded report 
   })
 }
 
+test "a waiver that was stored without a note stays, and its episode can still change" {
+  with_portal(portal => {
+    _ = portal.send(scenes.mix(peak: -9))
+    expect not is_refused("update report set verdict = 'accepted' where id = 1")
+    expect portal.accept(portal.send(scenes.mix())).status() == 200
+    expect portal.column("verdict") == "accepted accepted" and portal.column("note") == "null null"
+  })
+}
+
 test "the database refuses to bring a superseded report back" {
   with_reports(_ => {
     // With no current report in the way, only this rule stops it.

@@ -247,13 +247,18 @@ pub fn History.submit(edit self, id: Int, filing: Filing, limits: Limits) -> Int
 }
 
 // Records a reviewer's verdict. Accepting a report that was set aside makes it the current one for
-// its spec version, and sets aside the one that was.
+// its spec version, and sets aside the one that was. Accepting one that fails is a waiver, and
+// needs a note.
 pub fn History.decide(edit self, id: Int, review: Review) {
   require @reports.has(id) and review.verdict != :pending
 
-  // A verdict is only refused if the report has one already, or has been superseded.
+  // A verdict is only refused if the report has one already or has been superseded, or if it's a
+  // waiver with no note.
   claim fails
-    == ((old @reports)[id].standing == :superseded or (old @reports)[id].review.verdict != :pending)
+    == ((old @reports)[id].standing == :superseded
+      or (old @reports)[id].review.verdict != :pending
+      or (review.verdict == :accepted and not (old @reports)[id].passes and review.note is none))
+  claim if fails { identical(self, old self) }
   claim if succeeds and (old self).is_valid() { @is_valid() }
   claim if succeeds { @reports[id].review == review }
   claim if succeeds and review.verdict == :accepted { @reports[id].standing == :current }
@@ -280,6 +285,10 @@ pub fn History.decide(edit self, id: Int, review: Review) {
   }
 
   if review.verdict == :accepted {
+    if not @reports[id].passes {
+      _ = error.check_field("note", review.note, "is needed to accept a failing report")
+    }
+
     if @current_for(@reports[id].filing.spec_version) is some(current_id) {
       @reports[current_id].standing = :set_aside
     }

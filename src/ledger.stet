@@ -59,6 +59,16 @@ fn keep_rules<T: Owned>(
     }
   }
 
+  // A failing report is never accepted without a reason. One that already was stays so.
+  claim every id, earlier in old episode.reports {
+    if succeeds
+        and not earlier.passes
+        and earlier.review.verdict != :accepted
+        and episode.reports[id].review.verdict == :accepted {
+      episode.reports[id].review.note is not none
+    }
+  }
+
   // A change gives one verdict at most, so no report is judged along with another.
   claim every id, earlier in old episode.reports {
     every other_id, other in old episode.reports {

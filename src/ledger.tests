@@ -19,8 +19,18 @@ data Sent {
   mixer: Choice = 0,
 }
 
-type Step = file(Sent) | refile(Pick) | correct(Pick) | accept(Pick) | send_back(Pick) | crash
+type Step =
+  | file(Sent)
+  | refile(Pick)
+  | correct(Pick)
+  | accept(Pick)
+  | waive(Pick)
+  | send_back(Pick)
+  | crash
+
 type Steps = List<Step> where it.size <= 16
+
+fn Sent.passes(self) -> Bool { not @is_peaky and not (@is_loud and @version == 1) }
 
 data Entry {
   id: Int,
@@ -79,14 +89,16 @@ fn Model.file(edit self, sent: Sent) {
   @entries.push(entry)
 }
 
-fn Model.review(edit self, portal: Portal, pick: Pick, action: Str) {
+fn Model.review(edit self, portal: Portal, pick: Pick, action: Str, has_note: Bool = false) {
   if @entries.is_empty() { return }
   at = pick % @entries.size
   entry = copy @entries[at]
   is_open = entry.verdict == "pending" and @standing(entry) != "superseded"
-  expect portal.rae.post("/reports/{entry.id}/{action}", `{}`).status()
-    == if is_open { 200 } else { 409 }
-  if not is_open { return }
+  lacks_reason = action == "accept" and not entry.sent.passes() and not has_note
+  status = if not is_open { 409 } else if lacks_reason { 400 } else { 200 }
+  remarks = if has_note { `{"note":"Good to air"}` } else { `{}` }
+  expect portal.rae.post("/reports/{entry.id}/{action}", remarks).status() == status
+  if status != 200 { return }
 
   @entries[at].verdict = "{action}ed"
   if action == "accept" {
@@ -98,9 +110,8 @@ const fields: List<Text> = ["id", "passes", "standing", "supersedes", "is_flagge
 const headings: List<Text> = ["report_id", "passes", "standing", "supersedes", "flagged", "verdict"]
 
 fn Model.line(self, entry: Entry) -> Text {
-  passes = not entry.sent.is_peaky and not (entry.sent.is_loud and entry.sent.version == 1)
   supersedes = entry.supersedes.map(id => "{id}") else "null"
-  "{entry.id} {passes} {@standing(entry)} {supersedes} {entry.is_flagged} {entry.verdict}"
+  "{entry.id} {entry.sent.passes()} {@standing(entry)} {supersedes} {entry.is_flagged} {entry.verdict}"
 }
 
 fn lines_in_page(page: Reply) -> List<Text> {
@@ -152,6 +163,7 @@ fn play(steps: [Step]) {
           model.file(Sent { ..sent, range: 1 - sent.range })
         }
         :accept(pick) => model.review(portal, pick, "accept")
+        :waive(pick) => model.review(portal, pick, "accept", has_note: true)
         :send_back(pick) => model.review(portal, pick, "return")
         :crash => {
           kill()
@@ -191,5 +203,8 @@ test "they agree while two cuts are returned, corrected and accepted in turn" {
     :refile(5),
     :refile(0),
     :file(Sent { ..first, mixer: 1 }),
+    :accept(1),
+    :waive(1),
+    :refile(1),
   ])
 }

@@ -81,6 +81,29 @@ test "a mixer can't review, and a reviewer's waiver doesn't make a report pass" 
   })
 }
 
+test "accepting a failing report needs a note, and returning one doesn't" {
+  with_portal(portal => {
+    (stale, peaky) = (portal.send(mix(peak: -8)), portal.send(mix(peak: -9)))
+    for remarks in [`{}`, `{"note":null}`] {
+      refusal = portal.accept(peaky, remarks)
+      expect refusal.status() == 400 and refusal.text_at("field") == "note"
+      expect refusal.text_at("error").contains("is needed to accept a failing report")
+      expect portal.rae.get("/reports/{peaky.int_at("id")}").body == peaky.body
+    }
+
+    waived = portal.accept(peaky, `{"note":"Peak is in the supplied ident"}`)
+    expect outcome_of(waived) == "200 current failing unflagged accepted"
+
+    recut = portal.send(scenes.report_json("v1", 1000, -200))
+    expect portal.accept(recut).status() == 400
+    expect portal.column("standing") == "superseded current set_aside"
+    expect portal.rae.post("/reports/{recut.int_at("id")}/return", `{}`).status() == 200
+
+    // A note wouldn't help any of these.
+    for closed in [stale, peaky, recut] { expect portal.accept(closed).status() == 409 }
+  })
+}
+
 test "a note takes 2,000 characters, and a refused one leaves the report pending" {
   action = each("accept", "return")
   with_portal(portal => {
