@@ -1,29 +1,9 @@
 # Notes
 
 ## Open questions about the spec
-- **Which report is current after a resubmission with the same spec version and another duration?**
-  It can't supersede the earlier one, and they can't both be current. Here the earlier one stays
-  current, and the new one is set aside and flagged. If a reviewer accepts the new one, it becomes
-  current and the earlier one is set aside. Neither is superseded.
-- **Can a mixer lose a flag by filing the same thing twice?** The spec only flags a resubmission
-  that supersedes nothing. Here one is also flagged if the report that it supersedes was set aside,
-  or had a flag that no reviewer had dealt with.
-- **May a leaver sign in again?** The spec only ends their sessions, which would leave them their
-  password. Here the same step also shuts the account, until an administrator enables it.
-- **What unit is true peak filed in?** The spec gives none, but compares it in tenths. Here it's
-  filed as whole tenths of a dBTP, and a fraction is refused and not rounded.
-- **May a post house learn how much the others deliver?** Ids count up across all post houses, so
-  the gaps between a house's own show how many reports, episodes and seasons were added meanwhile.
-  They don't show whose, or what's in them. Hiding that would take ids of another kind.
 - **Should disabling an administrator end the invitations that they made?** Here it has the same
   effects as for a mixer, so those codes work for the rest of their seven days, and a leaver who kept
   one can take that account. README.md says to invite those people again.
-- **Does rule 5 cover a write that's already waiting for the database?** Signing out, a new password,
-  a new invitation and leaving all wait for it. A 21st session doesn't, and nor can age, so such a
-  write can be saved just after its session ends.
-- **Will another program write reports?** Here none is expected to. Postgres lets one add a wrong
-  result or flag, a report by nobody known, which no reply shows, or a second report of one cut
-  that isn't superseded, which makes filing for that episode fail.
 
 ## Rules that must always hold
 1. My report is only superseded by one for the same episode, spec version and duration.
@@ -44,6 +24,11 @@
 - A spec version never changes. Its name has to match exactly, including case, and a new one can't
   begin or end with a space.
 - A report that fails its spec is still filed, and supersedes like any other.
+- A report with the same spec version and another duration is set aside and flagged, and the earlier
+  one stays current. If a reviewer accepts it, it becomes current and the earlier one is set aside.
+  Neither is superseded.
+- Filing again can't shed a waiting flag. A report is flagged if the one that it supersedes was set
+  aside, or had a flag that no reviewer had dealt with.
 - A report under another spec version is flagged, and is current for that version if it's the first.
 - A new report takes the standing of the one that it supersedes, and starts without a verdict, even
   if that one had been accepted.
@@ -54,11 +39,15 @@
   Without a note, that gets 400 for the field `note`, or 409 if the report can't take a verdict
   anyway. Waivers that an older build stored without one stay.
 - A verdict is final, and a superseded report can't get one. To undo one, the mixer files again.
-- A level that's written with a decimal point, even -23.0, is refused.
+- True peak is filed in whole tenths of a dBTP. A level that's written with a decimal point, even
+  -23.0, is refused and not rounded.
 - Reports that are filed at once are ordered by their ids. Their times may be in another order.
 - A retry under an `Idempotency-Key` is recognized for a day. After that, it's a new request.
 - An exact repeat of a report that's set aside leaves it so, and adds no flag.
 - A session lasts 30 days. A person has up to 20, and one more ends the least recently used.
+- Ending a leaver's sessions also shuts them out, until an administrator enables them.
+- A write that's already waiting for the database may be saved just after age or a 21st session ends
+  its session, which is the one exception to rule 5. Every other ending waits for that write.
 - A request for reports, or for any list, gets 401 if its session ends before they've been read. A
   reply that's already being sent may finish.
 - An invitation's code works once, within seven days. Whoever holds it can take the account, and so
@@ -71,6 +60,10 @@
   second.
 - Nothing is renamed, moved or deleted. A mixer who moves to another post house gets a new account.
 - Names of post houses and series are compared exactly, so "Soho" and "soho " are two.
+- Ids count up across all post houses, so the gaps between a house's own show roughly how many
+  reports, episodes and seasons were added meanwhile. They don't show whose, or what's in them.
+- No other program may write reports. Postgres would let one add a wrong result or flag, a report
+  that no reply shows, or a second live report of one cut, which makes filing for that episode fail.
 - An episode takes 1,000 reports. A title or a post house's name takes 200 characters, a spec
   version 64, and a note 2,000. None can be blank. A level is at most 10,000 tenths either way.
 - A season's spreadsheet is built in memory. Somewhere past 125 MB, or some 900,000 reports with no
