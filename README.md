@@ -91,13 +91,13 @@ before:
 - A verdict on one report never gives another a verdict.
 
 **Also proved:**
-- The filing rule answers an exact repeat with the report that's there, and changes nothing. It files
-  any other report, unless the episode is full.
+- In a history that keeps those rules, the filing rule answers an exact repeat with the report that's
+  there, and changes nothing. It files any other report, unless the episode is full.
 - The review rule refuses a verdict only on a report that has one or is superseded, or when it
   accepts a failing report with no note. A refusal changes nothing.
 - Every route asks for a session, except signing in, accepting an invitation and the health check.
-- No administrator disables their own id, and only the routes that disable and enable have power
-  over another administrator's account.
+- No administrator disables their own id, and only disabling and enabling use the permission that
+  covers administrators. That the other routes' permission doesn't is only tested.
 - Reports, and the lists of episodes, seasons, specs, post houses and people, are only read during a
   write, or by way of the function that checks the session again afterwards. That those checks refuse
   an ended session is only tested.
@@ -116,7 +116,8 @@ Postgres doesn't check the result, the flag or the filer of a report that anothe
 it supersedes the report that it should, or that one which is marked as superseded has a successor.
 
 **Only tested:**
-- A valid report is filed as it was sent, by whoever sent it, and the limits that are looked up are its version's.
+- A valid report is filed as it was sent, by whoever sent it, and the limits that are looked up are
+  its version's. It gets 201, and an exact repeat gets 200, even if eight are sent at once.
 - A verdict is the one that the reviewer chose, on the report that they named.
 - A session can't read, file or review once it has ended, whether by signing out, a new password, a
   new invitation, age, a 21st session or its owner's leaving, even after a restart or a new sign-in.
@@ -124,7 +125,7 @@ it supersedes the report that it should, or that one which is marked as supersed
 - A read of reports that's still waiting when its session ends is refused. NOTES.md says when a write
   that's waiting can still be saved.
 - A disabled administrator is refused by every route, and can't finish a request that was waiting.
-  One administrator is always left, even if two disable each other at once on two copies of the server.
+  One administrator is always left, even if two disable each other at once on two servers.
 - An invitation's code works once, for seven days, and not after a newer one or being disabled.
 - Each role reaches only its own routes, and each post house only its own episodes. No reply shows
   it another's, though gaps in ids show how much the others deliver (NOTES.md).

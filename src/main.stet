@@ -45,7 +45,7 @@ claim before members.disable(_, id, _, _) inside db.change {
   access.Administrator.over_other(_, id) returned _
 }
 
-// No other route has power over an administrator's account, so nobody can take one over.
+// No other route gets the permission that covers administrators, so none can take one over.
 claim never uses members.allowed_by_app except [people.disable, people.enable]
 
 fn add_routes(edit router: http.Router<Text>) {
