@@ -1,9 +1,7 @@
 # Notes
 
 ## Open questions about the spec
-- **Should disabling an administrator end the invitations that they made?** Here it has the same
-  effects as for a mixer, so those codes work for the rest of their seven days, and a leaver who kept
-  one can take that account. README.md says to invite those people again.
+None.
 
 ## Rules that must always hold
 1. My report is only superseded by one for the same episode, spec version and duration.
@@ -18,6 +16,10 @@
 9. The last enabled administrator is never disabled, and one who's disabled can do nothing.
 10. Sending my report again unchanged, while it has no verdict and isn't superseded, never changes
     the episode's history.
+11. An episode is shown as ready exactly when its season requires a spec, every required version has
+    an accepted current report, those share one duration, and no flag on it awaits a verdict.
+12. A mixer's readiness never shows or counts another post house's episodes.
+13. Changing what a season requires never changes a report.
 
 ## Other rules
 - Each episode belongs to one post house, and any of that house's mixers may supersede its reports.
@@ -44,6 +46,16 @@
 - Reports that are filed at once are ordered by their ids. Their times may be in another order.
 - A retry under an `Idempotency-Key` is recognized for a day. After that, it's a new request.
 - An exact repeat of a report that's set aside leaves it so, and adds no flag.
+- A report under a version that its season doesn't require is still filed. It only holds the episode
+  back while it's on the flagged list.
+- A waiver counts as accepted for readiness. An accepted report that's superseded or set aside
+  doesn't, even once the report that took its place is returned.
+- Readiness isn't stored, so a ready episode stops being so when its reports or its season's
+  requirements change. Each reply shows one moment, with every change that had finished before it was
+  asked for, but two pages can show two moments.
+- Durations are only compared among an episode's own required versions, whatever their verdicts, and
+  a millisecond is a difference.
+- If two administrators set what a season requires at once, both get 200, and one list stays, whole.
 - A session lasts 30 days. A person has up to 20, and one more ends the least recently used.
 - Ending a leaver's sessions also shuts them out, until an administrator enables them.
 - A write that's already waiting for the database may be saved just after age or a 21st session ends
@@ -54,6 +66,8 @@
   an administrator can sign in as any mixer or reviewer by inviting them again. A disabled person
   can't be invited.
 - A new invitation, or disabling its owner, ends an unused code for good.
+- A code outlives the administrator who made it, so a leaver who kept one can take that account for
+  the rest of its seven days. README.md says to invite those people again.
 - Administrators come only from `ADMIN_NAME` and `ADMIN_PASSWORD`. Disabling or enabling oneself gets
   403, and so does inviting any administrator again.
 - If two administrators disable each other at once, one gets 204 and the other 401. That can take a
