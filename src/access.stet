@@ -195,7 +195,13 @@ pub fn Administrator.specs(self) -> sql.Writable<Specs, sql.Everyone> {
 // Each episode is delivered by one post house, and only that house's mixers reach it.
 
 pub type Seasons {}
-pub data Season is Json, Row { id: Id<Seasons>, series: Text, number: Int }
+
+pub data Season is Json, Row {
+  id: Id<Seasons>,
+  series: Text,
+  number: Int,
+  required_specs: List<Text>,
+}
 
 Seasons is tables.Unowned {
   name = "season"

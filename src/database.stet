@@ -146,5 +146,11 @@ pub Migrations is db.Schema {
             foreign key (spec_version) references loudness_spec on delete restrict
         """,
     ).ignorable(),
+
+    // One column holds the whole list, so that two administrators' lists can't be mixed.
+    db.step(
+      "add_required_specs",
+      "alter table season add column required_specs text[] not null default '\{}'",
+    ).ignorable(),
   ]
 }

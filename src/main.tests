@@ -133,6 +133,7 @@ fn set_up_house(name: Str) -> Customer {
   reviewer = add_person(admin, "{name}-reviewer", none)
   for number in [1, 2] {
     season_id = scenes.add_season(admin, "{name} {number}")
+    _ = scenes.require_specs(admin, season_id, ["v1"])
     id = scenes.add_episode(admin, season_id, number, house_id, name).int_at("id")
     for person in [mixer, leaver] {
       for range in [80, 81] {
@@ -159,6 +160,7 @@ fn set_up_house(name: Str) -> Customer {
       "POST /specs",
       "POST /seasons",
       "POST /seasons/:id/episodes",
+      "POST /seasons/:id/required-specs",
       "/flagged-reports",
       "/reports/:id/accept",
       "/reports/:id/return",

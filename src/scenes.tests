@@ -98,6 +98,13 @@ pub fn add_season(admin: TestClient, series: Str) -> Int {
   admin.post("/seasons", json.object().put("series", series).put("number", 1).finish()).int_at("id")
 }
 
+pub fn require_specs(admin: TestClient, season_id: Int, versions: [Text]) -> Reply {
+  admin.post(
+    "/seasons/{season_id}/required-specs",
+    `{"versions":` + json.encode(copy versions) + "}",
+  )
+}
+
 pub fn add_episode(
   admin: TestClient,
   season_id: Int,

@@ -1,4 +1,5 @@
-// An administrator sets up each season, and says which post house delivers each of its episodes.
+// An administrator sets up each season, and says which specs it requires and which post house
+// delivers each of its episodes.
 import error
 import json { Json }
 import sql { Row }
@@ -8,10 +9,13 @@ import server/owned
 import server/row_ids { Id }
 import server/verbs { Verbs }
 import ./access { Administrator, Episodes, PostHouse, Season, Viewer }
+import ./ledger
+import ./specs
 
 pub fn add_routes(edit router: http.Router<Text>) {
   router.change("POST /seasons", add_season)
   router.read("GET /seasons", list_seasons)
+  router.change("POST /seasons/:id/required-specs", set_requirements)
   router.change("POST /seasons/:id/episodes", add_episode)
   router.read("GET /seasons/:id/episodes", list_episodes)
 }
@@ -34,6 +38,29 @@ fn add_season(admin: Administrator, edit tx: Tx, new: NewSeason) -> Created<Seas
 
 fn list_seasons(viewer: Viewer, request: Request, paging: Paging) -> Page<Season> {
   viewer.while_signed_in(request, () => db.page<Season>(viewer.seasons(), "id", paging.page()))
+}
+
+type Versions = List<Text>
+  where it.size <= 10 and Set.of(it).size == it.size, "takes up to ten versions, each once"
+
+data Requirements is Json { versions: Versions }
+
+// Replaces the season's whole list.
+fn set_requirements(admin: Administrator, edit tx: Tx, id: Int, new: Requirements) -> Season {
+  // The ledger is the one way to change a report.
+  claim ledger.update never called
+
+  _ = error.found(tx.find<Season>(admin.seasons(), id))
+  for version in new.versions {
+    // Postgres would refuse to look up a NUL, and its error names no field.
+    published = if version.contains("\u{0}") { none } else { specs.find(edit tx, version) }
+    _ = error.check_field("versions", published, "names no published spec")
+  }
+
+  error.found(tx.execute_one<Season>("""
+    update {admin.seasons()} set required_specs = {new.versions}::text[]
+    where id = {id} returning *
+    """))
 }
 
 data Episode is Json, Row {

@@ -1,5 +1,6 @@
-import server/scenarios
-import ./scenes { add_house, add_person, sign_in, with_server }
+import tasks
+import server/scenarios { TestClient, kill, start }
+import ./scenes { add_house, add_person, require_specs, sign_in, with_portal, with_server }
 
 with scenarios
 
@@ -53,5 +54,86 @@ test "a title, a series or a post house's name takes 200 characters, and can't b
         == status
       expect scenes.add_episode(admin, season, text.size, house, text).status() == status
     }
+  })
+}
+
+// What the first season requires, as JSON.
+fn required_as_seen_by(person: TestClient) -> Text {
+  person.get("/seasons").json_at("items.0.required_specs")
+}
+
+test "a season starts with no required specs, and each list replaces the last, in its own order" {
+  with_portal(portal => {
+    added = portal.admin.post("/seasons", `{"series":"Other","number":1}`)
+    expect added.json_at("required_specs") == "[]"
+
+    lists: List<List<Text>> = [["v2", "v1"], ["v1", "v2"], ["v2"], [], ["v1"]]
+    for versions in lists {
+      reply = require_specs(portal.admin, portal.season_id, versions)
+      expect reply.status() == 200 and reply.text_at("series") == "Harbor"
+      expect reply.json_at("required_specs") == json.encode(versions)
+      expect required_as_seen_by(portal.ann) == json.encode(versions)
+      expect portal.rae.get("/seasons").json_at("items.1.required_specs") == "[]"
+    }
+  })
+}
+
+test "a season takes ten published versions, each once, and a refusal changes nothing" {
+  with_portal(portal => {
+    // These would break an array that was written out as text.
+    odd: List<Text> = ["NULL", "a,b", `{"c"}`, `d\e`, "f g", "'", "🎧", "1", "\{}"]
+    for version in odd {
+      expect scenes.publish_spec(portal.admin, version).status() == 201
+    }
+
+    ten = odd + ["v1"]
+    expect require_specs(portal.admin, portal.season_id, ten).status() == 200
+
+    refused: List<List<Text>> = [
+      ten + ["v2"],
+      ["v1", "v1"],
+      ["v1", "v2", "v1"],
+      ["V1"],
+      ["v2", "v1 "],
+      [""],
+      ["v\u{0}"],
+    ]
+    for versions in refused {
+      reply = require_specs(portal.admin, portal.season_id, versions)
+      expect reply.status() == 400 and reply.text_at("field") == "versions"
+    }
+
+    for body in [`{}`, `{"versions":null}`, `{"versions":"v1"}`] {
+      reply = portal.admin.post("/seasons/{portal.season_id}/required-specs", body)
+      expect reply.status() == 400 and reply.text_at("field") == "versions"
+    }
+
+    for person in [portal.ann, portal.rae] {
+      expect require_specs(person, portal.season_id, ["v1"]).status() == 403
+    }
+
+    expect require_specs(portal.admin, 99, ["v1"]).status() == 404
+    expect required_as_seen_by(portal.rae) == json.encode(ten)
+  })
+}
+
+test "of two lists that are required at once, one stays whole, even after a restart" {
+  with_portal(portal => {
+    admins = [portal.admin, scenes.add_admin("admin2")]
+    lists: List<List<Text>> = [["v1", "v2"], ["v2"]]
+    replies = simulate(
+      only: [],
+      () => tasks.map_index(2, i => require_specs(admins[i], portal.season_id, lists[i])),
+    )
+
+    for i, reply in replies {
+      expect reply.status() == 200 and reply.json_at("required_specs") == json.encode(lists[i])
+    }
+
+    kept = required_as_seen_by(portal.rae)
+    expect lists.any(versions => json.encode(versions) == kept)
+    kill()
+    start([])
+    expect required_as_seen_by(portal.rae) == kept
   })
 }
