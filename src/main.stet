@@ -16,6 +16,7 @@ import ./access { Role }
 import ./database { accounts }
 import ./ledger
 import ./people
+import ./readiness
 import ./reports
 import ./reviews
 import ./season_sheet
@@ -64,6 +65,7 @@ fn add_routes(edit router: http.Router<Text>) {
   reports.add_routes(edit router)
   reviews.add_routes(edit router)
   season_sheet.add_routes(edit router)
+  readiness.add_routes(edit router)
   router.health("/healthz", () => true)
 }
 

@@ -213,6 +213,7 @@ test "no reply tells another post house what we filed, or how it was judged" {
   set_time_limit(5m)
   two_worlds.run(with_bare_portal, worlds => {
     (ann, rae, cy) = (sign_in("ann"), sign_in("rae"), add_rival())
+    _ = scenes.require_specs(sign_in("admin"), 1, ["v1", "v2"])
     _ = ann.post("/episodes/1/reports", report_json("v1", 1000, range_tenths: 81))
     _ = worlds.secretly_either(
       owner: ann,
@@ -226,6 +227,7 @@ test "no reply tells another post house what we filed, or how it was judged" {
       },
     )
 
+    worlds.also_get(["/seasons/1/readiness"])
     for version in ["v1", "v2", "v3"] {
       for episode_id in [1, 2] {
         _ = cy.post("/episodes/{episode_id}/reports", report_json(version, 2000))
@@ -249,7 +251,8 @@ test "another post house can't tell our episode or report from one that doesn't 
       })
 
       worlds.also_get([
-        "/seasons?limit=1", "/seasons/2/episodes", "/episodes/3/reports", "/reports/2",
+        "/seasons?limit=1", "/seasons/2/episodes", "/seasons/2/readiness", "/episodes/3/reports",
+        "/reports/2",
       ])
       for version in ["v1", "v3"] {
         _ = cy.post("/episodes/3/reports", report_json(version, 1000))

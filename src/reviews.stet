@@ -1,11 +1,12 @@
 // Reviewers see what's flagged, and accept or return reports.
 import json { Json }
+import sql
 import server/db { Page, Tx }
 import server/http { Request }
 import server/owned
 import server/row
 import server/verbs { Verbs }
-import ./access { Reviewer }
+import ./access { Reviewer, Viewer }
 import ./history { Review, Verdict }
 import ./ledger
 import ./reports { ReportView }
@@ -16,18 +17,20 @@ pub fn add_routes(edit router: http.Router<Text>) {
   router.change("POST /reports/:id/return", return_report)
 }
 
-// The flagged reports that are waiting for a verdict, oldest first.
+// The flagged reports that are waiting for a verdict.
+pub fn waiting(viewer: Viewer) -> sql.Rows<ReportView> {
+  reports.visible_to(viewer)
+    .where("is_flagged and verdict = 'pending' and standing <> 'superseded'")
+}
+
+// Oldest first.
 fn list_flagged(
   reviewer: Reviewer,
   request: Request,
   paging: owned.Wanted<100>,
 ) -> Page<ReportView> {
   viewer = reviewer.viewer()
-  viewer.while_signed_in(request, () => {
-    waiting = reports.visible_to(viewer)
-      .where("is_flagged and verdict = 'pending' and standing <> 'superseded'")
-    db.page<ReportView>(waiting, "id", paging.page())
-  })
+  viewer.while_signed_in(request, () => db.page<ReportView>(waiting(viewer), "id", paging.page()))
 }
 
 type Note = Text where not it.is_blank() and it.char_count() <= 2_000

@@ -223,3 +223,86 @@ pub const levels_at_the_limits = [
   (0, 0, 10_001, 400),
   (0, 0, -10_001, 400),
 ]
+
+// ## Readiness
+
+pub const cut = 2_640_000
+pub const recut = 2_640_040
+
+// Publishes the specs tv and web, and has the portal's season require tv.
+pub fn with_season(scene: fn(Portal)) {
+  with_portal(portal => {
+    web_spec = `{"version":"web","target_tenths":-180,"tolerance_tenths":10,"ceiling_tenths":-10}`
+    expect publish_spec(portal.admin, "tv").status() == 201
+      and portal.admin.post("/specs", web_spec).status() == 201
+    portal.require_specs(["tv"])
+    scene(portal)
+  })
+}
+
+pub fn Portal.require_specs(self, versions: [Text]) {
+  expect require_specs(@admin, @season_id, versions).status() == 200
+}
+
+// Returns the portal with a new episode of its season, which is then the one that it files for.
+pub fn Portal.with_episode(self, number: Int) -> Portal {
+  episode_id = add_episode(@admin, @season_id, number, @house_id).int_at("id")
+  Portal { ..self, episode_id }
+}
+
+// Reports that pass, unless they're given other levels.
+pub fn tv(duration_ms: Int = cut, loudness: Int = -230, range: Int = 80, peak: Int = -20) -> Text {
+  report_json("tv", duration_ms, loudness, peak, range)
+}
+
+pub fn web(duration_ms: Int = cut) -> Text { report_json("web", duration_ms, -180, -20) }
+
+// These return the report with its verdict.
+pub fn Portal.pass(self, report: Reply, remarks: Str = `{}`) -> Reply {
+  accepted = @accept(report, remarks)
+  expect accepted.status() == 200
+  accepted
+}
+
+pub fn Portal.send_back(self, report: Reply, remarks: Str = `{}`) -> Reply {
+  returned = @rae.post("/reports/{report.int_at("id")}/return", remarks)
+  expect returned.status() == 200
+  returned
+}
+
+pub fn Portal.readiness_path(self) -> Text { "/seasons/{@season_id}/readiness" }
+
+pub fn Portal.readiness(self, query: Str = "") -> Reply { @rae.get("{@readiness_path()}{query}") }
+
+// An item's reasons with spaces between them, or "ready".
+pub fn state_of(page: Reply, at: Int) -> Text {
+  reasons = json.decode<List<Text>>(page.json_at("items.{at}.reasons"))
+  expect page.json_at("items.{at}.ready") == "{reasons.is_empty()}"
+  if reasons.is_empty() { "ready" } else { reasons.join(" ") }
+}
+
+pub fn states_in(page: Reply) -> List<Text> {
+  List.filled_by(page.int_at("items.size"), at => state_of(page, at))
+}
+
+pub fn numbers_in(page: Reply) -> List<Int> {
+  List.filled_by(page.int_at("items.size"), at => page.int_at("items.{at}.number"))
+}
+
+// The counts and the season's `ready`, as in "2 of 7 false".
+pub fn totals_in(page: Reply) -> Text {
+  "{page.int_at("ready_episodes")} of {page.int_at("episodes")} {page.json_at("ready")}"
+}
+
+// Gives the season seven episodes, of which only the first and the fifth are ready.
+pub fn Portal.deliver_seven(self) {
+  [second, third, fourth, fifth, sixth, _] =
+    List.filled_by(6, i => @with_episode(i + 2)) else panic("there are six")
+  _ = @pass(@send(tv()))
+  _ = second.send(tv())
+  _ = @send_back(third.send(tv(peak: -4)), `{"note":"Peak at 10:02"}`)
+  _ = @pass(fourth.send(tv()))
+  _ = fourth.send(tv(loudness: -210))
+  _ = @pass(fifth.send(tv(peak: -9)), `{"note":"A concert"}`)
+  _ = @pass(sixth.send(web()))
+}

@@ -63,7 +63,7 @@ fn set_requirements(admin: Administrator, edit tx: Tx, id: Int, new: Requirement
     """))
 }
 
-data Episode is Json, Row {
+pub data Episode is Json, Row {
   id: Id<Episodes>,
   season_id: Int,
   number: Int,

@@ -158,7 +158,13 @@ fn end_by(ending: Ending, name: Str, session: TestClient) {
 
 // Every way to read reports, in a portal that has report 1.
 fn Portal.paths_to_read(self) -> List<Text> {
-  [@reports_path(), "/reports/1", "/flagged-reports", "/seasons/{@season_id}/reports.csv"]
+  [
+    @reports_path(),
+    "/reports/1",
+    "/flagged-reports",
+    "/seasons/{@season_id}/reports.csv",
+    @readiness_path(),
+  ]
 }
 
 // The statuses of every way to read, file or review. The episode has to have report 1.
@@ -180,21 +186,21 @@ test "however a session ends, it never again reads, files or reviews" {
   with_portal(portal => {
     _ = portal.file("v1", 1000)
     for (name, when_live) in [
-      ("ann", [200, 200, 403, 403, 403, 403, 201, 201]),
-      ("rae", [200, 200, 200, 200, 200, 409, 403, 403]),
+      ("ann", [200, 200, 403, 403, 200, 403, 403, 201, 201]),
+      ("rae", [200, 200, 200, 200, 200, 200, 409, 403, 403]),
     ] {
       session = sign_in(name)
       expect portal.try_reports(session) == when_live
       reports = test_db.rows("select * from report order by id")
 
       end_by(ending, name, session)
-      expect portal.try_reports(session) == [401; 8]
+      expect portal.try_reports(session) == [401; 9]
 
       // Neither a restart nor a new sign-in brings it back.
       kill()
       start([])
       expect sign_in(name).get(portal.reports_path()).status() == 200
-      expect portal.try_reports(session) == [401; 8]
+      expect portal.try_reports(session) == [401; 9]
       expect test_db.rows("select * from report order by id") == reports
     }
   })
@@ -266,7 +272,7 @@ test "however a session ends, the reads that it has waiting are refused, and no 
       List<Int>()
     })
 
-    expect statuses[0] == [401, 401, 401, 401, 401]
-    expect statuses[1] == [200, 200, 200, 200, 404]
+    expect statuses[0] == [401, 401, 401, 401, 401, 401]
+    expect statuses[1] == [200, 200, 200, 200, 200, 404]
   })
 }

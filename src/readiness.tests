@@ -1,0 +1,123 @@
+import server/scenarios { Reply }
+import ./scenes {
+  Portal, add_house, add_person, numbers_in, recut, state_of, states_in, totals_in, tv, web,
+  with_season,
+}
+
+with scenarios
+
+fn Portal.state(self) -> Text { state_of(@readiness(), 0) }
+
+// The first episode's current report for the first required version.
+fn Portal.shown_report(self) -> Text { @readiness().json_at("items.0.required.0.report") }
+
+test "readiness follows what the season requires, which never changes a report" {
+  with_season(first_season => {
+    season_id = scenes.add_season(first_season.admin, "New")
+    empty = Portal { ..first_season, season_id }
+    expect empty.readiness().body == `{"items":[],"episodes":0,"ready_episodes":0,"ready":false}`
+
+    portal = empty.with_episode(1)
+    report = portal.pass(portal.send(tv()))
+    expect portal.readiness().json_at("items.0")
+      == `{"id":2,"season_id":2,"number":1,"title":"Low Tide","house_id":1,`
+        + `"ready":false,"reasons":["no_requirements"],"required":[]}`
+
+    portal.require_specs(["web", "tv"])
+    expect portal.state() == "missing"
+    expect portal.readiness().json_at("items.0.required")
+      == `[{"spec_version":"web","report":null},{"spec_version":"tv","report":` + report.body + "}]"
+
+    portal.require_specs(["tv"])
+    expect portal.state() == "ready" and totals_in(portal.readiness()) == "1 of 1 true"
+
+    portal.require_specs([])
+    expect portal.state() == "no_requirements" and totals_in(portal.readiness()) == "0 of 1 false"
+    expect portal.rae.get(portal.reports_path()).json_at("items") == "[{report.body}]"
+  })
+}
+
+test "each episode has its own reasons, and a waiver counts as accepted" {
+  with_season(portal => {
+    portal.deliver_seven()
+    expect states_in(portal.readiness())
+      == ["ready", "pending", "returned", "pending flagged", "ready", "missing", "missing"]
+    expect totals_in(portal.readiness()) == "2 of 7 false"
+  })
+}
+
+test "only the current report counts, whatever was accepted before it" {
+  with_season(portal => {
+    a = portal.pass(portal.send(tv()))
+    expect portal.state() == "ready"
+
+    b = portal.send(tv(recut))
+    expect portal.state() == "flagged" and portal.shown_report() == a.body
+    _ = portal.send_back(b)
+    expect portal.state() == "ready" and portal.shown_report() == a.body
+
+    filed = portal.send(tv(recut, range: 81))
+    expect portal.state() == "flagged"
+    c = portal.pass(filed)
+    expect portal.state() == "ready" and portal.shown_report() == c.body
+
+    d = portal.send(tv(recut, range: 82))
+    expect portal.state() == "pending flagged"
+    returned = portal.send_back(d)
+    expect portal.state() == "returned" and portal.shown_report() == returned.body
+  })
+}
+
+test "two required versions have to be accepted for the same cut" {
+  with_season(portal => {
+    portal.require_specs(["tv", "web"])
+    for (report, when_filed, when_accepted) in [
+      (tv(), "missing pending", "missing"),
+      (web(recut), "pending flagged cuts_differ", "cuts_differ"),
+      (web(), "flagged cuts_differ", "ready"),
+    ] {
+      filed = portal.send(report)
+      expect portal.state() == when_filed
+      _ = portal.pass(filed)
+      expect portal.state() == when_accepted
+    }
+  })
+}
+
+test "a flag under any version holds an episode back, and one episode holds back its season" {
+  with_season(portal => {
+    _ = portal.pass(portal.send(tv()))
+    other = portal.send(web())
+    expect other.status() == 201 and portal.state() == "flagged"
+    _ = portal.send_back(other)
+    expect portal.state() == "ready" and totals_in(portal.readiness()) == "1 of 1 true"
+
+    _ = portal.with_episode(2)
+    expect portal.state() == "ready" and totals_in(portal.readiness()) == "1 of 2 false"
+  })
+}
+
+test "a mixer's readiness shows and counts only their own post house's episodes" {
+  with_season(portal => {
+    (admin, path) = (portal.admin, portal.readiness_path())
+    leeds = add_house(admin, "Leeds")
+    expect scenes.add_episode(admin, portal.season_id, 2, leeds).status() == 201
+    for episode in [portal, portal.with_episode(3)] { _ = episode.pass(episode.send(tv())) }
+
+    for (person, numbers, totals) in [
+      (portal.ann, "1 3", "2 of 2 true"),
+      (add_person(admin, "cy", leeds), "2", "0 of 1 false"),
+      (portal.rae, "1 2 3", "2 of 3 false"),
+    ] {
+      page = person.get(path)
+      expect numbers_in(page).map(n => "{n}").join(" ") == numbers and totals_in(page) == totals
+    }
+
+    outsider = add_person(admin, "di", add_house(admin, "Leith Post"))
+    (hidden, unknown) = (outsider.get(path), outsider.get("/seasons/99/readiness"))
+    expect hidden.status() == 404 and unknown.status() == 404 and hidden.body == unknown.body
+
+    expect admin.post("/people/{scenes.id_of(portal.ann)}/disable", "").status() == 204
+    expect portal.ann.get(path).status() == 401
+  })
+}
