@@ -227,7 +227,7 @@ test "no reply tells another post house what we filed, or how it was judged" {
       },
     )
 
-    worlds.also_get(["/seasons/1/readiness"])
+    worlds.also_get(["/seasons/1/readiness", "/seasons/1/readiness?reason=returned"])
     for version in ["v1", "v2", "v3"] {
       for episode_id in [1, 2] {
         _ = cy.post("/episodes/{episode_id}/reports", report_json(version, 2000))

@@ -80,20 +80,28 @@ fn items_for(viewer: Viewer, edit tx: Tx, season: Season, episodes: [Episode]) -
 
 data Readiness is Json { page: Flat<Page<Item>>, episodes: Int, ready_episodes: Int, ready: Bool }
 
-fn readiness_of(viewer: Viewer, edit tx: Tx, id: Int, wanted: db.PageRequest) -> Readiness {
+fn readiness_of(
+  viewer: Viewer,
+  edit tx: Tx,
+  id: Int,
+  only: Reason?,
+  wanted: db.PageRequest,
+) -> Readiness {
   season = error.found(tx.find<Season>(viewer.seasons(), id))
   episodes = viewer.episodes().where("season_id = {id}")
 
-  // The counts cover the whole season, whatever the page.
+  // The counts cover the whole season, whatever the page and the filter.
   ids = tx.all<Int>("select id from {episodes}")
-  var ready_episodes = 0
+  var ready_episodes = 0, matching = List<Int>()
   for batch in ids.chunks(batch_size) {
-    for _, reasons in reasons_for(viewer, edit tx, season, batch) {
+    for episode_id, reasons in reasons_for(viewer, edit tx, season, batch) {
       if reasons.is_empty() { ready_episodes += 1 }
+      if only is some(reason) and reasons.has(reason) { matching.push(episode_id) }
     }
   }
 
-  page = tx.page<Episode>(episodes, "number, id", wanted)
+  listed = if only is none { episodes } else { episodes.where("id = any({matching})") }
+  page = tx.page<Episode>(listed, "number, id", wanted)
   Readiness {
     page: Flat(Page { items: items_for(viewer, edit tx, season, page.items), next: page.next }),
     episodes: ids.size,
@@ -102,13 +110,19 @@ fn readiness_of(viewer: Viewer, edit tx: Tx, id: Int, wanted: db.PageRequest) ->
   }
 }
 
+data Filter { reason: Reason? }
+
+// So a blank reason is refused, as an unknown one is.
+Filter is http.Query { null_is_none = false }
+
 fn show_readiness(
   viewer: Viewer,
   request: Request,
   id: Int,
+  filter: Filter,
   paging: owned.Wanted<100>,
 ) -> Readiness {
   viewer.while_signed_in(request, () => {
-    db.snapshot(tx => readiness_of(viewer, edit tx, id, paging.page()))
+    db.snapshot(tx => readiness_of(viewer, edit tx, id, filter.reason, paging.page()))
   })
 }

@@ -113,11 +113,62 @@ test "a mixer's readiness shows and counts only their own post house's episodes"
       expect numbers_in(page).map(n => "{n}").join(" ") == numbers and totals_in(page) == totals
     }
 
+    expect numbers_in(portal.readiness("?reason=missing")) == [2]
+    expect numbers_in(portal.ann.get("{path}?reason=missing")) == []
+
     outsider = add_person(admin, "di", add_house(admin, "Leith Post"))
     (hidden, unknown) = (outsider.get(path), outsider.get("/seasons/99/readiness"))
     expect hidden.status() == 404 and unknown.status() == 404 and hidden.body == unknown.body
 
     expect admin.post("/people/{scenes.id_of(portal.ann)}/disable", "").status() == 204
     expect portal.ann.get(path).status() == 401
+  })
+}
+
+test "a reason lists only the episodes that have it, and leaves the counts alone" {
+  with_season(portal => {
+    portal.deliver_seven()
+    expected: List<(Text, List<Int>)> = [
+      ("no_requirements", []),
+      ("missing", [6, 7]),
+      ("returned", [3]),
+      ("pending", [2, 4]),
+      ("flagged", [4]),
+      ("cuts_differ", []),
+    ]
+
+    for (reason, numbers) in expected {
+      page = portal.readiness("?reason={reason}")
+      expect numbers_in(page) == numbers and totals_in(page) == "2 of 7 false"
+    }
+
+    first = portal.readiness("?reason=pending&limit=1")
+    second = portal.readiness("?reason=pending&limit=1&after={first.text_at("next")}")
+    expect numbers_in(first) == [2] and numbers_in(second) == [4] and not second.contains(`"next"`)
+
+    for reason in ["late", "Pending", "ready", "", "pending,missing", "pending&reason=missing"] {
+      expect portal.readiness("?reason={reason}").status() == 400
+    }
+  })
+}
+
+test "a long season is paged by number, and every page counts all of it" {
+  set_time_limit(5m)
+  with_season(first_season => {
+    portal = Portal { ..first_season, season_id: scenes.add_season(first_season.admin, "Long") }
+    portal.require_specs(["tv"])
+    for number in reverse 1..=250 {
+      episode = portal.with_episode(number)
+      if number != 250 { _ = episode.pass(episode.send(tv())) }
+    }
+
+    var page = portal.readiness()
+    for (from, to) in [(1, 100), (101, 200), (201, 250)] {
+      expect numbers_in(page) == List.filled_by(to - from + 1, i => from + i)
+      expect totals_in(page) == "249 of 250 false" and page.contains(`"next"`) == (to < 250)
+      if to < 250 { page = portal.readiness("?after={page.text_at("next")}") }
+    }
+
+    expect numbers_in(portal.readiness("?reason=missing")) == [250]
   })
 }
