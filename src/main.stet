@@ -17,6 +17,7 @@ import ./database { accounts }
 import ./ledger
 import ./people
 import ./readiness
+import ./readiness_sheet
 import ./reports
 import ./reviews
 import ./season_sheet
@@ -66,6 +67,7 @@ fn add_routes(edit router: http.Router<Text>) {
   reviews.add_routes(edit router)
   season_sheet.add_routes(edit router)
   readiness.add_routes(edit router)
+  readiness_sheet.add_routes(edit router)
   router.health("/healthz", () => true)
 }
 

@@ -165,6 +165,7 @@ fn set_up_house(name: Str) -> Customer {
       "/reports/:id/accept",
       "/reports/:id/return",
       "/seasons/:id/reports.csv",
+      "/seasons/:id/readiness.csv",
     ],
     refused: [
       (leaver, "/* except /sign-in /accept-invitation /healthz"),

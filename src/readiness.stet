@@ -19,7 +19,7 @@ pub fn add_routes(edit router: http.Router<Text>) {
 }
 
 // A season has any number of episodes, so their reports are read for this many at a time.
-const batch_size = 500
+pub const batch_size = 500
 
 data CurrentOf is Row { episode_id: Int, report: Current }
 
@@ -42,17 +42,17 @@ fn reasons_for(viewer: Viewer, edit tx: Tx, season: Season, ids: [Int]) -> Map<I
   Map.of(ids, id => (id, episodes[id].reasons(season.required_specs)))
 }
 
-data Requirement { spec_version: Text, report: ReportView? }
+pub data Requirement { spec_version: Text, report: ReportView? }
 Requirement is Json { writes_null = true }
 
-data Item is Json {
+pub data Item is Json {
   episode: Flat<Episode>,
   ready: Bool,
   reasons: List<Reason>,
   required: List<Requirement>,
 }
 
-fn items_for(viewer: Viewer, edit tx: Tx, season: Season, episodes: [Episode]) -> List<Item> {
+pub fn items_for(viewer: Viewer, edit tx: Tx, season: Season, episodes: [Episode]) -> List<Item> {
   ids = episodes.map(episode => episode.id.value)
   reasons = reasons_for(viewer, edit tx, season, ids)
   current = Map.of(

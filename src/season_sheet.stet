@@ -29,9 +29,9 @@ fn lines_of(reviewer: Reviewer, season_id: Int) -> sql.Statement<Line> {
 
 type Decibels = Decimal(1)
 
-fn decibels(tenths: Int) -> Text { Decibels.units(tenths).text() }
+pub fn decibels(tenths: Int) -> Text { Decibels.units(tenths).text() }
 
-fn yes_or_no(is_so: Bool) -> Text {
+pub fn yes_or_no(is_so: Bool) -> Text {
   if is_so { "yes" } else { "no" }
 }
 

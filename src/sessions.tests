@@ -164,6 +164,7 @@ fn Portal.paths_to_read(self) -> List<Text> {
     "/flagged-reports",
     "/seasons/{@season_id}/reports.csv",
     @readiness_path(),
+    "{@readiness_path()}.csv",
   ]
 }
 
@@ -186,21 +187,21 @@ test "however a session ends, it never again reads, files or reviews" {
   with_portal(portal => {
     _ = portal.file("v1", 1000)
     for (name, when_live) in [
-      ("ann", [200, 200, 403, 403, 200, 403, 403, 201, 201]),
-      ("rae", [200, 200, 200, 200, 200, 200, 409, 403, 403]),
+      ("ann", [200, 200, 403, 403, 200, 403, 403, 403, 201, 201]),
+      ("rae", [200, 200, 200, 200, 200, 200, 200, 409, 403, 403]),
     ] {
       session = sign_in(name)
       expect portal.try_reports(session) == when_live
       reports = test_db.rows("select * from report order by id")
 
       end_by(ending, name, session)
-      expect portal.try_reports(session) == [401; 9]
+      expect portal.try_reports(session) == [401; 10]
 
       // Neither a restart nor a new sign-in brings it back.
       kill()
       start([])
       expect sign_in(name).get(portal.reports_path()).status() == 200
-      expect portal.try_reports(session) == [401; 9]
+      expect portal.try_reports(session) == [401; 10]
       expect test_db.rows("select * from report order by id") == reports
     }
   })
@@ -272,7 +273,7 @@ test "however a session ends, the reads that it has waiting are refused, and no 
       List<Int>()
     })
 
-    expect statuses[0] == [401, 401, 401, 401, 401, 401]
-    expect statuses[1] == [200, 200, 200, 200, 200, 404]
+    expect statuses[0] == [401, 401, 401, 401, 401, 401, 401]
+    expect statuses[1] == [200, 200, 200, 200, 200, 200, 404]
   })
 }
