@@ -1,7 +1,10 @@
 // What Postgres itself refuses, whichever program sends it. Each test names the rule that should be
 // broken, so that it can't pass on a mistyped statement, or because another rule refused.
 import sql
+import server/db { Schema }
 import server/scenarios
+import server/test_db
+import ./main
 import ./scenes { Portal, breaks, is_refused, with_portal }
 
 with scenarios
@@ -104,4 +107,17 @@ test "the database refuses to swap a report's spec for another of the same name"
     // No report names this one.
     expect not is_refused("delete from loudness_spec where version = 'v2'")
   })
+}
+
+test "a season from before there were requirements requires nothing" {
+  test_db.run(
+    main.main,
+    Migrations.steps[..18],
+    settings: ["ADMIN_NAME=admin", "ADMIN_PASSWORD=the password of admin"],
+    inserts: ["insert into season (series, number) values ('Harbor', 1)"],
+    () => {
+      expect scenes.sign_in("admin").get("/seasons").json_at("items")
+        == `[{"id":1,"series":"Harbor","number":1,"required_specs":[]}]`
+    },
+  )
 }

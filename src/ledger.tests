@@ -26,6 +26,7 @@ type Step =
   | accept(Pick)
   | waive(Pick)
   | send_back(Pick)
+  | require_specs(Pick)
   | crash
 
 type Steps = List<Step> where it.size <= 16
@@ -45,6 +46,7 @@ data Model {
   mixers: [TestClient; 2],
   entries: List<Entry> = [],
   current_cuts: Map<(Int, Int), Int> = Map(),
+  required: List<Int> = [],
 }
 
 fn Model.standing(self, entry: Entry) -> Text {
@@ -106,6 +108,61 @@ fn Model.review(edit self, portal: Portal, pick: Pick, action: Str, has_note: Bo
   }
 }
 
+const lists_to_require: List<List<Int>> = [[0], [0, 1], [1], [1, 0], []]
+
+fn Model.require_specs(edit self, portal: Portal, pick: Pick) {
+  @required = lists_to_require[pick % lists_to_require.size]
+  portal.require_specs(@required.map(version => "v{version + 1}"))
+}
+
+fn Model.current(self, episode: Int, version: Int) -> Entry? {
+  @entries.first_where(
+    entry => entry.sent.episode == episode
+      and entry.sent.version == version
+      and @standing(entry) == "current"
+  )
+}
+
+// The episode's reasons, or "ready".
+fn Model.state(self, episode: Int) -> Text {
+  found = @required.filter_map(version => @current(episode, version))
+  reasons = [
+    ("no_requirements", @required.is_empty()),
+    ("missing", found.size < @required.size),
+    ("returned", found.any(entry => entry.verdict == "returned")),
+    ("pending", found.any(entry => entry.verdict == "pending")),
+    ("flagged", @entries.any(entry => entry.sent.episode == episode and @is_waiting(entry))),
+    ("cuts_differ", Set.of(found.map(entry => entry.sent.cut)).size > 1),
+  ]
+    .filter(((_, applies)) => applies)
+    .map(((name, _)) => name)
+  if reasons.is_empty() { "ready" } else { reasons.join(" ") }
+}
+
+fn Model.compare_readiness(self, portal: Portal) {
+  states = [0, 1].map(episode => @state(episode))
+  ready = states.count(state => state == "ready")
+  page = portal.ann.get(portal.readiness_path())
+  expect scenes.states_in(page) == states
+  expect scenes.totals_in(page) == "{ready} of 2 {ready == 2}"
+
+  // Each row's reasons, spec version and report.
+  var rows = List<Text>()
+  for episode, state in states {
+    reasons = if state == "ready" { "" } else { state[..] }
+    if @required.is_empty() { rows.push("{reasons}||") }
+    for at, version in @required {
+      id = @current(episode, version).map(entry => "{entry.id}")
+      path = "items.{episode}.required.{at}.report"
+      expect page.json_at(if id is none { path } else { "{path}.id" }) == (id else "null")
+      rows.push("{reasons}|v{version + 1}|{id else ""}")
+    }
+  }
+
+  sheet = csv.rows(portal.rae.get("{portal.readiness_path()}.csv").body, ',')
+  expect sheet[1..].map(row => row[4..7].join("|")) == rows
+}
+
 const fields: List<Text> = ["id", "passes", "standing", "supersedes", "is_flagged", "verdict"]
 const headings: List<Text> = ["report_id", "passes", "standing", "supersedes", "flagged", "verdict"]
 
@@ -152,6 +209,7 @@ fn play(steps: [Step]) {
       mixers: [portal.ann, scenes.add_person(portal.admin, "bo", portal.house_id)],
     }
 
+    model.require_specs(portal, 0)
     for step in steps {
       match step {
         :file(sent) => model.file(sent)
@@ -165,6 +223,7 @@ fn play(steps: [Step]) {
         :accept(pick) => model.review(portal, pick, "accept")
         :waive(pick) => model.review(portal, pick, "accept", has_note: true)
         :send_back(pick) => model.review(portal, pick, "return")
+        :require_specs(pick) => model.require_specs(portal, pick)
         :crash => {
           kill()
           start([])
@@ -172,11 +231,14 @@ fn play(steps: [Step]) {
       }
 
       model.compare(portal)
+      model.compare_readiness(portal)
     }
   })
 }
 
-test "histories, the flagged reports and the sheet agree with a plain list" (steps: Steps) {
+test "histories, the flagged reports, readiness and the sheets agree with a plain list" (
+  steps: Steps,
+) {
   set_time_limit(5m)
   play(steps)
 }
@@ -206,5 +268,26 @@ test "they agree while two cuts are returned, corrected and accepted in turn" {
     :accept(1),
     :waive(1),
     :refile(1),
+  ])
+}
+
+test "they agree while a season gets ready, and what it requires changes" {
+  first = Sent { episode: 0, version: 0, cut: 0, is_loud: false, is_peaky: false }
+  play([
+    :file(first),
+    :file(Sent { ..first, episode: 1, cut: 1, is_peaky: true }),
+    :accept(0),
+    :waive(1),
+    :require_specs(3),
+    :file(Sent { ..first, version: 1, cut: 1 }),
+    :send_back(2),
+    :file(Sent { ..first, version: 1 }),
+    :accept(3),
+    :crash,
+    :require_specs(2),
+    :correct(0),
+    :require_specs(4),
+    :send_back(4),
+    :require_specs(1),
   ])
 }

@@ -1,3 +1,4 @@
+import tasks
 import server/scenarios { Reply }
 import ./scenes {
   Portal, add_house, add_person, numbers_in, recut, state_of, states_in, totals_in, tv, web,
@@ -170,5 +171,24 @@ test "a long season is paged by number, and every page counts all of it" {
     }
 
     expect numbers_in(portal.readiness("?reason=missing")) == [250]
+  })
+}
+
+test "a reply shows one moment, while a mixer files and an administrator changes what's required" {
+  set_time_limit(5m)
+  with_season(portal => {
+    _ = portal.pass(portal.send(tv()))
+    replies = simulate(only: [], () => tasks.map_index(3, i => match i {
+      0 => portal.readiness()
+      1 => portal.send(tv(range: 81))
+      else => scenes.require_specs(portal.admin, portal.season_id, ["tv", "web"])
+    }))
+
+    page = replies[0]
+    verdict = page.text_at("items.0.required.0.report.verdict")
+    expect "{page.int_at("items.0.required.size")} {verdict}: {state_of(page, 0)}, {totals_in(page)}" is "1 accepted: ready, 1 of 1 true"
+      | "2 accepted: missing, 0 of 1 false" | "1 pending: pending flagged, 0 of 1 false"
+      | "2 pending: missing pending flagged, 0 of 1 false"
+    expect portal.state() == "missing pending flagged"
   })
 }
