@@ -63,20 +63,21 @@ fn write_item(edit sheet: csv.Writer, item: Item, post_house: Str) {
 fn write_season(edit sheet: csv.Writer, reviewer: Reviewer, edit tx: Tx, id: Int) {
   viewer = reviewer.viewer()
   season = error.found(tx.find<Season>(viewer.seasons(), id))
-  var wanted = db.PageRequest { limit: batch_size }
-  loop {
-    page = tx.page<Episode>(viewer.episodes().where("season_id = {id}"), "number, id", wanted)
-    house_ids = page.items.map(episode => episode.house_id)
+
+  // They're sorted once. Postgres may sort the whole season again for each page of it.
+  ids = tx.all<Int>("select id from {viewer.episodes()} where season_id = {id} order by number")
+  for batch in ids.chunks(batch_size) {
+    episodes =
+      tx.all<Episode>("select * from {viewer.episodes()} where id = any({batch}) order by number")
+    house_ids = episodes.map(episode => episode.house_id)
     houses = Map.of(
       tx.all<PostHouse>("select * from {reviewer.post_houses()} house where id = any({house_ids})"),
       house => (house.id.value, copy house.name),
     )
 
-    for item in readiness.items_for(viewer, edit tx, season, page.items) {
+    for item in readiness.items_for(viewer, edit tx, season, episodes) {
       write_item(edit sheet, item, houses[item.episode.value.house_id])
     }
-
-    wanted.after = page.next else break
   }
 }
 
