@@ -1,0 +1,97 @@
+# What the scripts here share. Each is given the program's path in PROGRAM, a free port in PORT, and
+# an empty database in DATABASE_URL. They also need psql.
+import http.client
+import json
+import os
+import socket
+import subprocess
+import time
+from concurrent.futures import ThreadPoolExecutor
+from contextlib import contextmanager
+
+PORTS = [int(os.environ["PORT"]), int(os.environ["PORT"]) + 1]
+ADMINS = dict(zip(PORTS, ["admin", "admin2"]))  # Each copy's settings name another administrator.
+PASSWORD = "a password for this test"
+COUNT_WAITING = """
+    select count(*) from pg_locks where not granted and pid in (
+        select pid from pg_locks join pg_database on pg_database.oid = database where datname = current_database());"""
+servers = []
+
+
+def start(port):
+    settings = {"PORT": str(port), "ADMIN_NAME": ADMINS[port], "ADMIN_PASSWORD": PASSWORD}
+    server = subprocess.Popen([os.environ["PROGRAM"]], env={**os.environ, **settings})
+    servers.append(server)
+    while server.poll() is None:
+        try:
+            socket.create_connection(("127.0.0.1", port)).close()
+            return
+        except ConnectionRefusedError:
+            time.sleep(0.05)
+    raise AssertionError("the server didn't start")
+
+
+def stop_all():
+    for server in servers:
+        server.kill()
+        server.wait()
+
+
+class Client:
+    def __init__(self, port, name=None):
+        self.port, self.headers = port, {"Content-Type": "application/json"}
+        if name:
+            token = self.post("/sign-in", {"name": name, "password": PASSWORD}, 200)["token"]
+            self.headers["Authorization"] = f"Bearer {token}"
+
+    def send(self, method, path, body):
+        connection = http.client.HTTPConnection("127.0.0.1", self.port, timeout=60)
+        connection.request(method, path, None if body is None else json.dumps(body), self.headers)
+        response = connection.getresponse()
+        text = response.read().decode("utf-8-sig")
+        connection.close()
+        return response.status, text
+
+    def call(self, method, path, body, status):
+        actual, text = self.send(method, path, body)
+        assert actual == status, (method, path, actual, text)
+        return text
+
+    def get(self, path, status=200):
+        return self.call("GET", path, None, status)
+
+    def post(self, path, body, status=201):
+        return json.loads(self.call("POST", path, body, status) or "null")
+
+
+def add_person(admin, person):
+    invitation = admin.post("/people", person)
+    Client(admin.port).post("/accept-invitation", {"code": invitation["code"], "password": PASSWORD}, 200)
+    return invitation["id"]
+
+
+def mix(range_tenths):
+    levels = {"integrated_tenths": -230, "range_tenths": range_tenths, "true_peak_tenths": -20}
+    return {"spec_version": "v1", "duration_ms": 2_640_000, **levels}
+
+
+@contextmanager
+def held_up(lock_mode, *requests, table="report"):
+    """Starts the requests, which wait for a lock on the table, or for each other, until the block ends."""
+    command = ["psql", "-XqAt", "-v", "ON_ERROR_STOP=1", os.environ["DATABASE_URL"]]
+    pipes = {"stdin": subprocess.PIPE, "stdout": subprocess.PIPE, "text": True}
+    with ThreadPoolExecutor(2) as pool, subprocess.Popen(command, **pipes) as psql:
+        def ask(statements):
+            print(statements, file=psql.stdin, flush=True)
+            return int(psql.stdout.readline())
+
+        ask(f"begin; lock table {table} in {lock_mode} mode; select 1;")
+        replies = [pool.submit(request) for request in requests]
+        while ask(COUNT_WAITING) < len(requests):
+            assert not any(reply.done() for reply in replies), "a request wasn't held up"
+            time.sleep(0.01)
+
+        yield pool
+        ask("commit; select 1;")
+        for reply in replies:
+            reply.result()
