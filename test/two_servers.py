@@ -157,7 +157,8 @@ try:
         check_held_up_report(bo, rae, f"/episodes/{other}/reports", report(n), lambda: sender.post(path, body, status))
 
     # A read that's waiting for the database is refused if its session ends meanwhile.
-    for path in [history, f"/reports/{last_id}", "/flagged-reports", f"/seasons/{season}/reports.csv"]:
+    season_paths = [f"/seasons/{season}/{name}" for name in ["reports.csv", "readiness", "readiness.csv"]]
+    for path in [history, f"/reports/{last_id}", "/flagged-reports", *season_paths]:
         reader = Client(PORTS[1], "rae")
         with held_up("access exclusive", lambda: reader.get(path, 401)):
             reader.port = PORTS[0]
