@@ -44,7 +44,8 @@ None.
 - True peak is filed in whole tenths of a dBTP. A level that's written with a decimal point, even
   -23.0, is refused and not rounded.
 - Reports that are filed at once are ordered by their ids. Their times may be in another order.
-- A retry under an `Idempotency-Key` is recognized for a day. After that, it's a new request.
+- A retry under an `Idempotency-Key` is recognized for a day. After that, it's a new request. It gets
+  the first reply as it was, so a season that an older build replied with has no `required_specs`.
 - An exact repeat of a report that's set aside leaves it so, and adds no flag.
 - A report under a version that its season doesn't require is still filed. It only holds the episode
   back while it's on the flagged list.
@@ -55,6 +56,9 @@ None.
   asked for, but two pages can show two moments.
 - Durations are only compared among an episode's own required versions, whatever their verdicts, and
   a millisecond is a difference.
+- A blank `?reason=`, or two reasons at once, gets 400, as an unknown one does.
+- Each page of readiness reads the whole season for its counts, which takes about a second for 50,000
+  episodes with ten required versions.
 - If two administrators set what a season requires at once, both get 200, and one list stays, whole.
 - A session lasts 30 days. A person has up to 20, and one more ends the least recently used.
 - Ending a leaver's sessions also shuts them out, until an administrator enables them.
@@ -78,7 +82,9 @@ None.
   reports, episodes and seasons were added meanwhile. They don't show whose, or what's in them.
 - No other program may write reports. Postgres would let one add a wrong result or flag, a report
   that no reply shows, or a second live report of one cut, which makes filing for that episode fail.
+- No other program may delete a spec that a season requires. Postgres would let one if no report names
+  it, and the season's episodes would be `missing` it until the list is replaced.
 - An episode takes 1,000 reports. A title or a post house's name takes 200 characters, a spec
   version 64, and a note 2,000. None can be blank. A level is at most 10,000 tenths either way.
-- A season's spreadsheet is built in memory. Somewhere past 125 MB, or some 900,000 reports with no
-  notes, the download fails with 507.
+- A season's spreadsheets are built in memory. Somewhere past 125 MB, or some 900,000 reports with no
+  notes, a download fails with 507.

@@ -2,7 +2,8 @@
 
 An HTTP service on Postgres. Mixers at post houses file loudness reports for their episodes.
 The broadcaster's reviewers accept or return them, and download a season's reports as a spreadsheet.
-An administrator sets up the people, specs and episodes, and ends a leaver's sessions.
+An administrator sets up the people, specs and episodes, and ends a leaver's sessions. Anyone who's
+signed in can ask which episodes are ready to air.
 
 ## Running it
 Postgres 14 or later has to be installed. `stet build` writes tmp/main, and this runs it at
@@ -19,7 +20,8 @@ names that it answers to). Put TLS in front of it. Any number of copies can shar
 in the settings. The invitation codes that they've seen still work, so invite again anyone who's
 listed as `invited`, and anyone whose account they may have taken.
 
-While it runs, this sets up an episode, files a report, accepts it and downloads the season:
+While it runs, this sets up an episode, files a report, accepts it, downloads the season and shows
+that it's ready to air:
 
     post() { curl -s "127.0.0.1:8080$2" -H "Authorization: Bearer $1" --json "$3"; echo; }
     field() { python3 -c "import json, sys; print(json.load(sys.stdin)['$1'])"; }
@@ -39,6 +41,11 @@ While it runs, this sets up an episode, files a report, accepts it and downloads
     post $admin /reports/1/accept '{}'
     curl -s 127.0.0.1:8080/seasons/1/reports.csv -H "Authorization: Bearer $admin"
 
+    post $admin /seasons/1/required-specs '{"versions": ["R128-2023"]}'
+    curl -s 127.0.0.1:8080/seasons/1/readiness -H "Authorization: Bearer $admin"
+
+The last reply ends with `"episodes":1,"ready_episodes":1,"ready":true}`.
+
 ## Routes
 Bodies are JSON, and levels are whole tenths, so -23.0 LUFS is `-230`. A list has up to 100 `items`.
 Pass its `next` as `?after=` for more. To retry a report safely, send an `Idempotency-Key` header.
@@ -52,13 +59,16 @@ Pass its `next` as `?after=` for more. To retry a report safely, send an `Idempo
 | | `POST /change-password` | `old_password`, `new_password`. Ends every session, and replies with a new `token` |
 | | `GET /specs`, `GET /seasons`, `GET /seasons/:id/episodes` | A mixer sees only their post house's seasons and episodes |
 | | `GET /episodes/:id/reports`, `GET /reports/:id` | An episode's history, oldest first, or one report |
+| | `GET /seasons/:id/readiness` | Which episodes are ready to air, and why the others aren't. `?reason=` lists only those with that reason |
 | Mixer | `POST /episodes/:id/reports` | `spec_version`, `duration_ms`, `integrated_tenths`, `range_tenths`, `true_peak_tenths` |
 | Reviewer or administrator | `GET /flagged-reports` | The flagged reports that are waiting for a verdict |
 | | `POST /reports/:id/accept`, `POST /reports/:id/return` | `note`, or just `{}`. Accepting a report that doesn't pass needs a `note` |
 | | `GET /seasons/:id/reports.csv` | Every report of the season, with levels in LUFS, LU and dBTP |
+| | `GET /seasons/:id/readiness.csv` | A row for each episode and required version, or for each episode if nothing is required |
 | Administrator | `POST /specs` | `version`, `target_tenths`, `tolerance_tenths`, `ceiling_tenths` |
 | | `POST /houses`, `GET /houses` | `name` |
 | | `POST /seasons` | `series`, `number` |
+| | `POST /seasons/:id/required-specs` | `versions`, a list of up to ten published ones, each once. It replaces the season's `required_specs`, which start empty |
 | | `POST /seasons/:id/episodes` | `number`, `title`, and the `house_id` that delivers it |
 | | `POST /people`, `GET /people` | `name`, `role` (`mixer` or `reviewer`), and a mixer's `house_id`. Replies with a `code` to hand over |
 | | `POST /people/:id/invite-again` | Clears their password, ends their sessions, and replies with a new `code`. Not for an administrator |
@@ -71,6 +81,24 @@ Filing a report gets 201. An exact repeat files nothing, and gets 200 with the r
 there, even if the episode is full. It's an exact repeat when the report that it would supersede has
 no verdict, was filed by the same person, and has the same three levels. Reports that differ can
 still fill an episode, which takes 1,000 and then refuses more with 409.
+
+## Readiness
+An episode is `ready` when it has no `reasons`. It has all of these that apply, in this order:
+
+| Reason | When |
+|-|-|
+| `no_requirements` | Its season requires no spec |
+| `missing` | A required version has no current report |
+| `returned` | A required version's current report was returned |
+| `pending` | A required version's current report has no verdict |
+| `flagged` | One of its reports, under any version, is on the flagged list |
+| `cuts_differ` | Two required versions' current reports have different durations |
+
+Episodes are listed by number. Each one's `required` has every required `spec_version`, in order, with
+its current `report` or null. Beside the `items` are the counts `episodes` and `ready_episodes`, and
+the season's `ready`, which is true when those are equal and above zero. They ignore the page and the
+filter. For a mixer, all of it covers only their post house's episodes, and a season where it has none
+gets 404.
 
 ## What's proved, and what's tested
 **Proved** of every change that any route makes to an episode's reports, if they kept the rules
@@ -95,6 +123,11 @@ before:
   there, and changes nothing. It files any other report, unless the episode is full.
 - The review rule refuses a verdict only on a report that has one or is superseded, or when it
   accepts a failing report with no note. A refusal changes nothing.
+- Given an episode's current reports, one at most for each version, and whether a flag is waiting, the
+  readiness rule gives exactly the reasons that apply, in order. It gives none exactly when a spec is
+  required, every required version has an accepted report, those share one duration, and no flag is
+  waiting. Finding those reports and flags, and showing the answer, are only tested.
+- Setting what a season requires never calls the one function that changes reports.
 - Every route asks for a session, except signing in, accepting an invitation and the health check.
 - No administrator disables their own id, and only disabling and enabling use the permission that
   covers administrators. That the other routes' permission doesn't is only tested.
@@ -131,6 +164,10 @@ it supersedes the report that it should, or that one which is marked as supersed
   it another's, though gaps in ids show how much the others deliver (NOTES.md).
 - Histories are loaded and saved whole when people file and review at once, or the server crashes.
 - Replies, the list of flagged reports and the spreadsheet show what's stored.
-- The limits on titles, names of post houses, versions, notes and levels.
+- Readiness, its counts, its filter and its spreadsheet follow what's stored, and each reply shows one
+  moment. A mixer's never shows or counts another post house's episodes.
+- Setting what a season requires leaves its reports as they were. Of two lists that are sent at once,
+  even to two servers, one stays whole.
+- The limits on required specs, titles, names of post houses, versions, notes and levels.
 
 `stet prove` checks the proofs, and `stet test --scripts` runs the tests, which need `psql` too.
