@@ -1,7 +1,12 @@
 # Notes
 
 ## Open questions about the spec
-None.
+- **What should happen to an episode's reports when it's moved?** The ticket for moving doesn't say,
+  and rule 7 keeps them from the new post house. If they went along, that house would read them. If
+  they stayed, they'd still show through its readiness, and through what its own reports supersede or
+  are flagged against. So for now **an episode that has any report can't go to another house, and the
+  move gets 409.** Work that changes hands after a report was filed is still stuck. To free it, either
+  rule 7 needs an exception for a moved episode's history, or a move has to start a new history.
 
 ## Rules that must always hold
 1. My report is only superseded by one for the same episode, spec version and duration.
@@ -20,9 +25,15 @@ None.
     an accepted current report, those share one duration, and no flag on it awaits a verdict.
 12. A mixer's readiness never shows or counts another post house's episodes.
 13. Changing what a season requires never changes a report.
+14. An episode belongs to exactly one post house at any moment, even if two administrators move it at
+    once.
+15. A move changes no other episode, and never what a season requires.
 
 ## Other rules
-- Each episode belongs to one post house, and any of that house's mixers may supersede its reports.
+- Any of the mixers at an episode's post house may supersede its reports.
+- If an episode's first report and its move are sent at once, only one happens. Either the report is
+  filed and the move gets 409, or the episode moves and the report gets 404.
+- If two administrators move an episode at once, both get 200, and the move that's saved last stays.
 - A spec version never changes. Its name has to match exactly, including case, and a new one can't
   begin or end with a space.
 - A report that fails its spec is still filed, and supersedes like any other.
@@ -76,7 +87,8 @@ None.
   403, and so does inviting any administrator again.
 - If two administrators disable each other at once, one gets 204 and the other 401. That can take a
   second.
-- Nothing is renamed, moved or deleted. A mixer who moves to another post house gets a new account.
+- Nothing is renamed or deleted, and only an episode is moved, with no record of where it was. A mixer
+  who moves to another post house gets a new account.
 - Names of post houses and series are compared exactly, so "Soho" and "soho " are two.
 - Ids count up across all post houses, so the gaps between a house's own show roughly how many
   reports, episodes and seasons were added meanwhile. They don't show whose, or what's in them.
