@@ -70,6 +70,7 @@ Pass its `next` as `?after=` for more. To retry a report safely, send an `Idempo
 | | `POST /seasons` | `series`, `number` |
 | | `POST /seasons/:id/required-specs` | `versions`, a list of up to ten published ones, each once. It replaces the season's `required_specs`, which start empty |
 | | `POST /seasons/:id/episodes` | `number`, `title`, and the `house_id` that delivers it |
+| | `POST /episodes/:id/move` | The `house_id` that's to deliver it from now on. Replies with the episode. One that has any report can't go to another house, and gets 409 `has_reports` |
 | | `POST /people`, `GET /people` | `name`, `role` (`mixer` or `reviewer`), and a mixer's `house_id`. Replies with a `code` to hand over |
 | | `POST /people/:id/invite-again` | Clears their password, ends their sessions, and replies with a new `code`. Not for an administrator |
 | | `POST /people/:id/disable`, `POST /people/:id/enable` | Ends a leaver's sessions and shuts them out, or lets them sign in again. For anyone but yourself |

@@ -161,6 +161,7 @@ fn set_up_house(name: Str) -> Customer {
       "POST /seasons",
       "POST /seasons/:id/episodes",
       "POST /seasons/:id/required-specs",
+      "POST /episodes/:id/move",
       "/flagged-reports",
       "/reports/:id/accept",
       "/reports/:id/return",

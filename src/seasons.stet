@@ -18,6 +18,7 @@ pub fn add_routes(edit router: http.Router<Text>) {
   router.change("POST /seasons/:id/required-specs", set_requirements)
   router.change("POST /seasons/:id/episodes", add_episode)
   router.read("GET /seasons/:id/episodes", list_episodes)
+  router.change("POST /episodes/:id/move", move_episode)
 }
 
 type Paging = owned.Wanted<100>
@@ -71,15 +72,16 @@ pub data Episode is Json, Row {
   house_id: Int,
 }
 
+fn check_house(admin: Administrator, edit tx: Tx, house_id: Int) {
+  house = tx.find<PostHouse>(admin.post_houses(), house_id)
+  _ = error.check_field("house_id", house, "names no post house")
+}
+
 data NewEpisode is Json { number: Number, title: Title, house_id: Int }
 
 fn add_episode(admin: Administrator, edit tx: Tx, id: Int, new: NewEpisode) -> Created<Episode> {
   _ = error.found(tx.find<Season>(admin.seasons(), id))
-  _ = error.check_field(
-    "house_id",
-    tx.find<PostHouse>(admin.post_houses(), new.house_id),
-    "names no post house",
-  )
+  check_house(admin, edit tx, new.house_id)
 
   Created(
     tx.execute_one<Episode>("""
@@ -88,6 +90,30 @@ fn add_episode(admin: Administrator, edit tx: Tx, id: Int, new: NewEpisode) -> C
       on conflict (season_id, number) do nothing returning *
       """)
       else fail error.conflict(code: "taken")
+  )
+}
+
+data Destination is Json { house_id: Int }
+
+fn move_episode(admin: Administrator, edit tx: Tx, id: Int, to: Destination) -> Episode {
+  // These are the only ways to change a report or a season.
+  claim ledger.update never called
+  claim Administrator.seasons never called
+
+  episode = error.found(tx.find<Episode>(admin.episodes(), id))
+  check_house(admin, edit tx, to.house_id)
+  if episode.house_id == to.house_id { return episode }
+
+  // No post house may see another's reports, so an episode stays with the house that filed them.
+  if tx.one<Int>("select id from {admin.viewer().reports()} where episode_id = {id} limit 1")
+      is not none {
+    fail error.conflict("an episode that has reports can't be moved", code: "has_reports")
+  }
+
+  error.found(
+    tx.execute_one<Episode>(
+      "update {admin.episodes()} set house_id = {to.house_id} where id = {id} returning *"
+    )
   )
 }
 

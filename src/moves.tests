@@ -1,0 +1,170 @@
+// Moving an episode to another post house.
+import csv
+import server/scenarios { Reply, TestClient }
+import ./scenes { Portal, move_episode, numbers_in, states_in, totals_in, tv, with_season }
+
+with scenarios
+
+data House { id: Int, mixer: TestClient }
+data Houses { soho: House, leeds: House, bath: House }
+
+fn open_house(admin: TestClient, name: Str) -> House {
+  id = scenes.add_house(admin, name)
+  House { id, mixer: scenes.add_person(admin, name.lower_ascii(), id) }
+}
+
+// The portal's episode starts at Soho, and each house's mixer is signed in.
+fn with_houses(scene: fn(Portal, Houses)) {
+  with_season(portal => {
+    soho = House { id: portal.house_id, mixer: portal.ann }
+    (leeds, bath) = (open_house(portal.admin, "Leeds"), open_house(portal.admin, "Bath"))
+    scene(portal, Houses { soho, leeds, bath })
+  })
+}
+
+fn Portal.move_to(self, house: House) -> Reply { move_episode(@admin, @episode_id, house.id) }
+fn Portal.episodes_path(self) -> Text { "/seasons/{@season_id}/episodes" }
+
+// The ids of the houses whose mixers reach the portal's episode. The others have to get 404.
+fn Portal.holders(self, houses: Houses) -> List<Int> {
+  [houses.soho, houses.leeds, houses.bath].filter_map(house => {
+    status = house.mixer.get(@reports_path()).status()
+    expect status is 200 | 404
+    if status == 200 { house.id } else { none }
+  })
+}
+
+fn Portal.houses_in(self, sheet: Str) -> List<Text> {
+  rows = csv.rows(@rae.get("/seasons/{@season_id}/{sheet}").body, ',')
+  expect rows[0][2] == "post_house"
+  rows[1..].map(row => copy row[2])
+}
+
+test "a moved episode is its new house's to deliver" {
+  with_houses((portal, houses) => {
+    leeds = houses.leeds
+    moved = portal.move_to(leeds)
+    expect moved.status() == 200
+    expect moved.body == `{"id":1,"season_id":1,"number":1,"title":"Low Tide","house_id":2}`
+    expect leeds.mixer.get("/seasons").int_at("items.0.id") == portal.season_id
+    for person in [leeds.mixer, portal.rae] {
+      expect person.get(portal.episodes_path()).json_at("items") == "[{moved.body}]"
+    }
+
+    expect leeds.mixer.get(portal.reports_path()).json_at("items") == "[]"
+    filed = leeds.mixer.post(portal.reports_path(), tv())
+    expect scenes.outcome_of(filed) == "201 current passing unflagged pending"
+
+    _ = portal.pass(filed)
+    expect totals_in(portal.readiness()) == "1 of 1 true"
+    expect portal.readiness().int_at("items.0.house_id") == leeds.id
+    expect portal.houses_in("reports.csv") == ["Leeds"]
+    expect portal.houses_in("readiness.csv") == ["Leeds"]
+    expect portal.ann.get("/reports/{filed.int_at("id")}").status() == 404
+  })
+}
+
+test "the old house loses the episode, and the season if that was its last there" {
+  with_houses((portal, houses) => {
+    expect portal.move_to(houses.leeds).status() == 200
+    expect portal.ann.get("/seasons").json_at("items") == "[]"
+    for path in [portal.episodes_path(), portal.readiness_path(), portal.reports_path()] {
+      expect portal.ann.get(path).status() == 404
+    }
+
+    expect portal.send(tv()).status() == 404
+    expect portal.column("id") == ""
+  })
+}
+
+test "a move changes no other episode, or what the season requires" {
+  with_houses((portal, houses) => {
+    (second, _) = (portal.with_episode(2), portal.with_episode(3))
+    before = portal.readiness()
+    expect second.move_to(houses.leeds).status() == 200
+
+    at_soho = portal.ann.get(portal.readiness_path())
+    expect numbers_in(at_soho) == [1, 3] and at_soho.int_at("episodes") == 2
+    at_leeds = houses.leeds.mixer.get(portal.readiness_path())
+    expect numbers_in(at_leeds) == [2] and at_leeds.int_at("episodes") == 1
+    expect states_in(at_leeds) == ["missing"]
+
+    after = portal.readiness()
+    expect numbers_in(after) == [1, 2, 3]
+    for at in [0, 2] {
+      expect after.json_at("items.{at}") == before.json_at("items.{at}")
+    }
+
+    expect portal.houses_in("readiness.csv") == ["Soho Sound", "Leeds", "Soho Sound"]
+    expect portal.rae.get("/seasons").json_at("items.0.required_specs") == `["tv"]`
+  })
+}
+
+test "an episode can be moved to the house that it has, moved on, and moved back" {
+  with_houses((portal, houses) => {
+    at_first = portal.rae.get(portal.episodes_path()).json_at("items.0")
+    for house in [houses.soho, houses.leeds, houses.bath, houses.soho] {
+      moved = portal.move_to(house)
+      expect moved.status() == 200 and moved.int_at("house_id") == house.id
+      expect (moved.body == at_first) == (house.id == houses.soho.id)
+      expect portal.holders(houses) == [house.id]
+    }
+
+    expect portal.send(tv()).status() == 201
+  })
+}
+
+test "a move needs an administrator, an episode and a post house, and a refusal changes nothing" {
+  with_houses((portal, houses) => {
+    for body in [
+      `{}`,
+      `{"house_id":999999}`,
+      `{"house_id":9223372036854775807}`,
+      `{"house_id":-1}`,
+      `{"house_id":null}`,
+      `{"house_id":"Leeds"}`,
+    ] {
+      reply = portal.admin.post("/episodes/{portal.episode_id}/move", body)
+      expect reply.status() == 400 and reply.text_at("field") == "house_id"
+    }
+
+    expect move_episode(portal.admin, 999_999, houses.leeds.id).status() == 404
+    for person in [portal.rae, portal.ann, houses.leeds.mixer] {
+      expect move_episode(person, portal.episode_id, houses.leeds.id).status() == 403
+    }
+
+    expect portal.admin.post("/sign-out", "").status() == 204
+    expect portal.move_to(houses.leeds).status() == 401
+    expect portal.holders(houses) == [houses.soho.id]
+  })
+}
+
+test "an episode that has a report stays, so no other house sees it, whatever its verdict" {
+  with_houses((portal, houses) => {
+    (returned, accepted, unrequired, empty) = (
+      portal.with_episode(2),
+      portal.with_episode(3),
+      portal.with_episode(4),
+      portal.with_episode(5),
+    )
+    _ = portal.send(tv())
+    _ = portal.send_back(returned.send(tv()))
+    _ = portal.pass(accepted.send(tv()))
+    _ = unrequired.send(scenes.web())
+
+    for episode in [portal, returned, accepted, unrequired] {
+      history = portal.ann.get(episode.reports_path())
+      refused = episode.move_to(houses.leeds)
+      expect refused.status() == 409 and refused.text_at("code") == "has_reports"
+      expect move_episode(portal.admin, episode.episode_id, 999_999).status() == 400
+      expect episode.move_to(houses.soho).status() == 200
+
+      expect episode.holders(houses) == [houses.soho.id]
+      expect portal.ann.get(episode.reports_path()).body == history.body
+      expect houses.leeds.mixer.get("/reports/{history.int_at("items.0.id")}").status() == 404
+    }
+
+    // Only an episode's own reports hold it.
+    expect empty.move_to(houses.leeds).status() == 200
+  })
+}
