@@ -57,6 +57,7 @@
 - Reports that are filed at once are ordered by their ids. Their times may be in another order.
 - A retry under an `Idempotency-Key` is recognized for a day. After that, it's a new request. It gets
   the first reply as it was, so a season that an older build replied with has no `required_specs`.
+  A retry of adding or moving an episode gets 409 instead, while that's at another post house.
 - An exact repeat of a report that's set aside leaves it so, and adds no flag.
 - A report under a version that its season doesn't require is still filed. It only holds the episode
   back while it's on the flagged list.

@@ -1,6 +1,7 @@
 // Moving an episode to another post house.
 import csv
-import server/scenarios { Reply, TestClient }
+import tasks
+import server/scenarios { Reply, TestClient, kill, start }
 import ./scenes { Portal, move_episode, numbers_in, states_in, totals_in, tv, with_season }
 
 with scenarios
@@ -166,5 +167,63 @@ test "an episode that has a report stays, so no other house sees it, whatever it
 
     // Only an episode's own reports hold it.
     expect empty.move_to(houses.leeds).status() == 200
+  })
+}
+
+test "of two moves at once, both get 200 and one stays, even after a restart" {
+  with_houses((portal, houses) => {
+    (admins, ids) = ([portal.admin, scenes.add_admin("admin2")], [houses.leeds.id, houses.bath.id])
+    replies = simulate(
+      only: [],
+      () => tasks.map_index(2, i => move_episode(admins[i], portal.episode_id, ids[i])),
+    )
+
+    for i, reply in replies {
+      expect reply.status() == 200 and reply.int_at("house_id") == ids[i]
+    }
+
+    holders = portal.holders(houses)
+    expect ids.any(id => holders == [id])
+    kill()
+    start([])
+    expect portal.holders(houses) == holders
+  })
+}
+
+test "of a first report and a move at once, only one happens" {
+  with_houses((portal, houses) => {
+    statuses = simulate(only: [], () => tasks.map_index(2, i => {
+      if i == 0 { portal.send(tv()).status() } else { portal.move_to(houses.leeds).status() }
+    }))
+
+    if statuses == [201, 409] {
+      expect portal.holders(houses) == [houses.soho.id] and portal.column("standing") == "current"
+    } else {
+      expect statuses == [404, 200]
+      expect portal.holders(houses) == [houses.leeds.id] and portal.column("standing") == ""
+    }
+  })
+}
+
+test "a retry under its key never undoes a later move" {
+  with_houses((portal, houses) => {
+    admin = portal.admin.with_header("idempotency-key", "to Leeds")
+    first = move_episode(admin, portal.episode_id, houses.leeds.id)
+    again = move_episode(admin, portal.episode_id, houses.leeds.id)
+    expect again.status() == 200 and again.body == first.body
+
+    expect portal.move_to(houses.bath).status() == 200
+    expect move_episode(admin, portal.episode_id, houses.leeds.id).status() == 409
+    expect portal.holders(houses) == [houses.bath.id]
+  })
+}
+
+test "adding an episode again under its key doesn't bring it back from its new house" {
+  with_houses((portal, houses) => {
+    admin = portal.admin.with_header("idempotency-key", "second episode")
+    id = scenes.add_episode(admin, portal.season_id, 2, houses.soho.id).int_at("id")
+    expect move_episode(portal.admin, id, houses.leeds.id).status() == 200
+    expect scenes.add_episode(admin, portal.season_id, 2, houses.soho.id).status() == 409
+    expect portal.houses_in("readiness.csv") == ["Soho Sound", "Leeds"]
   })
 }
