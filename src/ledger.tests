@@ -2,7 +2,7 @@
 // is written from SPEC.md and NOTES.md and uses none of the server's code.
 import csv
 import server/scenarios { Reply, TestClient, kill, start }
-import ./scenes { Portal, report_json, with_portal }
+import ./scenes { Portal, add_person, report_json, with_portal }
 
 with scenarios
 
@@ -27,6 +27,7 @@ type Step =
   | waive(Pick)
   | send_back(Pick)
   | require_specs(Pick)
+  | move(episode: Choice, house: Choice)
   | crash
 
 type Steps = List<Step> where it.size <= 16
@@ -43,7 +44,8 @@ data Entry {
 
 // A report's standing isn't stored here. It follows from which cut is current for its version.
 data Model {
-  mixers: [TestClient; 2],
+  mixers: [[TestClient; 2]; 2],  // Two at each post house.
+  house_of: [Choice; 2] = [0, 0],
   entries: List<Entry> = [],
   current_cuts: Map<(Int, Int), Int> = Map(),
   required: List<Int> = [],
@@ -69,7 +71,8 @@ fn Model.file(edit self, sent: Sent) {
     80 + sent.range,
   )
 
-  reply = @mixers[sent.mixer].post("/episodes/{sent.episode + 1}/reports", body)
+  mixer = @mixers[@house_of[sent.episode]][sent.mixer]
+  reply = mixer.post("/episodes/{sent.episode + 1}/reports", body)
   var entry = Entry { id: reply.int_at("id"), sent }
   history = @entries.filter(each => each.sent.episode == sent.episode)
   if history.last_where(each => each.sent.version == sent.version and each.sent.cut == sent.cut)
@@ -115,6 +118,14 @@ fn Model.require_specs(edit self, portal: Portal, pick: Pick) {
   portal.require_specs(@required.map(version => "v{version + 1}"))
 }
 
+fn Model.move(edit self, portal: Portal, episode: Choice, house: Choice) {
+  would_show_reports =
+    house != @house_of[episode] and @entries.any(entry => entry.sent.episode == episode)
+  reply = scenes.move_episode(portal.admin, episode + 1, house + 1)
+  expect reply.status() == if would_show_reports { 409 } else { 200 }
+  if not would_show_reports { @house_of[episode] = house }
+}
+
 fn Model.current(self, episode: Int, version: Int) -> Entry? {
   @entries.first_where(
     entry => entry.sent.episode == episode
@@ -139,28 +150,45 @@ fn Model.state(self, episode: Int) -> Text {
   if reasons.is_empty() { "ready" } else { reasons.join(" ") }
 }
 
-fn Model.compare_readiness(self, portal: Portal) {
-  states = [0, 1].map(episode => @state(episode))
-  ready = states.count(state => state == "ready")
-  page = portal.ann.get(portal.readiness_path())
-  expect scenes.states_in(page) == states
-  expect scenes.totals_in(page) == "{ready} of 2 {ready == 2}"
+fn Model.compare_readiness_at(self, portal: Portal, house: Int) {
+  episodes = [0, 1].filter(episode => @house_of[episode] == house)
+  page = @mixers[house][0].get(portal.readiness_path())
+  expect page.status() == if episodes.is_empty() { 404 } else { 200 }
+  if episodes.is_empty() { return }
 
-  // Each row's reasons, spec version and report.
-  var rows = List<Text>()
-  for episode, state in states {
-    reasons = if state == "ready" { "" } else { state[..] }
-    if @required.is_empty() { rows.push("{reasons}||") }
+  states = episodes.map(episode => @state(episode))
+  ready = states.count(state => state == "ready")
+  expect scenes.numbers_in(page) == episodes.map(episode => episode + 1)
+  expect scenes.states_in(page) == states
+  expect scenes.totals_in(page) == "{ready} of {states.size} {ready == states.size}"
+  for item, episode in episodes {
     for at, version in @required {
       id = @current(episode, version).map(entry => "{entry.id}")
-      path = "items.{episode}.required.{at}.report"
+      path = "items.{item}.required.{at}.report"
       expect page.json_at(if id is none { path } else { "{path}.id" }) == (id else "null")
-      rows.push("{reasons}|v{version + 1}|{id else ""}")
+    }
+  }
+}
+
+const house_names = ["Soho Sound", "Leeds"]
+
+fn Model.compare_readiness(self, portal: Portal) {
+  for house in [0, 1] { @compare_readiness_at(portal, house) }
+
+  // Each row's post house, reasons, spec version and report.
+  var rows = List<Text>()
+  for episode, house in @house_of {
+    state = @state(episode)
+    first_cells = "{house_names[house]}|{if state == "ready" { "" } else { state[..] }}"
+    if @required.is_empty() { rows.push("{first_cells}||") }
+    for version in @required {
+      id = @current(episode, version).map(entry => "{entry.id}")
+      rows.push("{first_cells}|v{version + 1}|{id else ""}")
     }
   }
 
   sheet = csv.rows(portal.rae.get("{portal.readiness_path()}.csv").body, ',')
-  expect sheet[1..].map(row => row[4..7].join("|")) == rows
+  expect sheet[1..].map(row => "{row[2]}|{row[4..7].join("|")}") == rows
 }
 
 const fields: List<Text> = ["id", "passes", "standing", "supersedes", "is_flagged", "verdict"]
@@ -191,9 +219,11 @@ fn lines_in_sheet(sheet: Reply) -> List<Text> {
 }
 
 fn Model.compare(self, portal: Portal) {
-  for episode in [0, 1] {
-    expect lines_in_page(portal.ann.get("/episodes/{episode + 1}/reports"))
+  for episode, house in @house_of {
+    path = "/episodes/{episode + 1}/reports"
+    expect lines_in_page(@mixers[house][0].get(path))
       == @entries.filter(entry => entry.sent.episode == episode).map(entry => @line(entry))
+    expect @mixers[1 - house][0].get(path).status() == 404
   }
 
   expect lines_in_page(portal.rae.get("/flagged-reports"))
@@ -205,8 +235,12 @@ fn Model.compare(self, portal: Portal) {
 fn play(steps: [Step]) {
   with_portal(portal => {
     expect scenes.add_episode(portal.admin, portal.season_id, 2, portal.house_id).int_at("id") == 2
+    leeds = scenes.add_house(portal.admin, house_names[1])
     var model = Model {
-      mixers: [portal.ann, scenes.add_person(portal.admin, "bo", portal.house_id)],
+      mixers: [
+        [portal.ann, add_person(portal.admin, "bo", portal.house_id)],
+        [add_person(portal.admin, "cy", leeds), add_person(portal.admin, "di", leeds)],
+      ],
     }
 
     model.require_specs(portal, 0)
@@ -224,6 +258,7 @@ fn play(steps: [Step]) {
         :waive(pick) => model.review(portal, pick, "accept", has_note: true)
         :send_back(pick) => model.review(portal, pick, "return")
         :require_specs(pick) => model.require_specs(portal, pick)
+        :move(episode, house) => model.move(portal, episode, house)
         :crash => {
           kill()
           start([])
@@ -289,5 +324,23 @@ test "they agree while a season gets ready, and what it requires changes" {
     :require_specs(4),
     :send_back(4),
     :require_specs(1),
+  ])
+}
+
+test "they agree while episodes are moved, before and after their first reports" {
+  first = Sent { episode: 0, version: 0, cut: 0, is_loud: false, is_peaky: false }
+  play([
+    :move(0, 1),
+    :move(1, 1),
+    :file(first),
+    :move(0, 0),
+    :move(0, 1),
+    :move(1, 0),
+    :crash,
+    :file(Sent { ..first, mixer: 1 }),
+    :accept(1),
+    :file(Sent { ..first, episode: 1 }),
+    :send_back(2),
+    :move(1, 1),
   ])
 }
