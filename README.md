@@ -83,6 +83,10 @@ there, even if the episode is full. It's an exact repeat when the report that it
 no verdict, was filed by the same person, and has the same three levels. Reports that differ can
 still fill an episode, which takes 1,000 and then refuses more with 409.
 
+A moved episode keeps its id, season, number and title. Its new house's mixers reach it in the sessions
+that they already have, and its old house's get 404. Naming the house that it's already at gets 200
+and changes nothing, even if it has reports.
+
 ## Readiness
 An episode is `ready` when it has no `reasons`. It has all of these that apply, in this order:
 
@@ -129,6 +133,7 @@ before:
   required, every required version has an accepted report, those share one duration, and no flag is
   waiting. Finding those reports and flags, and showing the answer, are only tested.
 - Setting what a season requires never calls the one function that changes reports.
+- Moving an episode never calls that function either, or the one that lets a season be changed.
 - Every route asks for a session, except signing in, accepting an invitation and the health check.
 - No administrator disables their own id, and only disabling and enabling use the permission that
   covers administrators. That the other routes' permission doesn't is only tested.
@@ -144,6 +149,7 @@ saved. They don't cover SQL, replies, or how the library decides that a session 
   version or duration.
 - A report isn't deleted, and what was filed, its result and its flag aren't rewritten. Nor is a
   verdict, with its note, reviewer and time. A superseded report stays so, and gets no verdict.
+- An episode has exactly one post house, and each of its reports has the same one.
 - A spec isn't edited, or deleted once a report names it.
 
 Postgres doesn't check the result, the flag or the filer of a report that another program adds, that
@@ -169,6 +175,8 @@ it supersedes the report that it should, or that one which is marked as supersed
   moment. A mixer's never shows or counts another post house's episodes.
 - Setting what a season requires leaves its reports as they were. Of two lists that are sent at once,
   even to two servers, one stays whole.
+- A move changes only that episode's post house, and a refused one changes nothing. Of two moves at
+  once, even on two servers, one stays. Of a move and a first report at once, only one happens.
 - The limits on required specs, titles, names of post houses, versions, notes and levels.
 
 `stet prove` checks the proofs, and `stet test --scripts` runs the tests, which need `psql` too.
