@@ -106,43 +106,44 @@ filter. For a mixer, all of it covers only their post house's episodes, and a se
 gets 404.
 
 ## What's proved, and what's tested
-**Proved** of every change that any route makes to an episode's reports, if they kept the rules
-before:
+**Proved** of the code that decides each filing and verdict, if the episode kept these rules before:
 - A new report passes exactly when its loudness is within the target plus or minus the tolerance,
   and its true peak is at or below the ceiling, by the limits that were looked up for its version.
 - A new report supersedes the earlier one that has its spec version and duration and isn't
   superseded yet, if there is one, and changes no other. Nothing else ever supersedes a report.
-- Any other resubmission is flagged. One that supersedes is flagged exactly when the earlier report
-  was accepted, was set aside or had a flag waiting, so a plain correction isn't. Nor is an episode's
-  first report.
-- An exact repeat is never added.
+- An episode's first report isn't flagged. A later one that supersedes nothing is. One that supersedes
+  is flagged exactly when the earlier report was accepted, was set aside or had a flag waiting.
+- An exact repeat changes nothing, and is answered with the report that's there. Any other valid
+  report is added, unless the episode is full.
 - An episode never has two current reports for one spec version, and another duration's report only
   takes the current one's place by being accepted.
 - A new report has no verdict. No report is removed, a superseded one stays so, and a report's
   measurements, result, flag and verdict, once given, never change.
 - A report that doesn't pass never becomes accepted without a note.
 - A verdict on one report never gives another a verdict.
+- A valid verdict is refused only if the report already has one or is superseded, or if it accepts a
+  failing report with no note. A refusal changes nothing.
 
-**Also proved:**
-- In a history that keeps those rules, the filing rule answers an exact repeat with the report that's
-  there, and changes nothing. It files any other report, unless the episode is full.
-- The review rule refuses a verdict only on a report that has one or is superseded, or when it
-  accepts a failing report with no note. A refusal changes nothing.
-- Given an episode's current reports, one at most for each version, and whether a flag is waiting, the
-  readiness rule gives exactly the reasons that apply, in order. It gives none exactly when a spec is
-  required, every required version has an accepted report, those share one duration, and no flag is
-  waiting. Finding those reports and flags, and showing the answer, are only tested.
-- Setting what a season requires never calls the one function that changes reports.
-- Moving an episode never calls that function either, or the one that lets a season be changed.
-- Every route asks for a session, except signing in, accepting an invitation and the health check.
-- No administrator disables their own id, and only disabling and enabling use the permission that
-  covers administrators. That the other routes' permission doesn't is only tested.
-- Reports, and the lists of episodes, seasons, specs, post houses and people, are only read during a
-  write, or by way of the function that checks the session again afterwards. That those checks refuse
-  an ended session is only tested.
+**Proved in part:**
+- An episode is ready exactly when its season requires a spec, every required version has an accepted
+  current report, those share one duration, and no flag is waiting. Otherwise it gets exactly the
+  reasons that apply, in order. That's proved of the reports, flags and required versions that were
+  found. Finding them, and whether the whole season is ready, are only tested.
+- Setting what a season requires changes no report, and a move changes no report or season. It's
+  proved that neither files or reviews, and that a move doesn't use the code for editing seasons. What
+  they save is only tested.
+- Every route needs a session, except signing in, accepting an invitation and the health check. It's
+  proved that each asks for one. Refusing one that has ended is only tested.
+- A request for reports or a list is refused if its session ends while it waits. It's proved that the
+  usual ways of reading them are only used in a write, or in the step that's meant to check the session
+  again. The check itself is only tested, and so is each route's use of it.
+- An administrator can't disable themselves, or take over another's account. It's proved that
+  disabling their own id is refused, and that only disabling and enabling get the special permission
+  to act on administrators. That the other routes then refuse is only tested.
 
-The proofs start from the values that a route hands over, and stop at the history that's to be
-saved. They don't cover SQL, replies, or how the library decides that a session is still live.
+No proof covers reading a request, SQL or replies. So it isn't proved that a report or a verdict reaches
+that code as it was sent, that the outcome is saved and shown, or that no other SQL changes a report.
+Those are left to Postgres's checks and the tests, below.
 
 **Checked by Postgres on each write,** whichever program makes it:
 - There's no second current report, and no link to a superseded report of another episode, spec
