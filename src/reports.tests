@@ -1,6 +1,7 @@
 import server/scenarios
 import ./scenes {
-  add_house, add_person, breaks, is_refused, mix, outcome_of, report_json, with_portal,
+  add_house, add_person, breaks, is_refused, mix, outcome_of, report_json, states_in, tv,
+  with_portal, with_season,
 }
 
 with scenarios
@@ -51,6 +52,60 @@ test "an exact repeat files nothing, and gets the report that's already there" {
     expect second_again.body == second.body and first_again.body == first.body
     expect portal.column("standing") == "current set_aside"
     expect portal.flagged_ids() == [second.int_at("id")]
+  })
+}
+
+const shorter_cut = 2_610_000
+
+test "going back to a cut that was set aside is filed and flagged, but only once" {
+  is_accepted = each(true, false)
+  with_season(portal => {
+    (first, recut) = (portal.send(tv()), portal.pass(portal.send(tv(shorter_cut))))
+    expect states_in(portal.readiness()) == ["ready"]
+
+    again = portal.send(tv())
+    expect outcome_of(again) == "201 set_aside passing flagged pending"
+    expect again.int_at("supersedes") == first.int_at("id")
+    expect portal.flagged_ids() == [again.int_at("id")]
+    expect states_in(portal.readiness()) == ["flagged"]
+
+    for _ in 0..2 {
+      repeat = portal.send(tv())
+      expect repeat.status() == 200 and repeat.body == again.body
+    }
+
+    expect portal.column("standing") == "superseded current set_aside"
+    (to_air, standings) = if is_accepted {
+      (portal.pass(again), "superseded set_aside current")
+    } else {
+      _ = portal.send_back(again)
+      (recut, "superseded current set_aside")
+    }
+
+    expect portal.column("standing") == standings
+    expect states_in(portal.readiness()) == ["ready"]
+    expect portal.readiness().json_at("items.0.required.0.report") == to_air.body
+  })
+}
+
+test "a repeat of a report that's current, or on the flagged list, files nothing" {
+  with_season(portal => {
+    replies = [tv(), tv(), tv(shorter_cut), tv(shorter_cut), tv()].map(sent => portal.send(sent))
+    expect replies.map(reply => reply.status()) == [201, 200, 201, 200, 200]
+    expect portal.column("standing") == "current set_aside"
+    expect portal.flagged_ids() == [replies[2].int_at("id")]
+  })
+}
+
+test "a retry under its key doesn't go back to a cut that has since been set aside" {
+  with_season(portal => {
+    ann = portal.ann.with_header("idempotency-key", "first cut")
+    first = ann.post(portal.reports_path(), tv())
+    _ = portal.pass(portal.send(tv(shorter_cut)))
+
+    retry = ann.post(portal.reports_path(), tv())
+    expect retry.status() == 201 and retry.body == first.body
+    expect portal.column("standing") == "set_aside current"
   })
 }
 
