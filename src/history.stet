@@ -58,6 +58,10 @@ pub spec fn may_supersede(new: Filing, earlier: Report) -> Bool {
     and earlier.filing.duration_ms == new.duration_ms
 }
 
+pub spec fn is_on_flagged_list(report: Report) -> Bool {
+  report.is_flagged and report.review.verdict == :pending and report.standing != :superseded
+}
+
 // Whether `new` only says again what this report says, from the same person and before any verdict.
 pub spec fn is_exact_repeat(new: Filing, earlier: Report) -> Bool {
   may_supersede(new, earlier)
@@ -217,6 +221,13 @@ fn History.file(edit self, id: Int, filing: Filing, limits: Limits) {
 // has in either case.
 pub fn History.submit(edit self, id: Int, filing: Filing, limits: Limits) -> Int {
   require not @reports.has(id)
+
+  // What a mixer sends never goes unseen. It's then current, or a reviewer is asked about it.
+  claim if succeeds {
+    @reports.get(result) is some(sent)
+      and sent.filing == filing
+      and (sent.standing == :current or is_on_flagged_list(sent))
+  }
 
   // Sending a report again unchanged never changes the history, and isn't refused when it's full.
   claim every earlier_id, earlier in old @reports {

@@ -61,7 +61,7 @@ fn Model.is_waiting(self, entry: Entry) -> Bool {
   entry.is_flagged and entry.verdict == "pending" and @standing(entry) != "superseded"
 }
 
-fn Model.file(edit self, sent: Sent) {
+fn Model.file(edit self, portal: Portal, sent: Sent) {
   // -23.5 LUFS is the one level that both versions allow. A tenth louder only passes v1.
   body = report_json(
     "v{sent.version + 1}",
@@ -74,6 +74,10 @@ fn Model.file(edit self, sent: Sent) {
   mixer = @mixers[@house_of[sent.episode]][sent.mixer]
   reply = mixer.post("/episodes/{sent.episode + 1}/reports", body)
   var entry = Entry { id: reply.int_at("id"), sent }
+
+  // Whatever counts as a repeat, a report that's answered never goes unseen.
+  expect reply.text_at("standing") == "current" or portal.flagged_ids().has(entry.id)
+
   history = @entries.filter(each => each.sent.episode == sent.episode)
   if history.last_where(each => each.sent.version == sent.version and each.sent.cut == sent.cut)
       is some(earlier) {
@@ -246,13 +250,13 @@ fn play(steps: [Step]) {
     model.require_specs(portal, 0)
     for step in steps {
       match step {
-        :file(sent) => model.file(sent)
+        :file(sent) => model.file(portal, sent)
         :refile(pick) => if not model.entries.is_empty() {
-          model.file(model.entries[pick % model.entries.size].sent)
+          model.file(portal, model.entries[pick % model.entries.size].sent)
         }
         :correct(pick) => if not model.entries.is_empty() {
           sent = model.entries[pick % model.entries.size].sent
-          model.file(Sent { ..sent, range: 1 - sent.range })
+          model.file(portal, Sent { ..sent, range: 1 - sent.range })
         }
         :accept(pick) => model.review(portal, pick, "accept")
         :waive(pick) => model.review(portal, pick, "accept", has_note: true)
@@ -302,6 +306,22 @@ test "they agree while two cuts are returned, corrected and accepted in turn" {
     :file(Sent { ..first, mixer: 1 }),
     :accept(1),
     :waive(1),
+    :refile(1),
+  ])
+}
+
+test "they agree while a mixer goes back and forth between two cuts" {
+  first = Sent { episode: 0, version: 0, cut: 0, is_loud: false, is_peaky: false }
+  play([
+    :file(first),
+    :file(Sent { ..first, cut: 1 }),
+    :accept(1),
+    :refile(0),
+    :refile(0),
+    :send_back(2),
+    :refile(0),
+    :accept(3),
+    :refile(1),
     :refile(1),
   ])
 }
