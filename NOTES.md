@@ -19,8 +19,8 @@
 7. Another post house never sees our episodes or reports, or files for them.
 8. When a report that I accepted is superseded, the new one is flagged.
 9. The last enabled administrator is never disabled, and one who's disabled can do nothing.
-10. Sending my report again unchanged, while it has no verdict and isn't superseded, never changes
-    the episode's history.
+10. Sending my report again unchanged, while it has no verdict and is current or on the flagged list,
+    never changes the episode's history.
 11. An episode is shown as ready exactly when its season requires a spec, every required version has
     an accepted current report, those share one duration, and no flag on it awaits a verdict.
 12. A mixer's readiness never shows or counts another post house's episodes.
@@ -28,6 +28,8 @@
 14. An episode belongs to exactly one post house at any moment, even if two administrators move it at
     once.
 15. A move changes no other episode, and never what a season requires.
+16. Whenever I send a report that's answered with 200 or 201, other than a retry under a key, it's
+    then current or on the flagged list.
 
 ## Other rules
 - Any of the mixers at an episode's post house may supersede its reports.
@@ -58,7 +60,6 @@
 - A retry under an `Idempotency-Key` is recognized for a day. After that, it's a new request. It gets
   the first reply as it was, so a season that an older build replied with has no `required_specs`.
   A retry of adding or moving an episode gets 409 instead, while that's at another post house.
-- An exact repeat of a report that's set aside leaves it so, and adds no flag.
 - A report under a version that its season doesn't require is still filed. It only holds the episode
   back while it's on the flagged list.
 - A waiver counts as accepted for readiness. An accepted report that's superseded or set aside

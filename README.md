@@ -80,8 +80,9 @@ current for its spec version. Its `verdict` is `pending`, `accepted` or `returne
 
 Filing a report gets 201. An exact repeat files nothing, and gets 200 with the report that's already
 there, even if the episode is full. It's an exact repeat when the report that it would supersede has
-no verdict, was filed by the same person, and has the same three levels. Reports that differ can
-still fill an episode, which takes 1,000 and then refuses more with 409.
+no verdict, is current or on the flagged list, was filed by the same person, and has the same three
+levels. So to go back to a cut that was set aside, send its report again, and it's filed and flagged.
+Reports that aren't repeats can still fill an episode, which takes 1,000 and then refuses more with 409.
 
 A moved episode keeps its id, season, number and title. Its new house's mixers reach it in the sessions
 that they already have, and its old house's get 404. Naming the house that it's already at gets 200
@@ -114,7 +115,8 @@ gets 404.
 - An episode's first report isn't flagged. A later one that supersedes nothing is. One that supersedes
   is flagged exactly when the earlier report was accepted, was set aside or had a flag waiting.
 - An exact repeat changes nothing, and is answered with the report that's there. Any other valid
-  report is added, unless the episode is full.
+  report is added, unless the episode is full. Either way, the report in the answer is current, or
+  has a flag that's waiting for a verdict.
 - An episode never has two current reports for one spec version, and another duration's report only
   takes the current one's place by being accepted.
 - A new report has no verdict. No report is removed, a superseded one stays so, and a report's

@@ -62,10 +62,12 @@ pub spec fn is_on_flagged_list(report: Report) -> Bool {
   report.is_flagged and report.review.verdict == :pending and report.standing != :superseded
 }
 
-// Whether `new` only says again what this report says, from the same person and before any verdict.
+// Whether `new` only says again what this report says, from the same person and before any verdict,
+// while the report is current or on the flagged list.
 pub spec fn is_exact_repeat(new: Filing, earlier: Report) -> Bool {
   may_supersede(new, earlier)
     and earlier.review.verdict == :pending
+    and (earlier.standing == :current or is_on_flagged_list(earlier))
     and earlier.filing.filed_by == new.filed_by
     and earlier.filing.levels.integrated_tenths == new.levels.integrated_tenths
     and earlier.filing.levels.range_tenths == new.levels.range_tenths
@@ -229,12 +231,13 @@ pub fn History.submit(edit self, id: Int, filing: Filing, limits: Limits) -> Int
       and (sent.standing == :current or is_on_flagged_list(sent))
   }
 
-  // Sending a report again unchanged never changes the history, and isn't refused when it's full.
+  // Sending a report again unchanged, while it's current or on the flagged list, never changes the
+  // history, and isn't refused when it's full.
   claim every earlier_id, earlier in old @reports {
     if (old self).is_valid()
         and earlier.filing == filing
         and earlier.review.verdict == :pending
-        and earlier.standing != :superseded {
+        and (earlier.standing == :current or is_on_flagged_list(earlier)) {
       succeeds and result == earlier_id and identical(self, old self)
     }
   }
@@ -250,7 +253,10 @@ pub fn History.submit(edit self, id: Int, filing: Filing, limits: Limits) -> Int
 
   if @predecessor_of(filing) is some(earlier_id) {
     earlier = @reports[earlier_id]
-    if earlier.review.verdict == :pending and earlier.filing == filing { return earlier_id }
+    is_in_view = earlier.standing == :current or earlier.is_flagged
+    if earlier.review.verdict == :pending and is_in_view and earlier.filing == filing {
+      return earlier_id
+    }
   }
 
   @file(id, filing, limits)

@@ -81,7 +81,8 @@ fn Model.file(edit self, portal: Portal, sent: Sent) {
   history = @entries.filter(each => each.sent.episode == sent.episode)
   if history.last_where(each => each.sent.version == sent.version and each.sent.cut == sent.cut)
       is some(earlier) {
-    if earlier.sent == sent and earlier.verdict == "pending" {
+    is_going_back = @standing(earlier) == "set_aside" and not @is_waiting(earlier)
+    if earlier.sent == sent and earlier.verdict == "pending" and not is_going_back {
       expect reply.status() == 200 and entry.id == earlier.id
       return
     }
