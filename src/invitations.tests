@@ -1,5 +1,6 @@
 // What becomes of a code when the administrator who made it is disabled.
-import server/scenarios { Reply, TestClient }
+import tasks
+import server/scenarios { Reply, TestClient, kill, start }
 import ./scenes { accept_invitation, id_of, invite, password_of, sign_in, with_server }
 
 with scenarios
@@ -51,5 +52,121 @@ test "disabling an administrator ends their unused codes for good, and nothing e
     newer = invite(sign_in("lee"), "eve", none)
     expect accept_invitation(for_bo, password_of("bo")).status() == 403
     expect accept_invitation(newer, password_of("eve")).status() == 200
+  })
+}
+
+type Choice = Int where 0 <= it <= 1
+type Pick = Int where 0 <= it <= 7
+
+type Step =
+  | invite(by: Choice, person: Choice)
+  | use_code(Pick)
+  | dismiss(Choice)
+  | bring_back(Choice)
+  | suspend_person(Choice)
+  | crash
+
+type Steps = List<Step> where it.size <= 14
+
+data Code { reply: Reply, maker: Choice, owner: Choice, is_live: Bool = true }
+
+const makers: List<Text> = ["kim", "lee"]
+const owners: List<Text> = ["bo", "cy"]
+
+// A code works once, until its owner has a newer one, or its owner or its maker is disabled.
+fn try_code(edit code: Code) {
+  status = accept_invitation(code.reply, password_of(owners[code.owner])).status()
+  expect status == if code.is_live { 200 } else { 403 }
+  code.is_live = false
+}
+
+fn play(steps: [Step]) {
+  with_server(() => {
+    chief = sign_in("admin")
+    var admins = makers.map(name => scenes.add_admin(name)), is_enabled = [true; 2]
+    maker_ids = admins.map(id_of)
+    var codes = List.filled_by(2, i => {
+      Code { reply: invite(admins[i], owners[i], none), maker: i, owner: i }
+    })
+
+    owner_ids = codes.map(code => code.reply.text_at("id"))
+    for step in steps {
+      match step {
+        :invite(maker, owner) => {
+          reply = invite_again(admins[maker], owner_ids[owner])
+          expect reply.status() == if is_enabled[maker] { 201 } else { 401 }
+          if not is_enabled[maker] { continue }
+          for edit code in codes { code.is_live = code.is_live and code.owner != owner }
+
+          codes.push(Code { reply, maker, owner })
+        }
+        :use_code(pick) => try_code(edit codes[pick % codes.size])
+        :dismiss(maker) => {
+          order(chief, "disable", maker_ids[maker])
+          is_enabled[maker] = false
+          for edit code in codes { code.is_live = code.is_live and code.maker != maker }
+        }
+        :bring_back(maker) => {
+          order(chief, "enable", maker_ids[maker])
+          is_enabled[maker] = true
+          admins[maker] = sign_in(makers[maker])
+        }
+        :suspend_person(owner) => {
+          for action in ["disable", "enable"] { order(chief, action, owner_ids[owner]) }
+
+          for edit code in codes { code.is_live = code.is_live and code.owner != owner }
+        }
+        :crash => {
+          kill()
+          start([])
+        }
+      }
+    }
+
+    for edit code in codes { try_code(edit code) }
+  })
+}
+
+test "whatever administrators do, a code works exactly until something ends it" (steps: Steps) {
+  set_time_limit(5m)
+  play(steps)
+}
+
+test "an administrator who is disabled twice loses the codes of both their terms" {
+  play([:dismiss(1), :bring_back(1), :invite(1, 0), :crash, :dismiss(1), :bring_back(1)])
+}
+
+test "a code that's made while its maker is being disabled doesn't work" {
+  with_server(() => {
+    (kim, lee) = (scenes.add_admin("kim"), scenes.add_admin("lee"))
+    if each(true, false) { _ = invite(lee, "earlier", none) }
+
+    lee_id = id_of(lee)
+    replies = simulate(only: [], () => tasks.map_index(2, i => {
+      if i == 0 { invite(lee, "bo", none) } else { kim.post("/people/{lee_id}/disable", "") }
+    }))
+
+    expect replies[1].status() == 204
+    if replies[0].status() != 401 {
+      expect accept_invitation(replies[0], password_of("bo")).status() == 403
+    }
+  })
+}
+
+test "no code is used after its maker's disabling has been answered" {
+  with_server(() => {
+    (kim, lee) = (scenes.add_admin("kim"), scenes.add_admin("lee"))
+    (lee_id, code) = (id_of(lee), invite(lee, "bo", none))
+    seen = simulate(only: [], () => tasks.map_index(2, i => {
+      if i == 0 {
+        return "{accept_invitation(code, password_of("bo")).status()}"
+      }
+
+      order(kim, "disable", lee_id)
+      status_of(kim, "bo")
+    }))
+
+    expect seen == ["200", "active"] or seen == ["403", "invited"]
+    expect status_of(kim, "bo") == seen[1]
   })
 }
