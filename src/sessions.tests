@@ -233,7 +233,8 @@ test "a leaver who holds back the end of a request can't read a report that's fi
     (ann_id, bo) = (scenes.id_of(portal.ann), add_person(portal.admin, "bo", portal.house_id))
     replies = tasks.map_index(2, i => {
       if i == 0 {
-        return portal.ann.with_slow_body(3s).call("GET", portal.reports_path(), `{}`)
+        // After three seconds, the library would check the session again by itself.
+        return portal.ann.with_slow_body(2s).call("GET", portal.reports_path(), `{}`)
       }
 
       wait(1s)
