@@ -30,6 +30,7 @@
 15. A move changes no other episode, and never what a season requires.
 16. Whenever I send a report that's answered with 200 or 201, other than a retry under a key, it's
     then current or on the flagged list.
+17. No code works after the administrator who made it has been disabled.
 
 ## Other rules
 - Any of the mixers at an episode's post house may supersede its reports.
@@ -83,8 +84,9 @@
   an administrator can sign in as any mixer or reviewer by inviting them again. A disabled person
   can't be invited.
 - A new invitation, or disabling its owner, ends an unused code for good.
-- A code outlives the administrator who made it, so a leaver who kept one can take that account for
-  the rest of its seven days. README.md says to invite those people again.
+- An older build didn't record who made a code. Such a code ends when any administrator is disabled,
+  or at the upgrade if one is disabled by then. A disabling that was undone before the upgrade left no
+  trace, and so ends none.
 - Administrators come only from `ADMIN_NAME` and `ADMIN_PASSWORD`. Disabling or enabling oneself gets
   403, and so does inviting any administrator again.
 - If two administrators disable each other at once, one gets 204 and the other 401. That can take a

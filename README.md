@@ -17,8 +17,12 @@ names that it answers to). Put TLS in front of it. Any number of copies can shar
 **To replace an administrator,** restart the server with a new `ADMIN_NAME` that nobody has, and its
 `ADMIN_PASSWORD`. That adds one, and removes none. Sign in as the new one, find the leaver's id in
 `GET /people`, and send `POST /people/:id/disable`. They stay disabled even if their name is put back
-in the settings. The invitation codes that they've seen still work, so invite again anyone who's
-listed as `invited`, and anyone whose account they may have taken.
+in the settings. Every unused code that they made ends for good, and gets 403 as a spent one does. Its
+owner stays `invited`, and can be invited again. A code that the leaver has already used isn't undone,
+so also disable, or invite again, anyone whose account they may have taken.
+
+**To upgrade from a build that didn't end those codes,** stop all of its copies first, since they'd
+still accept one. It won't start on that database again.
 
 While it runs, this sets up an episode, files a report, accepts it, downloads the season and shows
 that it's ready to air:
@@ -73,7 +77,7 @@ Pass its `next` as `?after=` for more. To retry a report safely, send an `Idempo
 | | `POST /episodes/:id/move` | The `house_id` that's to deliver it from now on. Replies with the episode. One that has any report can't go to another house, and gets 409 `has_reports` |
 | | `POST /people`, `GET /people` | `name`, `role` (`mixer` or `reviewer`), and a mixer's `house_id`. Replies with a `code` to hand over |
 | | `POST /people/:id/invite-again` | Clears their password, ends their sessions, and replies with a new `code`. Not for an administrator |
-| | `POST /people/:id/disable`, `POST /people/:id/enable` | Ends a leaver's sessions and shuts them out, or lets them sign in again. For anyone but yourself |
+| | `POST /people/:id/disable`, `POST /people/:id/enable` | Ends a leaver's sessions and the unused codes that they made, and shuts them out, or lets them sign in again. For anyone but yourself |
 
 A report's `standing` is `current`, `superseded`, or `set_aside` if another duration's report is
 current for its spec version. Its `verdict` is `pending`, `accepted` or `returned`.
@@ -169,7 +173,8 @@ it supersedes the report that it should, or that one which is marked as supersed
   that's waiting can still be saved.
 - A disabled administrator is refused by every route, and can't finish a request that was waiting.
   One administrator is always left, even if two disable each other at once on two servers.
-- An invitation's code works once, for seven days, and not after a newer one or being disabled.
+- An invitation's code works once, for seven days, and not after a newer one, or after its owner or
+  the administrator who made it has been disabled, even if that's at the same moment.
 - Each role reaches only its own routes, and each post house only its own episodes. No reply shows
   it another's, though gaps in ids show how much the others deliver (NOTES.md).
 - Histories are loaded and saved whole when people file and review at once, or the server crashes.

@@ -11,3 +11,6 @@ limits src/main.stet
   only src/ledger may use db_group.update, db_group.update_several, db_group.update_each
   only src/access may use members.allowed_by_app
   nobody may use db.unchecked
+
+  // One file makes codes and accepts them, so none can outlast its maker.
+  only src/invitations may use server/password_reset, src/access.tenures, src/access.invitations

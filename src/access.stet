@@ -38,6 +38,7 @@ pub Administrator is verbs.Caller<Text> {
   }
 }
 
+pub fn Administrator.id(self) -> Text { @staff.id }
 pub fn Administrator.viewer(self) -> Viewer { Viewer.of_staff(@staff) }
 
 // It covers mixers and reviewers, but no administrator.
@@ -164,6 +165,18 @@ pub fn Administrator.post_houses(self) -> sql.Writable<PostHouses, sql.Everyone>
 pub fn Administrator.mixers(self) -> sql.Writable<Mixers, sql.Everyone> {
   Mixers.whole().for_staff(@staff)
 }
+
+// ## Invitations
+// Whoever sends a code isn't signed in, so these take no caller. They're for invitations.stet.
+
+pub type Tenures {}
+Tenures is tables.Shared { name = "tenure" }
+
+pub type Invitations {}
+Invitations is tables.Shared { name = "invitation" }
+
+pub fn tenures() -> sql.Writable<Tenures, sql.Everyone> { Tenures.rows() }
+pub fn invitations() -> sql.Writable<Invitations, sql.Everyone> { Invitations.rows() }
 
 // ## Loudness specs
 

@@ -152,5 +152,20 @@ pub Migrations is db.Schema {
       "add_required_specs",
       "alter table season add column required_specs text[] not null default '\{}'",
     ).ignorable(),
+
+    // invitations.stet explains these. Tenure 0 is over already if an administrator (role 2) is
+    // disabled. An older build would accept the codes that have ended, so it must not start.
+    db.step(
+      "create_tenure",
+      """
+        create table tenure (id bigserial primary key, admin_id text unique);
+        create table invitation (
+          member_id text primary key,
+          code_hash bytea not null unique,
+          tenure_id bigint not null);
+        insert into tenure (id) select 0
+        where not exists (select 1 from st_member where role = 2 and disabled)
+        """,
+    ).block_rollback(),
   ]
 }

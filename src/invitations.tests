@@ -1,6 +1,10 @@
 // What becomes of a code when the administrator who made it is disabled.
 import tasks
+import server/db { Schema }
 import server/scenarios { Reply, TestClient, kill, start }
+import server/test_db
+import ./database
+import ./main
 import ./scenes { accept_invitation, id_of, invite, password_of, sign_in, with_server }
 
 with scenarios
@@ -53,6 +57,54 @@ test "disabling an administrator ends their unused codes for good, and nothing e
     expect accept_invitation(for_bo, password_of("bo")).status() == 403
     expect accept_invitation(newer, password_of("eve")).status() == 200
   })
+}
+
+// An older build made codes in the same way, but kept no record of them.
+fn invite_as_older_build(admin: TestClient, name: Str) -> Reply {
+  code = invite(admin, name, none)
+  expect not scenes.is_refused("delete from invitation where member_id = {code.text_at("id")}")
+  code
+}
+
+test "a code whose maker isn't known ends when any administrator is disabled, and nobody else" {
+  with_server(() => {
+    (kim, lee_id) = (sign_in("admin"), id_of(scenes.add_admin("lee")))
+    (prompt, late) = (invite_as_older_build(kim, "bo"), invite_as_older_build(kim, "cy"))
+    renewed = invite_again(kim, invite_as_older_build(kim, "di").text_at("id"))
+    order(kim, "disable", id_of(scenes.add_person(kim, "rae", none)))
+    order(kim, "disable", id_of(scenes.add_person(kim, "ann", scenes.add_house(kim, "Soho"))))
+    expect kim.post("/people/{id_of(kim)}/disable", "").status() == 403
+    expect accept_invitation(prompt, password_of("bo")).status() == 200
+
+    for action in ["disable", "enable"] {
+      order(kim, action, lee_id)
+      expect accept_invitation(late, password_of("cy")).status() == 403
+    }
+
+    expect accept_invitation(renewed, password_of("di")).status() == 200
+    expect sign_in("bo").get("/me").status() == 200
+  })
+}
+
+test "an older build's codes end at the upgrade if an administrator is disabled by then" {
+  (role, is_disabled, status) = each((2, true, 403), (2, false, 200), (1, true, 200))
+  test_db.run(
+    main.main,
+    database.Migrations.steps[..19],
+    settings: ["ADMIN_NAME=admin", "ADMIN_PASSWORD=the password of admin"],
+    inserts: [
+      """
+        insert into st_member (id, name, login_name, stamp, role, disabled)
+        values ('m1', 'lee', 'lee', 'a hash', {role}, {is_disabled})
+        """,
+    ],
+    () => {
+      admin = sign_in("admin")
+      (older, newer) = (invite_as_older_build(admin, "bo"), invite(admin, "cy", none))
+      expect accept_invitation(older, password_of("bo")).status() == status
+      expect accept_invitation(newer, password_of("cy")).status() == 200
+    },
+  )
 }
 
 type Choice = Int where 0 <= it <= 1

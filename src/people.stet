@@ -3,16 +3,15 @@
 import error
 import json { Json }
 import sql { Row }
-import server/auth
 import server/db { Page, Tx }
 import server/http { Created, Request, Response }
 import server/members
 import server/members_sql
 import server/owned
-import server/password_reset
 import server/verbs { Verbs }
 import ./access { Administrator, PostHouse, Role }
 import ./database { accounts }
+import ./invitations
 
 pub fn add_routes(edit router: http.Router<Text>) {
   router.change("POST /houses", add_house)
@@ -22,7 +21,7 @@ pub fn add_routes(edit router: http.Router<Text>) {
   router.change("POST /people", invite, key: :ignored)
   router.change("POST /people/:id/invite-again", invite_again, key: :ignored)
   router.read("GET /people", list_people)
-  router.change("POST /people/:id/disable", disable)
+  router.change_after("POST /people/:id/disable", find_target, disable)
   router.change("POST /people/:id/enable", enable)
 }
 
@@ -76,8 +75,7 @@ fn invite(admin: Administrator, edit tx: Tx, new: NewPerson) -> Response {
     "A mixer needs a house_id, and only a mixer has one.",
   )
 
-  code = auth.new_token()
-  member = password_reset.invite_by_hand(edit tx, new.name, code, admin.over_people(), accounts)
+  (member, code) = invitations.issue(admin, edit tx, new.name)
 
   // The library takes the name of someone who hasn't accepted yet as a second invitation to them.
   // Here that could give them another role or post house.
@@ -113,15 +111,23 @@ fn invite_again(admin: Administrator, edit tx: Tx, id: Str) -> Response {
   name = error.found(
     tx.one<Text>("select name from {members_sql.member_names()} person where id = {id}")
   )
-  code = auth.new_token()
   members.set_password(edit tx, id, members.no_password(), admin.over_people(), accounts)
-  _ = password_reset.invite_by_hand(edit tx, name, code, admin.over_people(), accounts)
+  (_, code) = invitations.issue(admin, edit tx, name)
   http.json_with_token(201, "code", code)
 }
 
-// Ends every session of someone who has left, and keeps them from starting another.
-fn disable(admin: Administrator, edit tx: Tx, id: Str) {
-  members.disable(edit tx, id, admin.over_other(id), accounts)
+data Target { id: Text, is_administrator: Bool }
+
+// A change can't read a role. Nobody's role ever changes, so it's safe to read beforehand.
+fn find_target(_: Administrator, take _key: http.CallKey, id: Str) -> Target {
+  Target { id, is_administrator: members_sql.get(id)?.role == Int(Role.administrator) }
+}
+
+// Ends every session of someone who has left, and keeps them from starting another. An
+// administrator's unused codes end too.
+fn disable(admin: Administrator, edit tx: Tx, target: Target) {
+  members.disable(edit tx, target.id, admin.over_other(target.id), accounts)
+  if target.is_administrator { invitations.end_tenure(edit tx, target.id) }
 }
 
 // They may sign in again. The sessions that were ended stay ended.

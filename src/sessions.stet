@@ -5,10 +5,10 @@ import server/account
 import server/http { Anyone, NoLimit, Request, Response, SignedIn }
 import server/members
 import server/members_sql
-import server/password_reset
 import server/verbs { Verbs }
 import ./access { Role }
 import ./database { accounts }
+import ./invitations
 
 pub fn add_routes(edit router: http.Router<Text>) {
   router.with(members.slow, group => {
@@ -42,13 +42,7 @@ data Acceptance is Json { code: Text, password: account.Password }
 
 // The person chooses their own password, and can then sign in.
 fn accept_invitation(_: Anyone<NoLimit>, request: Request, sent: Acceptance) -> Response {
-  password_reset.finish(
-    request,
-    sent.code,
-    sent.password,
-    accounts,
-    (_, member) => identify(member),
-  )
+  invitations.accept(request, sent.code, sent.password, identify)
 }
 
 data PasswordChange is Json { old_password: account.Password, new_password: account.Password }
