@@ -76,8 +76,8 @@ def mix(range_tenths):
 
 
 @contextmanager
-def held_up(lock_mode, *requests, table="report"):
-    """Starts the requests, which wait for a lock on the table, or for each other, until the block ends."""
+def held_up(lock_mode, *requests, table="report", row=None):
+    """Starts the requests, which wait for a lock on the table or its row, or for each other, until the block ends."""
     command = ["psql", "-XqAt", "-v", "ON_ERROR_STOP=1", os.environ["DATABASE_URL"]]
     pipes = {"stdin": subprocess.PIPE, "stdout": subprocess.PIPE, "text": True}
     with ThreadPoolExecutor(2) as pool, subprocess.Popen(command, **pipes) as psql:
@@ -85,7 +85,11 @@ def held_up(lock_mode, *requests, table="report"):
             print(statements, file=psql.stdin, flush=True)
             return int(psql.stdout.readline())
 
-        ask(f"begin; lock table {table} in {lock_mode} mode; select 1;")
+        if row:
+            ask(f"begin; select 1 from {table} where id = '{row}' for {lock_mode};")
+        else:
+            ask(f"begin; lock table {table} in {lock_mode} mode; select 1;")
+
         replies = [pool.submit(request) for request in requests]
         while ask(COUNT_WAITING) < len(requests):
             assert not any(reply.done() for reply in replies), "a request wasn't held up"
