@@ -11,8 +11,17 @@ http://127.0.0.1:8080, on a development database:
 
     ADMIN_NAME=admin ADMIN_PASSWORD='a long admin password' kit/bin/with-database tmp/main
 
-To deploy it, build it with `stet release`, and set `DATABASE_URL`, `HOST`, `PORT` and `HOSTS` (the
-names that it answers to). Put TLS in front of it. Any number of copies can share one database.
+**To deploy it,** build it with `stet release`, and run out/main, beside the other files in out/, with
+settings like these. `HOSTS` has the names that it answers to.
+
+    DATABASE_URL=postgres://portal:secret@db.example.com/portal
+    HOST=127.0.0.1
+    PORT=8080
+    HOSTS=portal.example.com
+    ADMIN_NAME=admin
+    ADMIN_PASSWORD='a long admin password'
+
+Put TLS in front of it. Any number of copies can share one database.
 
 **To replace an administrator,** restart the server with a new `ADMIN_NAME` that nobody has, and its
 `ADMIN_PASSWORD`. That adds one, and removes none. Sign in as the new one, find the leaver's id in

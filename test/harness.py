@@ -18,8 +18,8 @@ COUNT_WAITING = """
 servers = []
 
 
-def start(port):
-    settings = {"PORT": str(port), "ADMIN_NAME": ADMINS[port], "ADMIN_PASSWORD": PASSWORD}
+def start(port, **others):
+    settings = {"PORT": str(port), "ADMIN_NAME": ADMINS[port], "ADMIN_PASSWORD": PASSWORD, **others}
     server = subprocess.Popen([os.environ["PROGRAM"]], env={**os.environ, **settings})
     servers.append(server)
     while server.poll() is None:
