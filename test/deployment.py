@@ -40,13 +40,19 @@ def guess(port, forwarded_for):
 
 
 settings, is_over = readme_settings(), Event()
-with ThreadPoolExecutor(8) as pool:
+
+# Each copy keeps its own count. At the second, the stranger sends a header that names the owner, and
+# the proxy adds their real address to it.
+strangers = dict(zip(PORTS, [STRANGER, f"{OWNER}, {STRANGER}"]))
+with ThreadPoolExecutor(16) as pool:
     try:
-        start(PORTS[0], **settings)
-        guessers = [pool.submit(guess, PORTS[0], STRANGER) for _ in range(8)]
+        for port in PORTS:
+            start(port, **settings)
+
+        guessers = [pool.submit(guess, port, strangers[port]) for port in PORTS * 8]
         time.sleep(50)
-        statuses = [sign_in(PORTS[0], OWNER, settings["ADMIN_PASSWORD"]) for _ in range(5)]
-        assert statuses == [200] * 5, statuses
+        statuses = [[sign_in(port, OWNER, settings["ADMIN_PASSWORD"]) for _ in range(5)] for port in PORTS]
+        assert statuses == [[200] * 5] * 2, statuses
     finally:
         is_over.set()
         stop_all()
