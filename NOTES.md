@@ -75,6 +75,8 @@
   episodes with ten required versions.
 - If two administrators set what a season requires at once, both get 200, and one list stays, whole.
 - A session lasts 30 days. A person has up to 20, and one more ends the least recently used.
+- Wrong passwords slow down everyone at the guesser's address. Guessers on some twenty networks can
+  also get a name 429 everywhere, except at an address where it has signed in that week.
 - Ending a leaver's sessions also shuts them out, until an administrator enables them.
 - A write that's already waiting for the database may be saved just after age or a 21st session ends
   its session, which is the one exception to rule 5. Every other ending waits for that write.

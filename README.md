@@ -18,10 +18,21 @@ settings like these. `HOSTS` has the names that it answers to.
     HOST=127.0.0.1
     PORT=8080
     HOSTS=portal.example.com
+    STET_BEHIND_PROXY=https
     ADMIN_NAME=admin
     ADMIN_PASSWORD='a long admin password'
 
-Put TLS in front of it. Any number of copies can share one database.
+Any number of copies can share one database. Put a proxy in front of them, which has to:
+- Serve TLS, and pass on the caller's `Host` header.
+- Add the caller's address at the end of `X-Forwarded-For`, on every request. Wrong passwords are
+  limited by that address. Without it, or without `STET_BEHIND_PROXY`, all callers count as one, and a
+  stranger can keep anyone from signing in.
+- Be the only way to reach `PORT`. If it's on another machine, set `HOST` to a private address, and
+  let only the proxy connect.
+
+Those settings are for one proxy, on the same machine or at a private address. Behind two that each add
+to the header, set `STET_BEHIND_PROXY=https,2`. If the nearest connects from a public address, add
+`,public` after the count, as in `https,1,public`.
 
 **To replace an administrator,** restart the server with a new `ADMIN_NAME` that nobody has, and its
 `ADMIN_PASSWORD`. That adds one, and removes none. Sign in as the new one, find the leaver's id in
@@ -184,6 +195,8 @@ it supersedes the report that it should, or that one which is marked as supersed
   One administrator is always left, even if two disable each other at once on two servers.
 - An invitation's code works once, for seven days, and not after a newer one, or after its owner or
   the administrator who made it has been disabled, even if that's at the same moment.
+- With the settings for deploying, a stranger's wrong passwords don't keep someone at another address
+  from signing in. The test imitates the proxy's headers.
 - Each role reaches only its own routes, and each post house only its own episodes. No reply shows
   it another's, though gaps in ids show how much the others deliver (NOTES.md).
 - Histories are loaded and saved whole when people file and review at once, or the server crashes.
