@@ -120,6 +120,10 @@ pub fn move_episode(admin: TestClient, episode_id: Int, house_id: Int) -> Reply 
   admin.post("/episodes/{episode_id}/move", json.object().put("house_id", house_id).finish())
 }
 
+pub fn remove_episode(admin: TestClient, episode_id: Int) -> Reply {
+  admin.post("/episodes/{episode_id}/remove", "")
+}
+
 // Ann mixes at Soho Sound, which delivers one episode, and Rae reviews. Specs v1 and v2 have
 // targets of -23.0 and -24.0 LUFS.
 pub data Portal {
