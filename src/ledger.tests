@@ -28,6 +28,8 @@ type Step =
   | send_back(Pick)
   | require_specs(Pick)
   | move(episode: Choice, house: Choice)
+  | remove(Choice)
+  | add_again(Choice)
   | crash
 
 type Steps = List<Step> where it.size <= 16
@@ -45,7 +47,9 @@ data Entry {
 // A report's standing isn't stored here. It follows from which cut is current for its version.
 data Model {
   mixers: [[TestClient; 2]; 2],  // Two at each post house.
+  ids: [Int; 2] = [1, 2],
   house_of: [Choice; 2] = [0, 0],
+  is_removed: [Bool; 2] = [false; 2],
   entries: List<Entry> = [],
   current_cuts: Map<(Int, Int), Int> = Map(),
   required: List<Int> = [],
@@ -72,7 +76,12 @@ fn Model.file(edit self, portal: Portal, sent: Sent) {
   )
 
   mixer = @mixers[@house_of[sent.episode]][sent.mixer]
-  reply = mixer.post("/episodes/{sent.episode + 1}/reports", body)
+  reply = mixer.post("/episodes/{@ids[sent.episode]}/reports", body)
+  if @is_removed[sent.episode] {
+    expect reply.status() == 404
+    return
+  }
+
   var entry = Entry { id: reply.int_at("id"), sent }
 
   // Whatever counts as a repeat, a report that's answered never goes unseen.
@@ -123,12 +132,31 @@ fn Model.require_specs(edit self, portal: Portal, pick: Pick) {
   portal.require_specs(@required.map(version => "v{version + 1}"))
 }
 
+fn Model.has_reports(self, episode: Choice) -> Bool {
+  @entries.any(entry => entry.sent.episode == episode)
+}
+
 fn Model.move(edit self, portal: Portal, episode: Choice, house: Choice) {
-  would_show_reports =
-    house != @house_of[episode] and @entries.any(entry => entry.sent.episode == episode)
-  reply = scenes.move_episode(portal.admin, episode + 1, house + 1)
-  expect reply.status() == if would_show_reports { 409 } else { 200 }
-  if not would_show_reports { @house_of[episode] = house }
+  would_show_reports = house != @house_of[episode] and @has_reports(episode)
+  status = if @is_removed[episode] { 404 } else if would_show_reports { 409 } else { 200 }
+  expect scenes.move_episode(portal.admin, @ids[episode], house + 1).status() == status
+  if status == 200 { @house_of[episode] = house }
+}
+
+fn Model.remove(edit self, portal: Portal, episode: Choice) {
+  status = if @is_removed[episode] { 404 } else if @has_reports(episode) { 409 } else { 204 }
+  expect scenes.remove_episode(portal.admin, @ids[episode]).status() == status
+  if status == 204 { @is_removed[episode] = true }
+}
+
+fn Model.add_again(edit self, portal: Portal, episode: Choice) {
+  reply = scenes.add_episode(portal.admin, portal.season_id, episode + 1, @house_of[episode] + 1)
+  expect reply.status() == if @is_removed[episode] { 201 } else { 409 }
+  if not @is_removed[episode] { return }
+
+  expect @ids.all(id => id < reply.int_at("id"))
+  @ids[episode] = reply.int_at("id")
+  @is_removed[episode] = false
 }
 
 fn Model.current(self, episode: Int, version: Int) -> Entry? {
@@ -156,7 +184,7 @@ fn Model.state(self, episode: Int) -> Text {
 }
 
 fn Model.compare_readiness_at(self, portal: Portal, house: Int) {
-  episodes = [0, 1].filter(episode => @house_of[episode] == house)
+  episodes = [0, 1].filter(episode => @house_of[episode] == house and not @is_removed[episode])
   page = @mixers[house][0].get(portal.readiness_path())
   expect page.status() == if episodes.is_empty() { 404 } else { 200 }
   if episodes.is_empty() { return }
@@ -183,6 +211,7 @@ fn Model.compare_readiness(self, portal: Portal) {
   // Each row's post house, reasons, spec version and report.
   var rows = List<Text>()
   for episode, house in @house_of {
+    if @is_removed[episode] { continue }
     state = @state(episode)
     first_cells = "{house_names[house]}|{if state == "ready" { "" } else { state[..] }}"
     if @required.is_empty() { rows.push("{first_cells}||") }
@@ -225,10 +254,15 @@ fn lines_in_sheet(sheet: Reply) -> List<Text> {
 
 fn Model.compare(self, portal: Portal) {
   for episode, house in @house_of {
-    path = "/episodes/{episode + 1}/reports"
-    expect lines_in_page(@mixers[house][0].get(path))
-      == @entries.filter(entry => entry.sent.episode == episode).map(entry => @line(entry))
+    path = "/episodes/{@ids[episode]}/reports"
     expect @mixers[1 - house][0].get(path).status() == 404
+    page = @mixers[house][0].get(path)
+    if @is_removed[episode] {
+      expect page.status() == 404
+    } else {
+      expect lines_in_page(page)
+        == @entries.filter(entry => entry.sent.episode == episode).map(entry => @line(entry))
+    }
   }
 
   expect lines_in_page(portal.rae.get("/flagged-reports"))
@@ -264,6 +298,8 @@ fn play(steps: [Step]) {
         :send_back(pick) => model.review(portal, pick, "return")
         :require_specs(pick) => model.require_specs(portal, pick)
         :move(episode, house) => model.move(portal, episode, house)
+        :remove(episode) => model.remove(portal, episode)
+        :add_again(episode) => model.add_again(portal, episode)
         :crash => {
           kill()
           start([])
@@ -363,5 +399,26 @@ test "they agree while episodes are moved, before and after their first reports"
     :file(Sent { ..first, episode: 1 }),
     :send_back(2),
     :move(1, 1),
+  ])
+}
+
+test "they agree while episodes are removed and added again" {
+  first = Sent { episode: 0, version: 0, cut: 0, is_loud: false, is_peaky: false }
+  play([
+    :move(1, 1),
+    :remove(1),
+    :file(Sent { ..first, episode: 1 }),
+    :move(1, 0),
+    :remove(0),
+    :remove(0),
+    :crash,
+    :add_again(0),
+    :add_again(0),
+    :file(first),
+    :accept(0),
+    :remove(0),
+    :add_again(1),
+    :file(Sent { ..first, episode: 1 }),
+    :remove(1),
   ])
 }

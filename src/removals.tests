@@ -1,5 +1,6 @@
 // Removing an episode that was added by mistake.
 import csv
+import tasks
 import server/scenarios { Reply, anonymous, kill, start }
 import ./scenes { Portal, add_episode, numbers_in, remove_episode, totals_in, tv, with_season }
 
@@ -104,5 +105,19 @@ test "a retry under its key neither brings a removed episode back, nor removes i
     _ = portal.with_episode(22)
     expect remove_episode(remover, id).status() == 204
     expect portal.numbers() == [1, 22]
+  })
+}
+
+test "of a first report and a removal at once, only one happens" {
+  with_season(portal => {
+    statuses = simulate(only: [], () => tasks.map_index(2, i => {
+      if i == 0 { portal.send(tv()).status() } else { portal.remove().status() }
+    }))
+
+    if statuses == [201, 409] {
+      expect portal.numbers() == [1] and portal.column("standing") == "current"
+    } else {
+      expect statuses == [404, 204] and portal.numbers().is_empty()
+    }
   })
 }
