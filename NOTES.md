@@ -31,11 +31,12 @@
 16. Whenever I send a report that's answered with 200 or 201, other than a retry under a key, it's
     then current or on the flagged list.
 17. No code works after the administrator who made it has been disabled.
+18. Removing an episode never loses a report, even one that's filed at the same moment.
 
 ## Other rules
 - Any of the mixers at an episode's post house may supersede its reports.
-- If an episode's first report and its move are sent at once, only one happens. Either the report is
-  filed and the move gets 409, or the episode moves and the report gets 404.
+- If an episode's first report and its move or removal are sent at once, only one happens. Either the
+  report is filed and the other gets 409, or the episode goes and the report gets 404.
 - If two administrators move an episode at once, both get 200, and the move that's saved last stays.
 - A spec version never changes. Its name has to match exactly, including case, and a new one can't
   begin or end with a space.
@@ -60,7 +61,8 @@
 - Reports that are filed at once are ordered by their ids. Their times may be in another order.
 - A retry under an `Idempotency-Key` is recognized for a day. After that, it's a new request. It gets
   the first reply as it was, so a season that an older build replied with has no `required_specs`.
-  A retry of adding or moving an episode gets 409 instead, while that's at another post house.
+  A retry of adding or moving an episode gets 409 instead, while that's at another post house, or
+  once it's removed.
 - A report under a version that its season doesn't require is still filed. It only holds the episode
   back while it's on the flagged list.
 - A waiver counts as accepted for readiness. An accepted report that's superseded or set aside
@@ -93,7 +95,7 @@
   403, and so does inviting any administrator again.
 - If two administrators disable each other at once, one gets 204 and the other 401. That can take a
   second.
-- Nothing is renamed or deleted, and only an episode is moved, with no record of where it was. A mixer
+- Nothing is renamed, and only an episode is moved or removed, with no record of where it was. A mixer
   who moves to another post house gets a new account.
 - Names of post houses and series are compared exactly, so "Soho" and "soho " are two.
 - Ids count up across all post houses, so the gaps between a house's own show roughly how many

@@ -95,6 +95,7 @@ Pass its `next` as `?after=` for more. To retry a report safely, send an `Idempo
 | | `POST /seasons/:id/required-specs` | `versions`, a list of up to ten published ones, each once. It replaces the season's `required_specs`, which start empty |
 | | `POST /seasons/:id/episodes` | `number`, `title`, and the `house_id` that delivers it |
 | | `POST /episodes/:id/move` | The `house_id` that's to deliver it from now on. Replies with the episode. One that has any report can't go to another house, and gets 409 `has_reports` |
+| | `POST /episodes/:id/remove` | Removes an episode that was added by mistake, and gets 204. One that has any report stays, and gets 409 `has_reports` |
 | | `POST /people`, `GET /people` | `name`, `role` (`mixer` or `reviewer`), and a mixer's `house_id`. Replies with a `code` to hand over |
 | | `POST /people/:id/invite-again` | Clears their password, ends their sessions, and replies with a new `code`. Not for an administrator |
 | | `POST /people/:id/disable`, `POST /people/:id/enable` | Ends a leaver's sessions and the unused codes that they made, and shuts them out, or lets them sign in again. For anyone but yourself |
@@ -111,6 +112,9 @@ Reports that aren't repeats can still fill an episode, which takes 1,000 and the
 A moved episode keeps its id, season, number and title. Its new house's mixers reach it in the sessions
 that they already have, and its old house's get 404. Naming the house that it's already at gets 200
 and changes nothing, even if it has reports.
+
+A removed episode gets 404 everywhere, and is in no list, count or spreadsheet. Its number is free
+again, but its id is never reused.
 
 ## Readiness
 An episode is `ready` when it has no `reasons`. It has all of these that apply, in this order:
@@ -155,9 +159,9 @@ gets 404.
   current report, those share one duration, and no flag is waiting. Otherwise it gets exactly the
   reasons that apply, in order. That's proved of the reports, flags and required versions that were
   found. Finding them, and whether the whole season is ready, are only tested.
-- Setting what a season requires changes no report, and a move changes no report or season. It's
-  proved that neither files or reviews, and that a move doesn't use the code for editing seasons. What
-  they save is only tested.
+- Setting what a season requires, or removing an episode, changes no report, and a move changes no
+  report or season. It's proved that none of them files or reviews, and that a move doesn't use the
+  code for editing seasons. What they save is only tested.
 - Every route needs a session, except signing in, accepting an invitation and the health check. It's
   proved that each asks for one. Refusing one that has ended is only tested.
 - A request for reports or a list is refused if its session ends while it waits. It's proved that the
@@ -176,7 +180,8 @@ Those are left to Postgres's checks and the tests, below.
   version or duration.
 - A report isn't deleted, and what was filed, its result and its flag aren't rewritten. Nor is a
   verdict, with its note, reviewer and time. A superseded report stays so, and gets no verdict.
-- An episode has exactly one post house, and each of its reports has the same one.
+- An episode has exactly one post house, and each of its reports has the same one. One that has a
+  report isn't deleted.
 - A spec isn't edited, or deleted once a report names it.
 
 Postgres doesn't check the result, the flag or the filer of a report that another program adds, that
@@ -207,6 +212,8 @@ it supersedes the report that it should, or that one which is marked as supersed
   even to two servers, one stays whole.
 - A move changes only that episode's post house, and a refused one changes nothing. Of two moves at
   once, even on two servers, one stays. Of a move and a first report at once, only one happens.
+- A removal takes just that episode out of every reply, and a refused one changes nothing. Of a removal
+  and a first report at once, even on two servers, only one happens.
 - The limits on required specs, titles, names of post houses, versions, notes and levels.
 
 `stet prove` checks the proofs, and `stet test --scripts` runs the tests, which need `psql` too.

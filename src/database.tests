@@ -84,11 +84,12 @@ test "the database refuses to bring a superseded report back" {
   })
 }
 
-test "the database keeps a report's spec version, and keeps its episode at its post house" {
+test "the database keeps a report's spec version and its episode, at its post house" {
   with_reports(portal => {
     leith = scenes.add_house(portal.admin, "Leith Post")
     expect breaks("report_spec_version_fkey", "delete from loudness_spec where version = 'v1'")
     expect breaks("report_house_id_episode_id_fkey", "update episode set house_id = {leith}")
+    expect breaks("report_house_id_episode_id_fkey", "delete from episode")
     expect is_refused("truncate report")
     expect portal.column("id") == "1 2 3"
   })

@@ -162,6 +162,7 @@ fn set_up_house(name: Str) -> Customer {
       "POST /seasons/:id/episodes",
       "POST /seasons/:id/required-specs",
       "POST /episodes/:id/move",
+      "POST /episodes/:id/remove",
       "/flagged-reports",
       "/reports/:id/accept",
       "/reports/:id/return",

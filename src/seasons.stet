@@ -19,6 +19,7 @@ pub fn add_routes(edit router: http.Router<Text>) {
   router.change("POST /seasons/:id/episodes", add_episode)
   router.read("GET /seasons/:id/episodes", list_episodes)
   router.change("POST /episodes/:id/move", move_episode)
+  router.change("POST /episodes/:id/remove", remove_episode)
 }
 
 type Paging = owned.Wanted<100>
@@ -93,6 +94,11 @@ fn add_episode(admin: Administrator, edit tx: Tx, id: Int, new: NewEpisode) -> C
   )
 }
 
+fn has_reports(admin: Administrator, edit tx: Tx, episode_id: Int) -> Bool {
+  tx.one<Int>("select id from {admin.viewer().reports()} where episode_id = {episode_id} limit 1")
+    is not none
+}
+
 data Destination is Json { house_id: Int }
 
 fn move_episode(admin: Administrator, edit tx: Tx, id: Int, to: Destination) -> Episode {
@@ -105,8 +111,7 @@ fn move_episode(admin: Administrator, edit tx: Tx, id: Int, to: Destination) -> 
   if episode.house_id == to.house_id { return episode }
 
   // No post house may see another's reports, so an episode stays with the house that filed them.
-  if tx.one<Int>("select id from {admin.viewer().reports()} where episode_id = {id} limit 1")
-      is not none {
+  if has_reports(admin, edit tx, id) {
     fail error.conflict("an episode that has reports can't be moved", code: "has_reports")
   }
 
@@ -115,6 +120,18 @@ fn move_episode(admin: Administrator, edit tx: Tx, id: Int, to: Destination) -> 
       "update {admin.episodes()} set house_id = {to.house_id} where id = {id} returning *"
     )
   )
+}
+
+// For an episode that was added by mistake. Postgres never gives its id to another.
+fn remove_episode(admin: Administrator, edit tx: Tx, id: Int) {
+  // The ledger is the one way to change a report.
+  claim ledger.update never called
+
+  if has_reports(admin, edit tx, id) {
+    fail error.conflict("an episode that has reports can't be removed", code: "has_reports")
+  }
+
+  tx.must_change("delete from {admin.episodes()} where id = {id}")
 }
 
 fn list_episodes(viewer: Viewer, request: Request, id: Int, paging: Paging) -> Page<Episode> {

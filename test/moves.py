@@ -1,7 +1,8 @@
 #!/usr/bin/env python3
 # Runs two copies of the built server on one database, and moves an episode on one while the other
-# moves it too, or files its first report.
+# moves it too, or files its first report. A removal races a first report in the same ways.
 import json
+import time
 from concurrent.futures import ThreadPoolExecutor
 
 from harness import ADMINS, PORTS, Client, add_person, held_up, mix, start, stop_all
@@ -68,6 +69,40 @@ def check_move_overtakes_report(episode):
     assert holder_of(episode) == "leeds" and json.loads(admins[0].get(history))["items"] == []
 
 
+def check_report_overtakes_removal(episode):
+    """Files the first report after the removal has found none, and before it's saved."""
+    history, refusals = f"/episodes/{episode}/reports", []
+    with held_up("share", lambda: refusals.append(admins[0].post(f"/episodes/{episode}/remove", None, 409)), table="episode"):
+        filed = soho.post(history, mix(80))
+
+    assert refusals[0]["code"] == "has_reports"
+    assert json.loads(soho.get(history))["items"] == [filed]
+
+
+def check_removal_overtakes_report(episode):
+    """Removes the episode after the first report has passed its checks, and before it's saved."""
+    history = f"/episodes/{episode}/reports"
+    with held_up("share", lambda: soho.post(history, mix(80), 404)):
+        admins[0].post(f"/episodes/{episode}/remove", None, 204)
+
+    admins[1].get(history, 404)
+
+
+def check_removal_and_report_at_once(episode):
+    history = f"/episodes/{episode}/reports"
+    with ThreadPoolExecutor(2) as pool:
+        filing = pool.submit(soho.send, "POST", history, mix(80))
+        time.sleep(episode % 10 / 2000)  # A removal is the quicker, and would always win.
+        removed, refusal = admins[0].send("POST", f"/episodes/{episode}/remove", None)
+
+    filed, report = filing.result()
+    if (filed, removed) == (201, 409):
+        assert json.loads(refusal)["code"] == "has_reports"
+        assert json.loads(soho.get(history))["items"] == [json.loads(report)]
+    else:
+        assert (filed, removed) == (404, 204), (report, refusal)
+
+
 try:
     for port in PORTS:
         start(port)
@@ -91,5 +126,9 @@ try:
         start(port)
 
     assert [holder_of(episode) for episode in episodes] == kept
+
+    removals = [check_report_overtakes_removal, check_removal_overtakes_report] + [check_removal_and_report_at_once] * 200
+    for number, check in enumerate(removals, len(checks)):
+        check(add_episode(number))
 finally:
     stop_all()
