@@ -128,6 +128,30 @@ test "a 21st session ends the least recently used, and no other" {
   })
 }
 
+test "signing in leaves the session that I'm working in alone" {
+  with_portal(portal => {
+    idle = List.filled_by(19, _ => sign_in("ann"))
+    expect portal.file("v1", 1000).status() == 201
+    suites = [portal.ann, sign_in("ann")] + idle
+    expect suites.all(suite => suite.get("/me").status() == 200)
+  })
+}
+
+test "a hundred sessions all work, until one signs out or their owner leaves" {
+  with_portal(portal => {
+    (ann_id, suites) = (scenes.id_of(portal.ann), List.filled_by(100, _ => sign_in("ann")))
+    expect suites.all(suite => suite.get("/me").status() == 200)
+
+    expect suites[0].post("/sign-out", "").status() == 204
+    for at, suite in suites {
+      expect suite.get("/me").status() == if at == 0 { 401 } else { 200 }
+    }
+
+    expect portal.admin.post("/people/{ann_id}/disable", "").status() == 204
+    expect suites.all(suite => suite.get("/me").status() == 401)
+  })
+}
+
 type Ending = sign_out | new_password | new_invitation | old_age | newer_sessions | leaving
 
 // Ends the session, and leaves its owner able to sign in with their usual password.
