@@ -76,12 +76,13 @@
 - Each page of readiness reads the whole season for its counts, which takes about a second for 50,000
   episodes with ten required versions.
 - If two administrators set what a season requires at once, both get 200, and one list stays, whole.
-- A session lasts 30 days. A person has up to 20, and one more ends the least recently used.
+- A session lasts 30 days. At the ceiling on sessions, a use in the last minute may not count.
+- Reads slow down with the reader's sessions, by about a tenth of a second at 10,000.
 - Wrong passwords slow down everyone at the guesser's address. Guessers on some twenty networks can
   also get a name 429 everywhere, except at an address where it has signed in that week.
 - Ending a leaver's sessions also shuts them out, until an administrator enables them.
-- A write that's already waiting for the database may be saved just after age or a 21st session ends
-  its session, which is the one exception to rule 5. Every other ending waits for that write.
+- A write that's already waiting for the database may be saved just after age or a 10,001st session
+  ends its session, which is the one exception to rule 5. Every other ending waits for that write.
 - A request for reports, or for any list, gets 401 if its session ends before they've been read. A
   reply that's already being sent may finish.
 - An invitation's code works once, within seven days. Whoever holds it can take the account, and so

@@ -100,6 +100,9 @@ Pass its `next` as `?after=` for more. To retry a report safely, send an `Idempo
 | | `POST /people/:id/invite-again` | Clears their password, ends their sessions, and replies with a new `code`. Not for an administrator |
 | | `POST /people/:id/disable`, `POST /people/:id/enable` | Ends a leaver's sessions and the unused codes that they made, and shuts them out, or lets them sign in again. For anyone but yourself |
 
+Signing in leaves a person's other sessions alone, up to a ceiling of 10,000. Past that, each sign-in
+ends the least recently used of their 32 oldest.
+
 A report's `standing` is `current`, `superseded`, or `set_aside` if another duration's report is
 current for its spec version. Its `verdict` is `pending`, `accepted` or `returned`.
 
@@ -192,8 +195,10 @@ it supersedes the report that it should, or that one which is marked as supersed
   its version's. It gets 201, and an exact repeat gets 200, even if eight are sent at once.
 - A verdict is the one that the reviewer chose, on the report that they named.
 - A session can't read, file or review once it has ended, whether by signing out, a new password, a
-  new invitation, age, a 21st session or its owner's leaving, even after a restart or a new sign-in.
-  Those ended by signing out, a new password or leaving are also tried on another copy of the server.
+  new invitation, age or its owner's leaving, even after a restart or a new sign-in. Those ended by
+  signing out, a new password or leaving are also tried on another copy of the server.
+- Signing in ends no session below the ceiling, and one that it ends there can't read or file. A person
+  with 1,000 sessions reads a history in under a tenth of a second.
 - A read of reports that's still waiting when its session ends is refused. NOTES.md says when a write
   that's waiting can still be saved.
 - A disabled administrator is refused by every route, and can't finish a request that was waiting.

@@ -4,10 +4,15 @@ import server/db_group
 import server/db_rules
 import server/idempotency_sql
 import server/jobs_sql
+import server/members
 import server/members_sql
 import server/session_sql
 
-pub const accounts = members_sql.Accounts {}
+// Each read lists its caller's sessions, to check that its own hasn't ended. So without a ceiling,
+// one person's reads could hold up everyone else's.
+pub const accounts = members_sql.Accounts {
+  options: members.Options { max_sessions_per_member: 10_000 },
+}
 
 pub type Migrations {}
 

@@ -107,27 +107,6 @@ test "a session lasts thirty days" {
   })
 }
 
-test "a 21st session ends the least recently used, and no other" {
-  with_server(() => {
-    admin = sign_in("admin")
-    var suites = [add_person(admin, "rae", none)] + List<TestClient>()
-    for _ in 1..20 {
-      wait(1s)
-      suites.push(sign_in("rae"))
-    }
-
-    // The oldest is used again, which leaves the second as the least recently used.
-    wait(1m)
-    expect suites[0].get("/me").status() == 200
-    suites.push(sign_in("rae"))
-    for at, suite in suites {
-      expect suite.get("/me").status() == if at == 1 { 401 } else { 200 }
-    }
-
-    expect admin.get("/me").status() == 200
-  })
-}
-
 test "signing in leaves the session that I'm working in alone" {
   with_portal(portal => {
     idle = List.filled_by(19, _ => sign_in("ann"))
@@ -152,7 +131,7 @@ test "a hundred sessions all work, until one signs out or their owner leaves" {
   })
 }
 
-type Ending = sign_out | new_password | new_invitation | old_age | newer_sessions | leaving
+type Ending = sign_out | new_password | new_invitation | old_age | leaving
 
 // Ends the session, and leaves its owner able to sign in with their usual password.
 fn end_by(ending: Ending, name: Str, session: TestClient) {
@@ -170,10 +149,6 @@ fn end_by(ending: Ending, name: Str, session: TestClient) {
       expect scenes.accept_invitation(invitation, password_of(name)).status() == 200
     }
     :old_age => scenes.skip_time(day * 30)
-    :newer_sessions => for _ in 0..20 {
-      wait(10ms)
-      _ = sign_in(name)
-    }
     :leaving => for action in ["disable", "enable"] {
       expect sign_in("admin").post("{person}/{action}", "").status() == 204
     }

@@ -1,6 +1,9 @@
 #!/usr/bin/env python3
 # Runs two copies of the built server on one database, and signs one mixer in a thousand times.
+# Their other sessions, up to the ceiling, are made by SQL.
 import json
+import os
+import subprocess
 import time
 from concurrent.futures import ThreadPoolExecutor
 
@@ -29,6 +32,41 @@ def seconds_to_read(suite):
     return elapsed
 
 
+def query(statement):
+    return subprocess.check_output(["psql", "-XqAtc", statement, os.environ["DATABASE_URL"]], text=True)
+
+
+def check_ceiling(person, suites):
+    """Adds idle sessions, an hour older than the first suite's, until there's room for one more."""
+    theirs = f"st_session where who = '{person}'"
+    query(f"""
+        insert into st_session (sum, who, stamp, idle, born, seen, ends)
+        select sha256(n::text::bytea), who, stamp, idle, born - hour, born - hour, ends - hour
+        from (select *, interval '1 hour' as hour from {theirs} order by born limit 1) first,
+            generate_series(1, {9_999 - len(suites)}) n""")
+    for _ in range(2):
+        suites += sign_in(1)
+        assert int(query(f"select count(*) from {theirs}")) == 10_000
+
+    for suite in suites:
+        suite.get("/me")
+
+    suites[-1].get(history)
+
+
+def check_session_ended_by_ceiling():
+    """The one session that's older than the idle ones ends, while its read is waiting."""
+    [oldest] = sign_in(1)
+    query("""
+        update st_session set born = born - days, seen = seen - days, ends = ends - days
+        from (select interval '48 hours' as days) earlier where born = (select max(born) from st_session)""")
+    with held_up("access exclusive", lambda: oldest.get(history, 401)):
+        query("update st_session set seen = born where born = (select min(born) from st_session)")
+        sign_in(1)
+
+    oldest.post(history, mix(0), 401)
+
+
 try:
     for port in PORTS:
         start(port)
@@ -51,6 +89,8 @@ try:
     times = sorted(seconds_to_read(suite) for suite in suites)
     assert times[500] < 0.1, times[500]
 
+    check_ceiling(ann, suites)
+    check_session_ended_by_ceiling()
     admin.post(f"/people/{ann}/disable", None, 204)
     for suite in suites:
         suite.get(history, 401)
