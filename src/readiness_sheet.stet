@@ -1,6 +1,7 @@
 // A season's readiness as a spreadsheet.
 import csv
 import error
+import tasks
 import server/db { Tx }
 import server/http { Request }
 import server/sheets
@@ -77,6 +78,9 @@ fn write_season(edit sheet: csv.Writer, reviewer: Reviewer, edit tx: Tx, id: Int
 
     for item in readiness.items_for(viewer, edit tx, season, episodes) {
       write_item(edit sheet, item, houses[item.episode.value.house_id])
+
+      // A batch can have 40 MB of notes, which is too much to write without a pause.
+      if not tasks.yield_now() { fail error.new(504) }
     }
   }
 }
