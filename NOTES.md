@@ -1,12 +1,7 @@
 # Notes
 
 ## Open questions about the spec
-- **What should happen to an episode's reports when it's moved?** The ticket for moving doesn't say,
-  and rule 7 keeps them from the new post house. If they went along, that house would read them. If
-  they stayed, they'd still show through its readiness, and through what its own reports supersede or
-  are flagged against. So for now **an episode that has any report can't go to another house, and the
-  move gets 409.** Work that changes hands after a report was filed is still stuck. To free it, either
-  rule 7 needs an exception for a moved episode's history, or a move has to start a new history.
+None.
 
 ## Rules that must always hold
 1. My report is only superseded by one for the same episode, spec version and duration.
@@ -35,6 +30,8 @@
 
 ## Other rules
 - Any of the mixers at an episode's post house may supersede its reports.
+- An episode that has any report stays with its post house, even if the report was returned. So work
+  that changes hands after that can't be delivered by the new house.
 - If an episode's first report and its move or removal are sent at once, only one happens. Either the
   report is filed and the other gets 409, or the episode goes and the report gets 404.
 - If two administrators move an episode at once, both get 200, and the move that's saved last stays.
@@ -55,7 +52,8 @@
 - A reviewer may accept a report that doesn't pass, as a waiver, and it still shows as not passing.
   Without a note, that gets 400 for the field `note`, or 409 if the report can't take a verdict
   anyway. Waivers that an older build stored without one stay.
-- A verdict is final, and a superseded report can't get one. To undo one, the mixer files again.
+- A verdict is final, and a superseded report can't get one. To undo one, the mixer files again. Until
+  then a mistaken acceptance stands, even for an administrator, and its episode can show as ready.
 - True peak is filed in whole tenths of a dBTP. A level that's written with a decimal point, even
   -23.0, is refused and not rounded.
 - Reports that are filed at once are ordered by their ids. Their times may be in another order.
@@ -67,6 +65,8 @@
   back while it's on the flagged list.
 - A waiver counts as accepted for readiness. An accepted report that's superseded or set aside
   doesn't, even once the report that took its place is returned.
+- Returning a recut leaves the earlier cut current, so the episode can be ready on that one at once,
+  even if only the recut's mix was refused.
 - Readiness isn't stored, so a ready episode stops being so when its reports or its season's
   requirements change. Each reply shows one moment, with every change that had finished before it was
   asked for, but two pages can show two moments.
@@ -92,6 +92,8 @@
 - An older build didn't record who made a code. Such a code ends when any administrator is disabled,
   or at the upgrade if one is disabled by then. A disabling that was undone before the upgrade left no
   trace, and so ends none.
+- An account that an administrator made up, or took, before they were disabled stays `active`. No reply
+  shows who invited it.
 - Administrators come only from `ADMIN_NAME` and `ADMIN_PASSWORD`. Disabling or enabling oneself gets
   403, and so does inviting any administrator again.
 - If two administrators disable each other at once, one gets 204 and the other 401. That can take a
@@ -105,7 +107,10 @@
   that no reply shows, or a second live report of one cut, which makes filing for that episode fail.
 - No other program may delete a spec that a season requires. Postgres would let one if no report names
   it, and the season's episodes would be `missing` it until the list is replaced.
-- An episode takes 1,000 reports. A title or a post house's name takes 200 characters, a spec
-  version 64, and a note 2,000. None can be blank. A level is at most 10,000 tenths either way.
+- `GET /healthz` gets 200 even while the database can't be reached.
+- An episode takes 1,000 reports. A full one can't be corrected, or go back to a cut whose report has
+  to be filed again.
+- A title or a post house's name takes 200 characters, a spec version 64, and a note 2,000. None can be
+  blank. A level is at most 10,000 tenths either way.
 - A season's spreadsheets are built in memory. Somewhere past 125 MB, or some 900,000 reports with no
-  notes, a download fails with 507.
+  notes, a download fails with 507, and there's no way to ask for part of one.

@@ -1,4 +1,5 @@
 # Reviews
+The owner has settled the questions below. Five were mended, and NOTES.md has the rest as rules and limits.
 
 ## 2027-01-07, of 322385a
 One small bug. I found no lost report, wrong result or wrong readiness, and no leak between post houses.
