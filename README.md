@@ -44,8 +44,8 @@ so also disable, or invite again, anyone whose account they may have taken.
 **To upgrade from a build that didn't end those codes,** stop all of its copies first, since they'd
 still accept one. It won't start on that database again.
 
-While it runs, this sets up an episode, files a report, accepts it, downloads the season and shows
-that it's ready to air:
+On the development server, this sets up an episode, files a report, accepts it, downloads the season and
+shows that it's ready to air:
 
     post() { curl -s "127.0.0.1:8080$2" -H "Authorization: Bearer $1" --json "$3"; echo; }
     field() { python3 -c "import json, sys; print(json.load(sys.stdin)['$1'])"; }
