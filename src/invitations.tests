@@ -5,21 +5,12 @@ import server/scenarios { Reply, TestClient, kill, start }
 import server/test_db
 import ./database
 import ./main
-import ./scenes { accept_invitation, id_of, invite, password_of, sign_in, with_server }
+import ./scenes {
+  accept_invitation, id_of, invite, invite_again, order, password_of, sign_in, status_of, try_order,
+  with_server,
+}
 
 with scenarios
-
-fn invite_again(admin: TestClient, id: Str) -> Reply { admin.post("/people/{id}/invite-again", "") }
-
-fn order(admin: TestClient, action: Str, id: Str) {
-  expect admin.post("/people/{id}/{action}", "").status() == 204
-}
-
-fn status_of(admin: TestClient, name: Str) -> Text {
-  page = admin.get("/people")
-  at = List.filled_by(page.int_at("items.size"), i => page.text_at("items.{i}.name")).find(name)
-  page.text_at("items.{at else panic("they're listed")}.status")
-}
 
 test "disabling an administrator ends their unused codes for good, and nothing else" {
   with_server(() => {
@@ -73,7 +64,7 @@ test "a code whose maker isn't known ends when any administrator is disabled, an
     renewed = invite_again(kim, invite_as_older_build(kim, "di").text_at("id"))
     order(kim, "disable", id_of(scenes.add_person(kim, "rae", none)))
     order(kim, "disable", id_of(scenes.add_person(kim, "ann", scenes.add_house(kim, "Soho"))))
-    expect kim.post("/people/{id_of(kim)}/disable", "").status() == 403
+    expect try_order(kim, "disable", id_of(kim)).status() == 403
     expect accept_invitation(prompt, password_of("bo")).status() == 200
 
     for action in ["disable", "enable"] {
@@ -195,7 +186,7 @@ test "a code that's made while its maker is being disabled doesn't work" {
 
     lee_id = id_of(lee)
     replies = simulate(only: [], () => tasks.map_index(2, i => {
-      if i == 0 { invite(lee, "bo", none) } else { kim.post("/people/{lee_id}/disable", "") }
+      if i == 0 { invite(lee, "bo", none) } else { try_order(kim, "disable", lee_id) }
     }))
 
     expect replies[1].status() == 204
@@ -215,7 +206,7 @@ test "no code is used after its maker's disabling has been answered" {
       }
 
       order(kim, "disable", lee_id)
-      status_of(kim, "bo")
+      status_of(kim, "bo") else "not listed"
     }))
 
     expect seen == ["200", "active"] or seen == ["403", "invited"]

@@ -4,7 +4,9 @@ import tasks
 import server/access_test { Customer }
 import server/scenarios { TestClient, anonymous, wait }
 import server/two_worlds
-import ./scenes { add_person, report_json, sign_in, with_portal, with_server }
+import ./scenes {
+  add_person, id_of, order, report_json, sign_in, try_order, with_portal, with_server,
+}
 
 with scenarios
 
@@ -66,11 +68,9 @@ test "an ended session can't read or file, or have an earlier reply repeated" {
   with_portal(portal => {
     ann = portal.ann.with_header("idempotency-key", "first")
     id = ann.post(portal.reports_path(), report_json("v1", 1000)).int_at("id")
-    people = [ann, portal.rae].map(scenes.id_of)
+    people = [ann, portal.rae].map(id_of)
     for action in ["disable", "enable"] {
-      for person in people {
-        expect portal.admin.post("/people/{person}/{action}", "").status() == 204
-      }
+      for person in people { order(portal.admin, action, person) }
 
       for suite in [ann, portal.ann] {
         expect suite.post(portal.reports_path(), report_json("v1", 1000)).status() == 401
@@ -93,7 +93,7 @@ test "an ended session can't read or file, or have an earlier reply repeated" {
 
 test "a report that's still being sent when its session ends isn't filed" {
   with_portal(portal => {
-    ann_id = scenes.id_of(portal.ann)
+    ann_id = id_of(portal.ann)
     statuses = tasks.map_index(2, i => {
       if i == 0 {
         return portal.ann.with_slow_body(10s)
@@ -102,7 +102,7 @@ test "a report that's still being sent when its session ends isn't filed" {
       }
 
       wait(9500ms)
-      portal.admin.post("/people/{ann_id}/disable", "").status()
+      try_order(portal.admin, "disable", ann_id).status()
     })
 
     // The library drops the request with a 503, and it's the retry that gets the 401.
@@ -113,10 +113,10 @@ test "a report that's still being sent when its session ends isn't filed" {
 
 test "no report is saved after its mixer's removal has been answered" {
   with_portal(portal => {
-    ann_id = scenes.id_of(portal.ann)
+    ann_id = id_of(portal.ann)
     seen = simulate(only: [], () => tasks.map_index(2, i => {
       if i == 0 { return "{portal.file("v1", 1000).status()}" }
-      expect portal.admin.post("/people/{ann_id}/disable", "").status() == 204
+      order(portal.admin, "disable", ann_id)
       portal.column("standing")
     }))
 
@@ -147,9 +147,7 @@ fn set_up_house(name: Str) -> Customer {
   // They leave here, and not as one of `leavers`, since the test's own calls to the administrator's
   // routes would end their session before it had been tried.
   former_admin = sign_in("{name}-admin")
-  for person in [leaver, former_admin] {
-    expect admin.post("/people/{scenes.id_of(person)}/disable", "").status() == 204
-  }
+  for person in [leaver, former_admin] { order(admin, "disable", id_of(person)) }
 
   Customer {
     people: [mixer],

@@ -1,6 +1,9 @@
 import tasks
 import server/scenarios { TestClient, anonymous, day, wait }
-import ./scenes { accept_invitation, add_person, password_of, sign_in, try_sign_in, with_server }
+import ./scenes {
+  accept_invitation, add_person, id_of, order, password_of, sign_in, statuses_seen_by, try_order,
+  try_sign_in, with_server,
+}
 
 with scenarios
 
@@ -74,7 +77,7 @@ test "a code works for seven days and no longer" {
   with_server(() => {
     admin = sign_in("admin")
     (prompt, late) = (scenes.invite(admin, "rae", none), scenes.invite(admin, "sam", none))
-    again = admin.post("/people/{scenes.id_of(add_person(admin, "tam", none))}/invite-again", "")
+    again = scenes.invite_again(admin, id_of(add_person(admin, "tam", none)))
     scenes.skip_time(day * 7 - 1m)
     expect accept_invitation(prompt, password_of("rae")).status() == 200
 
@@ -84,7 +87,7 @@ test "a code works for seven days and no longer" {
       expect try_sign_in(name, password_of(name)).status() == 401
     }
 
-    renewed = admin.post("/people/{late.text_at("id")}/invite-again", "")
+    renewed = scenes.invite_again(admin, late.text_at("id"))
     expect accept_invitation(renewed, password_of("sam")).status() == 200
   })
 }
@@ -93,17 +96,17 @@ test "a disabled person's unused code is refused, even once they're enabled" {
   with_server(() => {
     admin = sign_in("admin")
     invitation = scenes.invite(admin, "ann", scenes.add_house(admin, "Soho Sound"))
-    person = "/people/{invitation.text_at("id")}"
-    expect admin.post("{person}/disable", "").status() == 204
+    ann_id = invitation.text_at("id")
+    order(admin, "disable", ann_id)
     if each(true, false) {
       expect accept_invitation(invitation, password_of("ann")).status() == 403
     }
 
-    expect admin.post("{person}/enable", "").status() == 204
+    order(admin, "enable", ann_id)
     expect accept_invitation(invitation, password_of("ann")).status() == 403
     expect try_sign_in("ann", password_of("ann")).status() == 401
 
-    renewed = admin.post("{person}/invite-again", "")
+    renewed = scenes.invite_again(admin, ann_id)
     expect accept_invitation(renewed, password_of("ann")).status() == 200
   })
 }
@@ -112,8 +115,8 @@ test "a lost code stops working once there's a new one" {
   with_server(() => {
     admin = sign_in("admin")
     first = scenes.invite(admin, "rae", none)
-    path = "/people/{first.text_at("id")}/invite-again"
-    (second, third) = (admin.post(path, ""), admin.post(path, ""))
+    rae_id = first.text_at("id")
+    (second, third) = (scenes.invite_again(admin, rae_id), scenes.invite_again(admin, rae_id))
     for lost in [first, second] {
       expect accept_invitation(lost, "the finder's choice").status() == 403
     }
@@ -137,23 +140,17 @@ test "of two people who send one code at once, only one gets the account" {
   })
 }
 
-// Each person's status, in the order that they joined.
-fn statuses_seen_by(admin: TestClient) -> List<Text> {
-  page = admin.get("/people")
-  List.filled_by(page.int_at("items.size"), i => page.text_at("items.{i}.status"))
-}
-
 test "an administrator who leaves is shut out by another, whatever the settings say" {
   with_server(() => {
     sessions = [sign_in("admin"), sign_in("admin")]
     admin2 = scenes.add_admin("admin2")
-    leaver = "/people/{scenes.id_of(sessions[0])}"
-    expect admin2.post("/people/{scenes.id_of(admin2)}/disable", "").status() == 403
-    expect admin2.post("{leaver}/invite-again", "").status() == 403
+    leaver_id = id_of(sessions[0])
+    expect try_order(admin2, "disable", id_of(admin2)).status() == 403
+    expect scenes.invite_again(admin2, leaver_id).status() == 403
 
-    expect admin2.post("{leaver}/disable", "").status() == 204
+    order(admin2, "disable", leaver_id)
     expect sessions.all(session => session.get("/me").status() == 401)
-    expect admin2.post("{leaver}/invite-again", "").status() == 403
+    expect scenes.invite_again(admin2, leaver_id).status() == 403
     expect try_sign_in("admin", password_of("admin")).status() == 403
     for name in ["admin", "Admin"] {
       scenes.restart_with_admin(name)
@@ -161,7 +158,7 @@ test "an administrator who leaves is shut out by another, whatever the settings 
       expect try_sign_in(name, password_of("admin")).status() == 403
     }
 
-    expect admin2.post("{leaver}/enable", "").status() == 204
+    order(admin2, "enable", leaver_id)
     expect statuses_seen_by(sign_in("admin")) == ["active", "active"]
     expect sessions.all(session => session.get("/me").status() == 401)
   })
@@ -179,32 +176,32 @@ fn play(steps: [Step]) {
   with_server(() => {
     var admins = admin_names.map(name => scenes.add_admin(name)), is_enabled = [true; 3]
     var ended = List<TestClient>()
-    ids = admins.map(scenes.id_of)
+    ids = admins.map(id_of)
     for step in steps {
-      (order, action) = match step {
-        :disable(order) => (order, "disable")
-        :enable(order) => (order, "enable")
-        :invite_again(order) => (order, "invite-again")
+      (given, action) = match step {
+        :disable(given) => (given, "disable")
+        :enable(given) => (given, "enable")
+        :invite_again(given) => (given, "invite-again")
         :restart_as(who) => {
           scenes.restart_with_admin(admin_names[who])
           (Order { by: who, of: who }, "enable")  // Nor does that let them enable themselves.
         }
       }
 
-      status = admins[order.by].post("/people/{ids[order.of]}/{action}", "").status()
-      if not is_enabled[order.by] {
+      status = try_order(admins[given.by], action, ids[given.of]).status()
+      if not is_enabled[given.by] {
         expect status == 401
-      } else if order.by == order.of or action == "invite-again" {
+      } else if given.by == given.of or action == "invite-again" {
         expect status == 403
       } else {
         expect status == 204
         if action == "disable" {
-          ended.push(admins[order.of])
-        } else if not is_enabled[order.of] {
-          admins[order.of] = sign_in(admin_names[order.of])
+          ended.push(admins[given.of])
+        } else if not is_enabled[given.of] {
+          admins[given.of] = sign_in(admin_names[given.of])
         }
 
-        is_enabled[order.of] = action == "enable"
+        is_enabled[given.of] = action == "enable"
       }
 
       expect ended.all(session => session.get("/me").status() == 401)
@@ -247,7 +244,7 @@ test "the last administrator can't be disabled, and can bring the others back" {
 test "administrators can't disable themselves by another spelling of their id" {
   with_server(() => {
     admin = sign_in("admin")
-    id = scenes.id_of(admin)
+    id = id_of(admin)
     for spelling, status in Map.of_pairs([
       ("%6D{id[1..]}", 403),
       ("m{id[1..].upper_ascii()}", 404),
@@ -255,7 +252,7 @@ test "administrators can't disable themselves by another spelling of their id" {
       ("{id}%20", 404),
       ("admin", 404),
     ]) {
-      expect admin.post("/people/{spelling}/disable", "").status() == status
+      expect try_order(admin, "disable", spelling).status() == status
     }
 
     expect statuses_seen_by(admin) == ["active"]
@@ -266,10 +263,10 @@ test "of two administrators who disable each other at once, only one succeeds" {
   set_time_limit(5m)
   with_server(() => {
     admins = [sign_in("admin"), scenes.add_admin("admin2")]
-    ids = admins.map(scenes.id_of)
+    ids = admins.map(id_of)
     statuses = simulate(
       only: [],
-      () => tasks.map_index(2, i => admins[i].post("/people/{ids[1 - i]}/disable", "").status()),
+      () => tasks.map_index(2, i => try_order(admins[i], "disable", ids[1 - i]).status()),
     )
 
     expect statuses.sorted() == [204, 401]
@@ -282,14 +279,14 @@ test "of two administrators who disable each other at once, only one succeeds" {
 
 test "a disabled administrator can't finish a request that they've held back" {
   scenes.with_portal(portal => {
-    (leaver_id, admin2) = (scenes.id_of(portal.admin), scenes.add_admin("admin2"))
+    (leaver_id, admin2) = (id_of(portal.admin), scenes.add_admin("admin2"))
     paths = [
       "/me", "/people", "/houses", "/specs", "/seasons", "/seasons/1/episodes", "/flagged-reports",
     ]
     writes = [
       "/people/{leaver_id}/enable",
-      "/people/{scenes.id_of(admin2)}/disable",
-      "/people/{scenes.id_of(portal.rae)}/invite-again",
+      "/people/{id_of(admin2)}/disable",
+      "/people/{id_of(portal.rae)}/invite-again",
       "/change-password",
     ]
 
@@ -302,7 +299,7 @@ test "a disabled administrator can't finish a request that they've held back" {
       1 => tasks.map_index(writes.size, at => slow.post(writes[at], change).status())
       else => {
         wait(500ms)
-        [admin2.post("/people/{leaver_id}/disable", "").status()]
+        [try_order(admin2, "disable", leaver_id).status()]
       }
     })
 

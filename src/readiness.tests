@@ -121,7 +121,7 @@ test "a mixer's readiness shows and counts only their own post house's episodes"
     (hidden, unknown) = (outsider.get(path), outsider.get("/seasons/99/readiness"))
     expect hidden.status() == 404 and unknown.status() == 404 and hidden.body == unknown.body
 
-    expect admin.post("/people/{scenes.id_of(portal.ann)}/disable", "").status() == 204
+    scenes.order(admin, "disable", scenes.id_of(portal.ann))
     expect portal.ann.get(path).status() == 401
   })
 }

@@ -1,6 +1,6 @@
 // Helpers for the tests that run the real server beside an empty database, on a simulated network
 // and clock.
-import json
+import json { Json }
 import sql
 import server/db { Schema }
 import server/scenarios { Reply, TestClient, anonymous, as_user, kill, start, wait }
@@ -64,6 +64,33 @@ pub fn add_person(admin: TestClient, name: Str, house_id: Int?) -> TestClient {
 }
 
 pub fn id_of(person: TestClient) -> Text { person.get("/me").text_at("id") }
+
+// The action is "disable", "enable" or "invite-again".
+pub fn try_order(admin: TestClient, action: Str, id: Str) -> Reply {
+  admin.post("/people/{id}/{action}", "")
+}
+
+// Disables or enables someone.
+pub fn order(admin: TestClient, action: Str, id: Str) {
+  expect try_order(admin, action, id).status() == 204
+}
+
+pub fn invite_again(admin: TestClient, id: Str) -> Reply { try_order(admin, "invite-again", id) }
+
+data Person is Json { name: Text, status: Text }
+
+// In the order that they joined.
+fn people_seen_by(admin: TestClient) -> List<Person> {
+  json.decode<List<Person>>(admin.get("/people").json_at("items"))
+}
+
+pub fn statuses_seen_by(admin: TestClient) -> List<Text> {
+  people_seen_by(admin).map(person => copy person.status)
+}
+
+pub fn status_of(admin: TestClient, name: Str) -> Text? {
+  people_seen_by(admin).first_where(person => person.name == name)?.status
+}
 
 // Publishes a spec of -23.0 LUFS, plus or minus 0.5, with a ceiling of -1.0 dBTP.
 pub fn publish_spec(admin: TestClient, version: Str, target_tenths: Int = -230) -> Reply {

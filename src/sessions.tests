@@ -2,8 +2,8 @@ import tasks
 import server/scenarios { TestClient, as_user, day, kill, start, wait }
 import server/test_db
 import ./scenes {
-  Portal, add_house, add_person, password_of, report_json, sign_in, try_sign_in, with_portal,
-  with_server,
+  Portal, add_house, add_person, id_of, invite_again, order, password_of, report_json, sign_in,
+  try_order, try_sign_in, with_portal, with_server,
 }
 
 with scenarios
@@ -30,17 +30,17 @@ test "a leaver's sessions all end, and stay ended after a restart and a return" 
     admin = sign_in("admin")
     house_id = add_house(admin, "Soho Sound")
     suites = [add_person(admin, "ann", house_id), sign_in("ann"), sign_in("ann")]
-    (ann_id, colleague) = (scenes.id_of(suites[0]), add_person(admin, "bo", house_id))
+    (ann_id, colleague) = (id_of(suites[0]), add_person(admin, "bo", house_id))
 
-    expect admin.post("/people/{ann_id}/disable", "").status() == 204
+    order(admin, "disable", ann_id)
     expect suites.all(suite => suite.get("/me").status() == 401)
     expect try_sign_in("ann", password_of("ann")).status() == 403
-    expect admin.post("/people/{ann_id}/invite-again", "").status() == 409
+    expect invite_again(admin, ann_id).status() == 409
     expect admin.get("/people").text_at("items.1.status") == "disabled"
 
     kill()
     start([])
-    expect admin.post("/people/{ann_id}/enable", "").status() == 204
+    order(admin, "enable", ann_id)
     expect sign_in("ann").get("/me").status() == 200
     expect suites.all(suite => suite.get("/me").status() == 401)
     expect colleague.get("/me").status() == 200
@@ -50,17 +50,17 @@ test "a leaver's sessions all end, and stay ended after a restart and a return" 
 test "a sign-in that races with the leaver's removal gives no working session" {
   with_server(() => {
     admin = sign_in("admin")
-    ann_id = scenes.id_of(add_person(admin, "ann", add_house(admin, "Soho Sound")))
+    ann_id = id_of(add_person(admin, "ann", add_house(admin, "Soho Sound")))
     replies = simulate(only: [], () => tasks.map_index(2, i => {
       if i == 0 {
         try_sign_in("ann", password_of("ann"))
       } else {
-        admin.post("/people/{ann_id}/disable", "")
+        try_order(admin, "disable", ann_id)
       }
     }))
 
     expect replies[1].status() == 204
-    expect admin.post("/people/{ann_id}/enable", "").status() == 204
+    order(admin, "enable", ann_id)
     if replies[0].status() == 200 {
       expect as_user("ann").with_login(replies[0]).get("/me").status() == 401
     }
@@ -73,10 +73,10 @@ test "only an administrator ends someone else's sessions" {
     (ann, rae) =
       (add_person(admin, "ann", add_house(admin, "Soho")), add_person(admin, "rae", none))
     for action in ["disable", "enable", "invite-again"] {
-      expect rae.post("/people/{scenes.id_of(ann)}/{action}", "").status() == 403
-      expect ann.post("/people/{scenes.id_of(rae)}/{action}", "").status() == 403
-      expect admin.post("/people/{scenes.id_of(admin)}/{action}", "").status() == 403
-      expect admin.post("/people/nobody/{action}", "").status() == 404
+      expect try_order(rae, action, id_of(ann)).status() == 403
+      expect try_order(ann, action, id_of(rae)).status() == 403
+      expect try_order(admin, action, id_of(admin)).status() == 403
+      expect try_order(admin, action, "nobody").status() == 404
     }
   })
 }
@@ -89,7 +89,7 @@ test "a new password or a new invitation ends every session" {
     renewed = as_user("rae").with_login(first.post("/change-password", change))
     expect first.get("/me").status() == 401 and second.get("/me").status() == 401
 
-    invitation = admin.post("/people/{scenes.id_of(renewed)}/invite-again", "")
+    invitation = invite_again(admin, id_of(renewed))
     expect renewed.get("/me").status() == 401
     expect try_sign_in("rae", "a better password").status() == 401
     expect scenes.accept_invitation(invitation, password_of("rae")).status() == 200
@@ -118,7 +118,7 @@ test "signing in leaves the session that I'm working in alone" {
 
 test "a hundred sessions all work, until one signs out or their owner leaves" {
   with_portal(portal => {
-    (ann_id, suites) = (scenes.id_of(portal.ann), List.filled_by(100, _ => sign_in("ann")))
+    (ann_id, suites) = (id_of(portal.ann), List.filled_by(100, _ => sign_in("ann")))
     expect suites.all(suite => suite.get("/me").status() == 200)
 
     expect suites[0].post("/sign-out", "").status() == 204
@@ -126,7 +126,7 @@ test "a hundred sessions all work, until one signs out or their owner leaves" {
       expect suite.get("/me").status() == if at == 0 { 401 } else { 200 }
     }
 
-    expect portal.admin.post("/people/{ann_id}/disable", "").status() == 204
+    order(portal.admin, "disable", ann_id)
     expect suites.all(suite => suite.get("/me").status() == 401)
   })
 }
@@ -135,7 +135,7 @@ type Ending = sign_out | new_password | new_invitation | old_age | leaving
 
 // Ends the session, and leaves its owner able to sign in with their usual password.
 fn end_by(ending: Ending, name: Str, session: TestClient) {
-  person = "/people/{scenes.id_of(session)}"
+  id = id_of(session)
   match ending {
     :sign_out => expect session.post("/sign-out", "").status() == 204
     :new_password => {
@@ -145,13 +145,11 @@ fn end_by(ending: Ending, name: Str, session: TestClient) {
       expect sign_in(name).post("/change-password", change).status() == 200
     }
     :new_invitation => {
-      invitation = sign_in("admin").post("{person}/invite-again", "")
+      invitation = invite_again(sign_in("admin"), id)
       expect scenes.accept_invitation(invitation, password_of(name)).status() == 200
     }
     :old_age => scenes.skip_time(day * 30)
-    :leaving => for action in ["disable", "enable"] {
-      expect sign_in("admin").post("{person}/{action}", "").status() == 204
-    }
+    :leaving => for action in ["disable", "enable"] { order(sign_in("admin"), action, id) }
   }
 }
 
@@ -229,7 +227,7 @@ test "a report that's still being sent isn't filed after a sign-out, a new passw
 
 test "a leaver who holds back the end of a request can't read a report that's filed after they left" {
   with_portal(portal => {
-    (ann_id, bo) = (scenes.id_of(portal.ann), add_person(portal.admin, "bo", portal.house_id))
+    (ann_id, bo) = (id_of(portal.ann), add_person(portal.admin, "bo", portal.house_id))
     replies = tasks.map_index(2, i => {
       if i == 0 {
         // After three seconds, the library would check the session again by itself.
@@ -237,7 +235,7 @@ test "a leaver who holds back the end of a request can't read a report that's fi
       }
 
       wait(1s)
-      expect portal.admin.post("/people/{ann_id}/disable", "").status() == 204
+      order(portal.admin, "disable", ann_id)
       bo.post(portal.reports_path(), report_json("v1", 7_654_321))
     })
 
