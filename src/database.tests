@@ -24,7 +24,7 @@ test "the database refuses to rewrite what was filed, its result or its flag" {
     changes: List<Sql> = [
       "id = 99",
       "episode_id = 2",
-      "spec_version = 'v2'",
+      "spec_version = 'web'",
       "duration_ms = 2001",
       "integrated_tenths = -231",
       "range_tenths = 81",
@@ -87,7 +87,7 @@ test "the database refuses to bring a superseded report back" {
 test "the database keeps a report's spec version and its episode, at its post house" {
   with_reports(portal => {
     leith = scenes.add_house(portal.admin, "Leith Post")
-    expect breaks("report_spec_version_fkey", "delete from loudness_spec where version = 'v1'")
+    expect breaks("report_spec_version_fkey", "delete from loudness_spec where version = 'tv'")
     expect breaks("report_house_id_episode_id_fkey", "update episode set house_id = {leith}")
     expect breaks("report_house_id_episode_id_fkey", "delete from episode")
     expect is_refused("truncate report")
@@ -99,14 +99,14 @@ test "the database refuses to swap a report's spec for another of the same name"
   with_reports(portal => {
     // The name is back by the end of the statement.
     swap: Sql = """
-      with gone as (delete from loudness_spec where version = 'v1' returning version)
+      with gone as (delete from loudness_spec where version = 'tv' returning version)
       insert into loudness_spec select version, 0, 0, 0 from gone
       """
     expect breaks("report_spec_version_fkey", swap)
     expect portal.rae.get("/specs").int_at("items.0.target_tenths") == -230
 
     // No report names this one.
-    expect not is_refused("delete from loudness_spec where version = 'v2'")
+    expect not is_refused("delete from loudness_spec where version = 'web'")
   })
 }
 

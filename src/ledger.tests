@@ -34,6 +34,9 @@ type Step =
 
 type Steps = List<Step> where it.size <= 16
 
+// Film's target is -24.0 LUFS, so one level is at the edge of both.
+const versions: List<Text> = ["tv", "film"]
+
 fn Sent.passes(self) -> Bool { not @is_peaky and not (@is_loud and @version == 1) }
 
 data Entry {
@@ -66,9 +69,9 @@ fn Model.is_waiting(self, entry: Entry) -> Bool {
 }
 
 fn Model.file(edit self, portal: Portal, sent: Sent) {
-  // -23.5 LUFS is the one level that both versions allow. A tenth louder only passes v1.
+  // -23.5 LUFS is the one level that both versions allow. A tenth louder only passes tv.
   body = report_json(
-    "v{sent.version + 1}",
+    versions[sent.version],
     1000 + sent.cut,
     if sent.is_loud { -234 } else { -235 },
     if sent.is_peaky { -9 } else { -10 },
@@ -129,7 +132,7 @@ const lists_to_require: List<List<Int>> = [[0], [0, 1], [1], [1, 0], []]
 
 fn Model.require_specs(edit self, portal: Portal, pick: Pick) {
   @required = lists_to_require[pick % lists_to_require.size]
-  portal.require_specs(@required.map(version => "v{version + 1}"))
+  portal.require_specs(@required.map(version => copy versions[version]))
 }
 
 fn Model.has_reports(self, episode: Choice) -> Bool {
@@ -217,7 +220,7 @@ fn Model.compare_readiness(self, portal: Portal) {
     if @required.is_empty() { rows.push("{first_cells}||") }
     for version in @required {
       id = @current(episode, version).map(entry => "{entry.id}")
-      rows.push("{first_cells}|v{version + 1}|{id else ""}")
+      rows.push("{first_cells}|{versions[version]}|{id else ""}")
     }
   }
 
@@ -274,6 +277,7 @@ fn Model.compare(self, portal: Portal) {
 fn play(steps: [Step]) {
   with_portal(portal => {
     expect scenes.add_episode(portal.admin, portal.season_id, 2, portal.house_id).int_at("id") == 2
+    expect scenes.publish_spec(portal.admin, versions[1], -240).status() == 201
     leeds = scenes.add_house(portal.admin, house_names[1])
     var model = Model {
       mixers: [

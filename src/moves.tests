@@ -2,7 +2,7 @@
 import csv
 import tasks
 import server/scenarios { Reply, TestClient, kill, start }
-import ./scenes { Portal, move_episode, numbers_in, states_in, totals_in, tv, with_season }
+import ./scenes { Portal, move_episode, numbers_in, states_in, totals_in, tv, with_portal }
 
 with scenarios
 
@@ -16,7 +16,7 @@ fn open_house(admin: TestClient, name: Str) -> House {
 
 // The portal's episode starts at Soho, and each house's mixer is signed in.
 fn with_houses(scene: fn(Portal, Houses)) {
-  with_season(portal => {
+  with_portal(portal => {
     soho = House { id: portal.house_id, mixer: portal.ann }
     (leeds, bath) = (open_house(portal.admin, "Leeds"), open_house(portal.admin, "Bath"))
     scene(portal, Houses { soho, leeds, bath })

@@ -2,7 +2,7 @@ import tasks
 import server/scenarios { Reply }
 import ./scenes {
   Portal, add_house, add_person, numbers_in, recut, state_of, states_in, totals_in, tv, web,
-  with_season,
+  with_portal,
 }
 
 with scenarios
@@ -13,7 +13,7 @@ fn Portal.state(self) -> Text { state_of(@readiness(), 0) }
 fn Portal.shown_report(self) -> Text { @readiness().json_at("items.0.required.0.report") }
 
 test "readiness follows what the season requires, which never changes a report" {
-  with_season(first_season => {
+  with_portal(first_season => {
     season_id = scenes.add_season(first_season.admin, "New")
     empty = Portal { ..first_season, season_id }
     expect empty.readiness().body == `{"items":[],"episodes":0,"ready_episodes":0,"ready":false}`
@@ -39,7 +39,7 @@ test "readiness follows what the season requires, which never changes a report" 
 }
 
 test "each episode has its own reasons, and a waiver counts as accepted" {
-  with_season(portal => {
+  with_portal(portal => {
     portal.deliver_seven()
     expect states_in(portal.readiness())
       == ["ready", "pending", "returned", "pending flagged", "ready", "missing", "missing"]
@@ -48,7 +48,7 @@ test "each episode has its own reasons, and a waiver counts as accepted" {
 }
 
 test "only the current report counts, whatever was accepted before it" {
-  with_season(portal => {
+  with_portal(portal => {
     a = portal.pass(portal.send(tv()))
     expect portal.state() == "ready"
 
@@ -70,7 +70,7 @@ test "only the current report counts, whatever was accepted before it" {
 }
 
 test "two required versions have to be accepted for the same cut" {
-  with_season(portal => {
+  with_portal(portal => {
     portal.require_specs(["tv", "web"])
     for (report, when_filed, when_accepted) in [
       (tv(), "missing pending", "missing"),
@@ -86,7 +86,7 @@ test "two required versions have to be accepted for the same cut" {
 }
 
 test "a flag under any version holds an episode back, and one episode holds back its season" {
-  with_season(portal => {
+  with_portal(portal => {
     _ = portal.pass(portal.send(tv()))
     other = portal.send(web())
     expect other.status() == 201 and portal.state() == "flagged"
@@ -99,7 +99,7 @@ test "a flag under any version holds an episode back, and one episode holds back
 }
 
 test "a mixer's readiness shows and counts only their own post house's episodes" {
-  with_season(portal => {
+  with_portal(portal => {
     (admin, path) = (portal.admin, portal.readiness_path())
     leeds = add_house(admin, "Leeds")
     expect scenes.add_episode(admin, portal.season_id, 2, leeds).status() == 201
@@ -127,7 +127,7 @@ test "a mixer's readiness shows and counts only their own post house's episodes"
 }
 
 test "a reason lists only the episodes that have it, and leaves the counts alone" {
-  with_season(portal => {
+  with_portal(portal => {
     portal.deliver_seven()
     expected: List<(Text, List<Int>)> = [
       ("no_requirements", []),
@@ -155,7 +155,7 @@ test "a reason lists only the episodes that have it, and leaves the counts alone
 
 test "a long season is paged by number, and every page counts all of it" {
   set_time_limit(5m)
-  with_season(first_season => {
+  with_portal(first_season => {
     portal = Portal { ..first_season, season_id: scenes.add_season(first_season.admin, "Long") }
     portal.require_specs(["tv"])
     for number in reverse 1..=250 {
@@ -176,7 +176,7 @@ test "a long season is paged by number, and every page counts all of it" {
 
 test "a reply shows one moment, while a mixer files and an administrator changes what's required" {
   set_time_limit(5m)
-  with_season(portal => {
+  with_portal(portal => {
     _ = portal.pass(portal.send(tv()))
     replies = simulate(only: [], () => tasks.map_index(3, i => match i {
       0 => portal.readiness()

@@ -2,7 +2,7 @@
 import csv
 import tasks
 import server/scenarios { Reply, anonymous, kill, start }
-import ./scenes { Portal, add_episode, numbers_in, remove_episode, totals_in, tv, with_season }
+import ./scenes { Portal, add_episode, numbers_in, remove_episode, totals_in, tv, with_portal }
 
 with scenarios
 
@@ -10,7 +10,7 @@ fn Portal.remove(self) -> Reply { remove_episode(@admin, @episode_id) }
 fn Portal.numbers(self) -> List<Int> { numbers_in(@rae.get("/seasons/{@season_id}/episodes")) }
 
 test "a removed episode is found nowhere, and no longer holds its season back" {
-  with_season(portal => {
+  with_portal(portal => {
     _ = portal.pass(portal.send(tv()))
     leeds = scenes.add_house(portal.admin, "Leeds")
     cy = scenes.add_person(portal.admin, "cy", leeds)
@@ -49,7 +49,7 @@ test "a removed episode is found nowhere, and no longer holds its season back" {
 }
 
 test "an episode that has a report stays, whatever its verdict" {
-  with_season(portal => {
+  with_portal(portal => {
     (pending, accepted, unrequired, empty) = (
       portal.with_episode(2),
       portal.with_episode(3),
@@ -75,7 +75,7 @@ test "an episode that has a report stays, whatever its verdict" {
 }
 
 test "a removal needs an administrator and an episode" {
-  with_season(portal => {
+  with_portal(portal => {
     for (person, status) in [(portal.rae, 403), (portal.ann, 403), (anonymous(), 401)] {
       expect remove_episode(person, portal.episode_id).status() == status
     }
@@ -90,7 +90,7 @@ test "a removal needs an administrator and an episode" {
 }
 
 test "a retry under its key neither brings a removed episode back, nor removes its successor" {
-  with_season(portal => {
+  with_portal(portal => {
     [adder, mover, remover] = ["add", "move", "remove"].map(
       key => portal.admin.with_header("idempotency-key", key)
     ) else panic("there are three")
@@ -109,7 +109,7 @@ test "a retry under its key neither brings a removed episode back, nor removes i
 }
 
 test "of a first report and a removal at once, only one happens" {
-  with_season(portal => {
+  with_portal(portal => {
     statuses = simulate(only: [], () => tasks.map_index(2, i => {
       if i == 0 { portal.send(tv()).status() } else { portal.remove().status() }
     }))

@@ -1,20 +1,20 @@
 import server/scenarios
 import ./scenes {
   add_house, add_person, breaks, is_refused, mix, outcome_of, report_json, states_in, tv,
-  with_portal, with_season,
+  with_portal,
 }
 
 with scenarios
 
 test "a report is kept as it was filed, and judged by its own spec version" {
   with_portal(portal => {
-    id = portal.ann.post(portal.reports_path(), report_json("v1", 2_640_000, -235, -10))
+    id = portal.ann.post(portal.reports_path(), report_json("tv", 2_640_000, -235, -10))
       .int_at("id")
     expect portal.rae.get("/reports/{id}").body.contains(
-      `"spec_version":"v1","duration_ms":2640000,"integrated_tenths":-235,"range_tenths":80,"true_peak_tenths":-10,"passes":true,"standing":"current","supersedes":null,"is_flagged":false,"filed_by":"ann"`
+      `"spec_version":"tv","duration_ms":2640000,"integrated_tenths":-235,"range_tenths":80,"true_peak_tenths":-10,"passes":true,"standing":"current","supersedes":null,"is_flagged":false,"filed_by":"ann"`
     )
 
-    for (version, integrated, peak) in [("v1", -236, -10), ("v2", -236, -10), ("v2", -236, -9)] {
+    for (version, integrated, peak) in [("tv", -236, -10), ("web", -190, -10), ("web", -190, -9)] {
       _ = portal.ann.post(portal.reports_path(), report_json(version, 1000, integrated, peak))
     }
 
@@ -24,13 +24,13 @@ test "a report is kept as it was filed, and judged by its own spec version" {
 
 test "a resubmission supersedes only with the same spec version and duration" {
   with_portal(portal => {
-    for i, (version, duration_ms) in [("v1", 1000), ("v1", 1000), ("v1", 1001), ("v2", 1000)] {
+    for i, (version, duration_ms) in [("tv", 1000), ("tv", 1000), ("tv", 1001), ("web", 1000)] {
       expect portal.file(version, duration_ms, range: i).status() == 201
     }
 
     // Another episode's reports have nothing to do with these.
     other = scenes.add_episode(portal.admin, portal.season_id, 2, portal.house_id).int_at("id")
-    expect portal.ann.post("/episodes/{other}/reports", report_json("v1", 1000))
+    expect portal.ann.post("/episodes/{other}/reports", report_json("tv", 1000))
         .json_at("is_flagged")
       == "false"
 
@@ -42,7 +42,7 @@ test "a resubmission supersedes only with the same spec version and duration" {
 
 test "an exact repeat files nothing, and gets the report that's already there" {
   with_portal(portal => {
-    recut = report_json("v1", 2_640_040, -230, -20)
+    recut = report_json("tv", 2_640_040, -230, -20)
     (first, second) = (portal.send(mix()), portal.send(recut))
     expect outcome_of(second) == "201 set_aside passing flagged pending"
 
@@ -59,7 +59,7 @@ const shorter_cut = 2_610_000
 
 test "going back to a cut that was set aside is filed and flagged, but only once" {
   is_accepted = each(true, false)
-  with_season(portal => {
+  with_portal(portal => {
     (first, recut) = (portal.send(tv()), portal.pass(portal.send(tv(shorter_cut))))
     expect states_in(portal.readiness()) == ["ready"]
 
@@ -89,7 +89,7 @@ test "going back to a cut that was set aside is filed and flagged, but only once
 }
 
 test "a repeat of a report that's current, or on the flagged list, files nothing" {
-  with_season(portal => {
+  with_portal(portal => {
     replies = [tv(), tv(), tv(shorter_cut), tv(shorter_cut), tv()].map(sent => portal.send(sent))
     expect replies.map(reply => reply.status()) == [201, 200, 201, 200, 200]
     expect portal.column("standing") == "current set_aside"
@@ -98,7 +98,7 @@ test "a repeat of a report that's current, or on the flagged list, files nothing
 }
 
 test "a retry under its key doesn't go back to a cut that has since been set aside" {
-  with_season(portal => {
+  with_portal(portal => {
     ann = portal.ann.with_header("idempotency-key", "first cut")
     first = ann.post(portal.reports_path(), tv())
     _ = portal.pass(portal.send(tv(shorter_cut)))
@@ -158,28 +158,28 @@ test "a retry under its key gets the first reply, whether that filed a report or
 
 test "only its own post house files for an episode, and no other sees it" {
   with_portal(portal => {
-    id = portal.file("v1", 1000).int_at("id")
+    id = portal.file("tv", 1000).int_at("id")
     rival = add_person(portal.admin, "cy", add_house(portal.admin, "Leith Post"))
     for (person, status) in [(rival, 404), (portal.rae, 403), (portal.admin, 403)] {
-      expect person.post(portal.reports_path(), report_json("v1", 1000)).status() == status
+      expect person.post(portal.reports_path(), report_json("tv", 1000)).status() == status
     }
 
     expect rival.get(portal.reports_path()).status() == 404
     expect rival.get("/reports/{id}").status() == 404
-    expect portal.ann.post("/episodes/99/reports", report_json("v1", 1000)).status() == 404
+    expect portal.ann.post("/episodes/99/reports", report_json("tv", 1000)).status() == 404
 
     colleague = add_person(portal.admin, "bo", portal.house_id)
-    expect colleague.post(portal.reports_path(), report_json("v1", 1000)).int_at("supersedes") == id
+    expect colleague.post(portal.reports_path(), report_json("tv", 1000)).int_at("supersedes") == id
   })
 }
 
 test "a report needs a published spec, a duration and whole tenths" {
   with_portal(portal => {
-    good = report_json("v1", 1000)
+    good = report_json("tv", 1000)
     for bad in [
-      report_json("v3", 1000),
-      report_json("v1", 0),
-      report_json("v1", 1000, Int.min_value()),
+      report_json("radio", 1000),
+      report_json("tv", 0),
+      report_json("tv", 1000, Int.min_value()),
       good.replace("-230", "-23.0"),
       good.replace("-30", "-9.5"),
       good.replace("80", "-1"),
@@ -208,7 +208,7 @@ test "the database itself refuses a second current report, or superseding anothe
 test "a report's levels go to 10,000 tenths and no further" {
   with_portal(portal => {
     for (integrated, range, peak, status) in scenes.levels_at_the_limits {
-      sent = report_json("v1", 1000, integrated, peak, range)
+      sent = report_json("tv", 1000, integrated, peak, range)
       expect portal.ann.post(portal.reports_path(), sent).status() == status
     }
 
@@ -220,7 +220,7 @@ test "a report's levels go to 10,000 tenths and no further" {
 
 test "a level with a decimal point is refused, however its field is written" {
   with_portal(portal => {
-    good = report_json("v1", 1000)
+    good = report_json("tv", 1000)
     for bad in [
       good.replace("-230", "-2.3e1"),
       good.replace("80", "8.0"),

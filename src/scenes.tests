@@ -92,14 +92,19 @@ pub fn status_of(admin: TestClient, name: Str) -> Text? {
   people_seen_by(admin).first_where(person => person.name == name)?.status
 }
 
-// Publishes a spec of -23.0 LUFS, plus or minus 0.5, with a ceiling of -1.0 dBTP.
-pub fn publish_spec(admin: TestClient, version: Str, target_tenths: Int = -230) -> Reply {
+// Its ceiling is -1.0 dBTP.
+pub fn publish_spec(
+  admin: TestClient,
+  version: Str,
+  target_tenths: Int = -230,
+  tolerance_tenths: Int = 5,
+) -> Reply {
   admin.post(
     "/specs",
     json.object()
       .put("version", version)
       .put("target_tenths", target_tenths)
-      .put("tolerance_tenths", 5)
+      .put("tolerance_tenths", tolerance_tenths)
       .put("ceiling_tenths", -10)
       .finish(),
   )
@@ -151,8 +156,8 @@ pub fn remove_episode(admin: TestClient, episode_id: Int) -> Reply {
   admin.post("/episodes/{episode_id}/remove", "")
 }
 
-// Ann mixes at Soho Sound, which delivers one episode, and Rae reviews. Specs v1 and v2 have
-// targets of -23.0 and -24.0 LUFS.
+// Ann mixes at Soho Sound, which delivers one episode, and Rae reviews. The specs tv and web have
+// targets of -23.0 and -18.0 LUFS, and the season requires tv.
 pub data Portal {
   admin: TestClient,
   ann: TestClient,
@@ -165,9 +170,10 @@ pub data Portal {
 pub fn with_portal(scene: fn(Portal)) {
   with_server(() => {
     admin = sign_in("admin")
-    expect publish_spec(admin, "v1").status() == 201
-      and publish_spec(admin, "v2", -240).status() == 201
+    expect publish_spec(admin, "tv").status() == 201
+      and publish_spec(admin, "web", -180, 10).status() == 201
     (house_id, season_id) = (add_house(admin, "Soho Sound"), add_season(admin, "Harbor"))
+    expect require_specs(admin, season_id, ["tv"]).status() == 200
     episode_id = add_episode(admin, season_id, 1, house_id).int_at("id")
     (ann, rae) = (add_person(admin, "ann", house_id), add_person(admin, "rae", none))
     scene(Portal { admin, ann, rae, house_id, season_id, episode_id })
@@ -198,14 +204,14 @@ pub fn Portal.file(self, spec_version: Str, duration_ms: Int, range: Int = 80) -
   @send(report_json(spec_version, duration_ms, range_tenths: range))
 }
 
-// Files a report of each duration under v1, and returns their ids. No two have the same range.
+// Files a report of each duration under tv, and returns their ids. No two have the same range.
 pub fn Portal.file_each(self, durations: [Int]) -> List<Int> {
-  List.filled_by(durations.size, i => @file("v1", durations[i], range: i).int_at("id"))
+  List.filled_by(durations.size, i => @file("tv", durations[i], range: i).int_at("id"))
 }
 
-// A report of a 44-minute cut under v1, which passes unless it's given other levels.
+// A report of a 44-minute cut under tv, which passes unless it's given other levels.
 pub fn mix(loudness: Int = -230, range: Int = 80, peak: Int = -20) -> Text {
-  report_json("v1", 2_640_000, loudness, peak, range)
+  report_json("tv", 2_640_000, loudness, peak, range)
 }
 
 pub fn Portal.accept(self, report: Reply, remarks: Str = `{}`) -> Reply {
@@ -263,17 +269,6 @@ pub const levels_at_the_limits = [
 
 pub const cut = 2_640_000
 pub const recut = 2_640_040
-
-// Publishes the specs tv and web, and has the portal's season require tv.
-pub fn with_season(scene: fn(Portal)) {
-  with_portal(portal => {
-    web_spec = `{"version":"web","target_tenths":-180,"tolerance_tenths":10,"ceiling_tenths":-10}`
-    expect publish_spec(portal.admin, "tv").status() == 201
-      and portal.admin.post("/specs", web_spec).status() == 201
-    portal.require_specs(["tv"])
-    scene(portal)
-  })
-}
 
 pub fn Portal.require_specs(self, versions: [Text]) {
   expect require_specs(@admin, @season_id, versions).status() == 200

@@ -19,25 +19,25 @@ test "the sheet has each of a season's reports, by episode, and no other season'
     for season_id in [portal.season_id, scenes.add_season(portal.admin, "Other")] {
       pilot = add_episode(portal.admin, season_id, 0, leith, "Pilot").int_at("id")
       for range in [79, 80] {
-        _ = cy.post("/episodes/{pilot}/reports", report_json("v2", 500, -240, -5, range))
+        _ = cy.post("/episodes/{pilot}/reports", report_json("web", 500, -180, -5, range))
       }
     }
 
-    for duration_ms in [1000, 2000] { _ = portal.file("v1", duration_ms) }
+    for duration_ms in [1000, 2000] { _ = portal.file("tv", duration_ms) }
 
-    _ = cy.post("/episodes/2/reports", report_json("v2", 500, -245, -10))
-    _ = portal.rae.post("/reports/6/return", `{"note":"Wrong cut, \"v2\"\nTry again"}`)
+    _ = cy.post("/episodes/2/reports", report_json("web", 500, -185, -10))
+    _ = portal.rae.post("/reports/6/return", `{"note":"Wrong cut, \"web\"\nTry again"}`)
 
     sheet = portal.rae.get("/seasons/{portal.season_id}/reports.csv")
     expect sheet.header("content-type") == "text/csv; charset=utf-8"
     expect sheet.body.starts_with("\u{feff}")
     expect rows_in(sheet) == [
       "episode|title|post_house|report_id|spec_version|duration_ms|integrated_lufs|range_lu|true_peak_dbtp|passes|standing|supersedes|flagged|filed_by|filed_at|verdict|note|reviewed_by|reviewed_at",
-      "0|Pilot|Leith Post|1|v2|500|-24.0|7.9|-0.5|no|superseded||no|cy|2027-03-01|pending|||",
-      "0|Pilot|Leith Post|2|v2|500|-24.0|8.0|-0.5|no|superseded|1|no|cy|2027-03-01|pending|||",
-      "0|Pilot|Leith Post|7|v2|500|-24.5|8.0|-1.0|yes|current|2|no|cy|2027-03-01|pending|||",
-      "1|Low Tide|Soho Sound|5|v1|1000|-23.0|8.0|-3.0|yes|current||no|ann|2027-03-01|pending|||",
-      "1|Low Tide|Soho Sound|6|v1|2000|-23.0|8.0|-3.0|yes|set_aside||yes|ann|2027-03-01|returned|Wrong cut, \"v2\"\nTry again|rae|2027-03-01",
+      "0|Pilot|Leith Post|1|web|500|-18.0|7.9|-0.5|no|superseded||no|cy|2027-03-01|pending|||",
+      "0|Pilot|Leith Post|2|web|500|-18.0|8.0|-0.5|no|superseded|1|no|cy|2027-03-01|pending|||",
+      "0|Pilot|Leith Post|7|web|500|-18.5|8.0|-1.0|yes|current|2|no|cy|2027-03-01|pending|||",
+      "1|Low Tide|Soho Sound|5|tv|1000|-23.0|8.0|-3.0|yes|current||no|ann|2027-03-01|pending|||",
+      "1|Low Tide|Soho Sound|6|tv|2000|-23.0|8.0|-3.0|yes|set_aside||yes|ann|2027-03-01|returned|Wrong cut, \"web\"\nTry again|rae|2027-03-01",
     ]
   })
 }
@@ -45,7 +45,7 @@ test "the sheet has each of a season's reports, by episode, and no other season'
 test "a title can't run as a formula" {
   with_portal(portal => {
     id = add_episode(portal.admin, portal.season_id, 2, portal.house_id, "=1+1").int_at("id")
-    _ = portal.ann.post("/episodes/{id}/reports", report_json("v1", 1000))
+    _ = portal.ann.post("/episodes/{id}/reports", report_json("tv", 1000))
     expect rows_in(portal.rae.get("/seasons/{portal.season_id}/reports.csv"))[1]
       .starts_with("2|'=1+1|")
   })

@@ -67,7 +67,7 @@ test "a season starts with no required specs, and each list replaces the last, i
     added = portal.admin.post("/seasons", `{"series":"Other","number":1}`)
     expect added.json_at("required_specs") == "[]"
 
-    lists: List<List<Text>> = [["v2", "v1"], ["v1", "v2"], ["v2"], [], ["v1"]]
+    lists: List<List<Text>> = [["web", "tv"], ["tv", "web"], ["web"], [], ["tv"]]
     for versions in lists {
       reply = require_specs(portal.admin, portal.season_id, versions)
       expect reply.status() == 200 and reply.text_at("series") == "Harbor"
@@ -86,33 +86,33 @@ test "a season takes ten published versions, each once, and a refusal changes no
       expect scenes.publish_spec(portal.admin, version).status() == 201
     }
 
-    ten = odd + ["v1"]
+    ten = odd + ["tv"]
     expect require_specs(portal.admin, portal.season_id, ten).status() == 200
 
     refused: List<List<Text>> = [
-      ten + ["v2"],
-      ["v1", "v1"],
-      ["v1", "v2", "v1"],
-      ["V1"],
-      ["v2", "v1 "],
+      ten + ["web"],
+      ["tv", "tv"],
+      ["tv", "web", "tv"],
+      ["TV"],
+      ["web", "tv "],
       [""],
-      ["v\u{0}"],
+      ["t\u{0}"],
     ]
     for versions in refused {
       reply = require_specs(portal.admin, portal.season_id, versions)
       expect reply.status() == 400 and reply.text_at("field") == "versions"
     }
 
-    for body in [`{}`, `{"versions":null}`, `{"versions":"v1"}`] {
+    for body in [`{}`, `{"versions":null}`, `{"versions":"tv"}`] {
       reply = portal.admin.post("/seasons/{portal.season_id}/required-specs", body)
       expect reply.status() == 400 and reply.text_at("field") == "versions"
     }
 
     for person in [portal.ann, portal.rae] {
-      expect require_specs(person, portal.season_id, ["v1"]).status() == 403
+      expect require_specs(person, portal.season_id, ["tv"]).status() == 403
     }
 
-    expect require_specs(portal.admin, 99, ["v1"]).status() == 404
+    expect require_specs(portal.admin, 99, ["tv"]).status() == 404
     expect required_as_seen_by(portal.rae) == json.encode(ten)
   })
 }
@@ -120,7 +120,7 @@ test "a season takes ten published versions, each once, and a refusal changes no
 test "of two lists that are required at once, one stays whole, even after a restart" {
   with_portal(portal => {
     admins = [portal.admin, scenes.add_admin("admin2")]
-    lists: List<List<Text>> = [["v1", "v2"], ["v2"]]
+    lists: List<List<Text>> = [["tv", "web"], ["web"]]
     replies = simulate(
       only: [],
       () => tasks.map_index(2, i => require_specs(admins[i], portal.season_id, lists[i])),

@@ -110,7 +110,7 @@ test "a session lasts thirty days" {
 test "signing in leaves the session that I'm working in alone" {
   with_portal(portal => {
     idle = List.filled_by(19, _ => sign_in("ann"))
-    expect portal.file("v1", 1000).status() == 201
+    expect portal.file("tv", 1000).status() == 201
     suites = [portal.ann, sign_in("ann")] + idle
     expect suites.all(suite => suite.get("/me").status() == 200)
   })
@@ -173,16 +173,16 @@ fn Portal.try_reports(self, session: TestClient) -> List<Int> {
   writes = [
     ("/reports/1/accept", `{}`),
     ("/reports/1/return", `{}`),
-    (@reports_path()[..], report_json("v1", 2000)[..]),
+    (@reports_path()[..], report_json("tv", 2000)[..]),
   ].map(((path, body)) => session.with_header("idempotency-key", path).post(path, body).status())
-  reads + writes + [session.post(@reports_path(), report_json("v1", 3000)).status()]
+  reads + writes + [session.post(@reports_path(), report_json("tv", 3000)).status()]
 }
 
 test "however a session ends, it never again reads, files or reviews" {
   set_time_limit(5m)
   ending = each(Ending.all)
   with_portal(portal => {
-    _ = portal.file("v1", 1000)
+    _ = portal.file("tv", 1000)
     for (name, when_live) in [
       ("ann", [200, 200, 403, 403, 200, 403, 403, 403, 201, 201]),
       ("rae", [200, 200, 200, 200, 200, 200, 200, 409, 403, 403]),
@@ -211,13 +211,13 @@ test "a report that's still being sent isn't filed after a sign-out, a new passw
     statuses = tasks.map_index(2, i => {
       if i == 0 {
         return portal.ann.with_slow_body(10s)
-          .post(portal.reports_path(), report_json("v1", 1000))
+          .post(portal.reports_path(), report_json("tv", 1000))
           .status()
       }
 
       wait(9s)
       end_by(ending, "ann", portal.ann)
-      portal.file("v1", 1000).status()
+      portal.file("tv", 1000).status()
     })
 
     expect statuses == [503, 401]
@@ -236,7 +236,7 @@ test "a leaver who holds back the end of a request can't read a report that's fi
 
       wait(1s)
       order(portal.admin, "disable", ann_id)
-      bo.post(portal.reports_path(), report_json("v1", 7_654_321))
+      bo.post(portal.reports_path(), report_json("tv", 7_654_321))
     })
 
     expect not replies[0].contains("7654321")
@@ -248,7 +248,7 @@ test "however a session ends, the reads that it has waiting are refused, and no 
   set_time_limit(5m)
   ending = each(Ending.all)
   with_portal(portal => {
-    _ = portal.file("v1", 1000)
+    _ = portal.file("tv", 1000)
     (rae, expires_at) = (sign_in("rae"), Clock.now() + day * 30)
     if ending == :old_age {
       scenes.skip_time(day * 30 - 1m)

@@ -7,13 +7,13 @@ test "an administrator publishes a version, which everyone can read and nobody c
   with_server(() => {
     admin = sign_in("admin")
     rae = add_person(admin, "rae", none)
-    expect publish_spec(rae, "v1").status() == 403
-    expect publish_spec(admin, "v1").status() == 201
-    expect publish_spec(admin, "v1", -240).status() == 409
+    expect publish_spec(rae, "tv").status() == 403
+    expect publish_spec(admin, "tv").status() == 201
+    expect publish_spec(admin, "tv", -240).status() == 409
     expect scenes.breaks("spec_is_final", "update loudness_spec set target_tenths = -240")
-    expect not scenes.is_refused("delete from loudness_spec where version = 'v2'")
+    expect not scenes.is_refused("delete from loudness_spec where version = 'web'")
     expect rae.get("/specs").json_at("items")
-      == `[{"version":"v1","target_tenths":-230,"tolerance_tenths":5,"ceiling_tenths":-10}]`
+      == `[{"version":"tv","target_tenths":-230,"tolerance_tenths":5,"ceiling_tenths":-10}]`
   })
 }
 
@@ -22,11 +22,11 @@ test "a spec needs a version, whole tenths and a tolerance that isn't negative" 
     admin = sign_in("admin")
     for body in [
       `{"version":"","target_tenths":-230,"tolerance_tenths":5,"ceiling_tenths":-10}`,
-      `{"version":"v1 ","target_tenths":-230,"tolerance_tenths":5,"ceiling_tenths":-10}`,
-      `{"version":"v1\u00a0","target_tenths":-230,"tolerance_tenths":5,"ceiling_tenths":-10}`,
-      `{"version":"v1","target_tenths":-230,"tolerance_tenths":0.5,"ceiling_tenths":-10}`,
-      `{"version":"v1","target_tenths":-230,"tolerance_tenths":-5,"ceiling_tenths":-10}`,
-      `{"version":"v1","target_tenths":-230,"tolerance_tenths":5,"ceiling_tenths":-1.0}`,
+      `{"version":"tv ","target_tenths":-230,"tolerance_tenths":5,"ceiling_tenths":-10}`,
+      `{"version":"tv\u00a0","target_tenths":-230,"tolerance_tenths":5,"ceiling_tenths":-10}`,
+      `{"version":"tv","target_tenths":-230,"tolerance_tenths":0.5,"ceiling_tenths":-10}`,
+      `{"version":"tv","target_tenths":-230,"tolerance_tenths":-5,"ceiling_tenths":-10}`,
+      `{"version":"tv","target_tenths":-230,"tolerance_tenths":5,"ceiling_tenths":-1.0}`,
     ] {
       expect admin.post("/specs", body).status() == 400
     }
@@ -61,8 +61,8 @@ test "a spec's levels go to 10,000 tenths and no further" {
 test "a version that's stored can be filed under, even if it couldn't be published now" {
   with_portal(portal => {
     expect not scenes.is_refused(
-      "insert into loudness_spec values ('v1' || chr(160), -230, 5, -10)"
+      "insert into loudness_spec values ('tv' || chr(160), -230, 5, -10)"
     )
-    expect portal.file("v1\u{a0}", 1000).status() == 201
+    expect portal.file("tv\u{a0}", 1000).status() == 201
   })
 }
