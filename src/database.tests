@@ -5,7 +5,7 @@ import server/db { Schema }
 import server/scenarios
 import server/test_db
 import ./main
-import ./scenes { Portal, breaks, is_refused, with_portal }
+import ./scenes { Portal, breaks, is_refused, mix, with_portal }
 
 with scenarios
 
@@ -67,9 +67,9 @@ test "the database refuses to rewrite a verdict, or to give a superseded report 
 
 test "a waiver that was stored without a note stays, and its episode can still change" {
   with_portal(portal => {
-    _ = portal.send(scenes.mix(peak: -9))
+    _ = portal.send(mix(peak: -9))
     expect not is_refused("update report set verdict = 'accepted' where id = 1")
-    expect portal.accept(portal.send(scenes.mix())).status() == 200
+    expect portal.accept(portal.send(mix())).status() == 200
     expect portal.column("verdict") == "accepted accepted" and portal.column("note") == "null null"
   })
 }

@@ -2,7 +2,7 @@
 // is written from SPEC.md and NOTES.md and uses none of the server's code.
 import csv
 import server/scenarios { Reply, TestClient, kill, start }
-import ./scenes { Portal, add_person, report_json, with_portal }
+import ./scenes { Portal, add_person, mix, with_portal }
 
 with scenarios
 
@@ -70,12 +70,12 @@ fn Model.is_waiting(self, entry: Entry) -> Bool {
 
 fn Model.file(edit self, portal: Portal, sent: Sent) {
   // -23.5 LUFS is the one level that both versions allow. A tenth louder only passes tv.
-  body = report_json(
+  body = mix(
     versions[sent.version],
     1000 + sent.cut,
-    if sent.is_loud { -234 } else { -235 },
-    if sent.is_peaky { -9 } else { -10 },
-    80 + sent.range,
+    loudness: if sent.is_loud { -234 } else { -235 },
+    range: 80 + sent.range,
+    peak: if sent.is_peaky { -9 } else { -10 },
   )
 
   mixer = @mixers[@house_of[sent.episode]][sent.mixer]

@@ -4,9 +4,7 @@ import tasks
 import server/access_test { Customer }
 import server/scenarios { TestClient, anonymous, wait }
 import server/two_worlds
-import ./scenes {
-  add_person, id_of, order, report_json, sign_in, try_order, with_portal, with_server,
-}
+import ./scenes { add_person, id_of, mix, order, sign_in, try_order, with_portal, with_server }
 
 with scenarios
 
@@ -14,10 +12,8 @@ test "suites that file the same cut at once leave one chain, with one current re
   with_portal(portal => {
     suites = [portal.ann, sign_in("ann"), sign_in("ann")]
     simulate(only: [], () => {
-      statuses = tasks.map_index(
-        3,
-        i => suites[i].post(portal.reports_path(), scenes.mix(range: i)).status(),
-      )
+      statuses =
+        tasks.map_index(3, i => suites[i].post(portal.reports_path(), mix(range: i)).status())
       expect statuses == [201, 201, 201]
     })
 
@@ -29,7 +25,7 @@ test "suites that file the same cut at once leave one chain, with one current re
 
 test "of two cuts that are filed at once, one is current and the other is flagged" {
   with_portal(portal => {
-    _ = simulate(only: [], () => tasks.map_index(2, i => portal.file("tv", 1000 + i)))
+    _ = simulate(only: [], () => tasks.map_index(2, i => portal.send(mix("tv", 1000 + i))))
     expect portal.column("standing") == "current set_aside"
     expect portal.column("is_flagged") == "false true"
   })
@@ -37,11 +33,11 @@ test "of two cuts that are filed at once, one is current and the other is flagge
 
 test "two reviewers and a mixer at once give a report one verdict at most" {
   with_portal(portal => {
-    path = "/reports/{portal.file("tv", 1000).int_at("id")}"
+    path = "/reports/{portal.send(mix()).int_at("id")}"
     statuses = simulate(only: [], () => tasks.map_index(3, i => match i {
       0 => portal.rae.post("{path}/accept", `{}`).status()
       1 => portal.admin.post("{path}/return", `{}`).status()
-      else => portal.file("tv", 1000, range: 81).status()
+      else => portal.send(mix(range: 81)).status()
     }))
 
     expect portal.column("standing") == "superseded current"
@@ -56,10 +52,10 @@ test "two reviewers and a mixer at once give a report one verdict at most" {
 test "whatever fails, a report that's sent again under its key is filed once" {
   set_time_limit(5m)
   with_portal(portal => {
-    _ = portal.file("tv", 1000, range: 81)
+    _ = portal.send(mix(range: 81))
     ann = portal.ann.with_header("idempotency-key", "second try")
-    _ = simulate(() => ann.post(portal.reports_path(), report_json("tv", 1000)))
-    expect ann.post(portal.reports_path(), report_json("tv", 1000)).status() == 201
+    _ = simulate(() => ann.post(portal.reports_path(), mix()))
+    expect ann.post(portal.reports_path(), mix()).status() == 201
     expect portal.column("standing") == "superseded current"
   })
 }
@@ -67,13 +63,13 @@ test "whatever fails, a report that's sent again under its key is filed once" {
 test "an ended session can't read or file, or have an earlier reply repeated" {
   with_portal(portal => {
     ann = portal.ann.with_header("idempotency-key", "first")
-    id = ann.post(portal.reports_path(), report_json("tv", 1000)).int_at("id")
+    id = ann.post(portal.reports_path(), mix()).int_at("id")
     people = [ann, portal.rae].map(id_of)
     for action in ["disable", "enable"] {
       for person in people { order(portal.admin, action, person) }
 
       for suite in [ann, portal.ann] {
-        expect suite.post(portal.reports_path(), report_json("tv", 1000)).status() == 401
+        expect suite.post(portal.reports_path(), mix()).status() == 401
       }
 
       expect portal.rae.post("/reports/{id}/accept", `{}`).status() == 401
@@ -96,9 +92,7 @@ test "a report that's still being sent when its session ends isn't filed" {
     ann_id = id_of(portal.ann)
     statuses = tasks.map_index(2, i => {
       if i == 0 {
-        return portal.ann.with_slow_body(10s)
-          .post(portal.reports_path(), report_json("tv", 1000))
-          .status()
+        return portal.ann.with_slow_body(10s).post(portal.reports_path(), mix()).status()
       }
 
       wait(9500ms)
@@ -106,7 +100,7 @@ test "a report that's still being sent when its session ends isn't filed" {
     })
 
     // The library drops the request with a 503, and it's the retry that gets the 401.
-    expect statuses == [503, 204] and portal.file("tv", 1000).status() == 401
+    expect statuses == [503, 204] and portal.send(mix()).status() == 401
     expect portal.column("id") == ""
   })
 }
@@ -115,7 +109,7 @@ test "no report is saved after its mixer's removal has been answered" {
   with_portal(portal => {
     ann_id = id_of(portal.ann)
     seen = simulate(only: [], () => tasks.map_index(2, i => {
-      if i == 0 { return "{portal.file("tv", 1000).status()}" }
+      if i == 0 { return "{portal.send(mix()).status()}" }
       order(portal.admin, "disable", ann_id)
       portal.column("standing")
     }))
@@ -136,9 +130,7 @@ fn set_up_house(name: Str) -> Customer {
     _ = scenes.require_specs(admin, season_id, ["tv"])
     id = scenes.add_episode(admin, season_id, number, house_id, name).int_at("id")
     for person in [mixer, leaver] {
-      for range in [80, 81] {
-        _ = person.post("/episodes/{id}/reports", scenes.mix(range: range))
-      }
+      for range in [80, 81] { _ = person.post("/episodes/{id}/reports", mix(range: range)) }
     }
   }
 
@@ -204,7 +196,7 @@ fn add_rival() -> TestClient {
   house_id = scenes.add_house(admin, "Leith Post")
   cy = add_person(admin, "cy", house_id)
   episode_id = scenes.add_episode(admin, 1, 2, house_id, "High Water").int_at("id")
-  expect cy.post("/episodes/{episode_id}/reports", report_json("tv", 1000)).status() == 201
+  expect cy.post("/episodes/{episode_id}/reports", mix()).status() == 201
   cy
 }
 
@@ -215,13 +207,13 @@ test "no reply tells another post house what we filed, or how it was judged" {
   two_worlds.run(with_bare_portal, worlds => {
     (ann, rae, cy) = (sign_in("ann"), sign_in("rae"), add_rival())
     _ = scenes.require_specs(sign_in("admin"), 1, ["tv", "web"])
-    _ = ann.post("/episodes/1/reports", report_json("tv", 1000, range_tenths: 81))
+    _ = ann.post("/episodes/1/reports", mix(range: 81))
     _ = worlds.secretly_either(
       owner: ann,
       outsiders: [cy, anonymous()],
-      () => ann.post("/episodes/1/reports", report_json("tv", 1000)),
+      () => ann.post("/episodes/1/reports", mix()),
       () => {
-        filed = ann.post("/episodes/1/reports", report_json("web", 2000, -100))
+        filed = ann.post("/episodes/1/reports", mix("web", 2000, loudness: -100))
         expect rae.post("/reports/{filed.int_at("id")}/return", `{"note":"Too loud"}`).status()
           == 200
         filed
@@ -231,7 +223,7 @@ test "no reply tells another post house what we filed, or how it was judged" {
     worlds.also_get(["/seasons/1/readiness", "/seasons/1/readiness?reason=returned"])
     for version in ["tv", "web", "radio"] {
       for episode_id in [1, 2] {
-        _ = cy.post("/episodes/{episode_id}/reports", report_json(version, 2000))
+        _ = cy.post("/episodes/{episode_id}/reports", mix(version, 2000))
       }
     }
   })
@@ -248,16 +240,14 @@ test "another post house can't tell our episode or report from one that doesn't 
       _ = worlds.secretly(owner: ann, outsiders: [cy, anonymous()], () => {
         season_id = scenes.add_season(admin, "Unannounced")
         episode_id = scenes.add_episode(admin, season_id, 1, 1, "Secret").int_at("id")
-        ann.post("/episodes/{episode_id}/reports", report_json("tv", 1000))
+        ann.post("/episodes/{episode_id}/reports", mix())
       })
 
       worlds.also_get([
         "/seasons?limit=1", "/seasons/2/episodes", "/seasons/2/readiness", "/episodes/3/reports",
         "/reports/2",
       ])
-      for version in ["tv", "radio"] {
-        _ = cy.post("/episodes/3/reports", report_json(version, 1000))
-      }
+      for version in ["tv", "radio"] { _ = cy.post("/episodes/3/reports", mix(version)) }
     },
     except: ["POST /episodes/:id/reports"],
   )

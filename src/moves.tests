@@ -2,7 +2,7 @@
 import csv
 import tasks
 import server/scenarios { Reply, TestClient, kill, start }
-import ./scenes { Portal, move_episode, numbers_in, states_in, totals_in, tv, with_portal }
+import ./scenes { Portal, mix, move_episode, numbers_in, states_in, totals_in, with_portal }
 
 with scenarios
 
@@ -53,7 +53,7 @@ test "a moved episode is its new house's to deliver" {
     }
 
     expect leeds.mixer.get(portal.reports_path()).json_at("items") == "[]"
-    filed = leeds.mixer.post(portal.reports_path(), tv())
+    filed = leeds.mixer.post(portal.reports_path(), mix())
     expect scenes.outcome_of(filed) == "201 current passing unflagged pending"
 
     _ = portal.pass(filed)
@@ -73,7 +73,7 @@ test "the old house loses the episode, and the season if that was its last there
       expect portal.ann.get(path).status() == 404
     }
 
-    expect portal.send(tv()).status() == 404
+    expect portal.send(mix()).status() == 404
     expect portal.column("id") == ""
   })
 }
@@ -111,7 +111,7 @@ test "an episode can be moved to the house that it has, moved on, and moved back
       expect portal.holders(houses) == [house.id]
     }
 
-    expect portal.send(tv()).status() == 201
+    expect portal.send(mix()).status() == 201
   })
 }
 
@@ -148,10 +148,10 @@ test "an episode that has a report stays, so no other house sees it, whatever it
       portal.with_episode(4),
       portal.with_episode(5),
     )
-    _ = portal.send(tv())
-    _ = portal.send_back(returned.send(tv()))
-    _ = portal.pass(accepted.send(tv()))
-    _ = unrequired.send(scenes.web())
+    _ = portal.send(mix())
+    _ = portal.send_back(returned.send(mix()))
+    _ = portal.pass(accepted.send(mix()))
+    _ = unrequired.send(mix("web"))
 
     for episode in [portal, returned, accepted, unrequired] {
       history = portal.ann.get(episode.reports_path())
@@ -193,7 +193,7 @@ test "of two moves at once, both get 200 and one stays, even after a restart" {
 test "of a first report and a move at once, only one happens" {
   with_houses((portal, houses) => {
     statuses = simulate(only: [], () => tasks.map_index(2, i => {
-      if i == 0 { portal.send(tv()).status() } else { portal.move_to(houses.leeds).status() }
+      if i == 0 { portal.send(mix()).status() } else { portal.move_to(houses.leeds).status() }
     }))
 
     if statuses == [201, 409] {

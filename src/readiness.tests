@@ -1,7 +1,7 @@
 import tasks
 import server/scenarios { Reply }
 import ./scenes {
-  Portal, add_house, add_person, numbers_in, recut, state_of, states_in, totals_in, tv, web,
+  Portal, add_house, add_person, mix, numbers_in, recut, state_of, states_in, totals_in,
   with_portal,
 }
 
@@ -19,7 +19,7 @@ test "readiness follows what the season requires, which never changes a report" 
     expect empty.readiness().body == `{"items":[],"episodes":0,"ready_episodes":0,"ready":false}`
 
     portal = empty.with_episode(1)
-    report = portal.pass(portal.send(tv()))
+    report = portal.pass(portal.send(mix()))
     expect portal.readiness().json_at("items.0")
       == `{"id":2,"season_id":2,"number":1,"title":"Low Tide","house_id":1,`
         + `"ready":false,"reasons":["no_requirements"],"required":[]}`
@@ -49,20 +49,20 @@ test "each episode has its own reasons, and a waiver counts as accepted" {
 
 test "only the current report counts, whatever was accepted before it" {
   with_portal(portal => {
-    a = portal.pass(portal.send(tv()))
+    a = portal.pass(portal.send(mix()))
     expect portal.state() == "ready"
 
-    b = portal.send(tv(recut))
+    b = portal.send(mix("tv", recut))
     expect portal.state() == "flagged" and portal.shown_report() == a.body
     _ = portal.send_back(b)
     expect portal.state() == "ready" and portal.shown_report() == a.body
 
-    filed = portal.send(tv(recut, range: 81))
+    filed = portal.send(mix("tv", recut, range: 81))
     expect portal.state() == "flagged"
     c = portal.pass(filed)
     expect portal.state() == "ready" and portal.shown_report() == c.body
 
-    d = portal.send(tv(recut, range: 82))
+    d = portal.send(mix("tv", recut, range: 82))
     expect portal.state() == "pending flagged"
     returned = portal.send_back(d)
     expect portal.state() == "returned" and portal.shown_report() == returned.body
@@ -73,9 +73,9 @@ test "two required versions have to be accepted for the same cut" {
   with_portal(portal => {
     portal.require_specs(["tv", "web"])
     for (report, when_filed, when_accepted) in [
-      (tv(), "missing pending", "missing"),
-      (web(recut), "pending flagged cuts_differ", "cuts_differ"),
-      (web(), "flagged cuts_differ", "ready"),
+      (mix(), "missing pending", "missing"),
+      (mix("web", recut), "pending flagged cuts_differ", "cuts_differ"),
+      (mix("web"), "flagged cuts_differ", "ready"),
     ] {
       filed = portal.send(report)
       expect portal.state() == when_filed
@@ -87,8 +87,8 @@ test "two required versions have to be accepted for the same cut" {
 
 test "a flag under any version holds an episode back, and one episode holds back its season" {
   with_portal(portal => {
-    _ = portal.pass(portal.send(tv()))
-    other = portal.send(web())
+    _ = portal.pass(portal.send(mix()))
+    other = portal.send(mix("web"))
     expect other.status() == 201 and portal.state() == "flagged"
     _ = portal.send_back(other)
     expect portal.state() == "ready" and totals_in(portal.readiness()) == "1 of 1 true"
@@ -103,7 +103,7 @@ test "a mixer's readiness shows and counts only their own post house's episodes"
     (admin, path) = (portal.admin, portal.readiness_path())
     leeds = add_house(admin, "Leeds")
     expect scenes.add_episode(admin, portal.season_id, 2, leeds).status() == 201
-    for episode in [portal, portal.with_episode(3)] { _ = episode.pass(episode.send(tv())) }
+    for episode in [portal, portal.with_episode(3)] { _ = episode.pass(episode.send(mix())) }
 
     for (person, numbers, totals) in [
       (portal.ann, "1 3", "2 of 2 true"),
@@ -160,7 +160,7 @@ test "a long season is paged by number, and every page counts all of it" {
     portal.require_specs(["tv"])
     for number in reverse 1..=250 {
       episode = portal.with_episode(number)
-      if number != 250 { _ = episode.pass(episode.send(tv())) }
+      if number != 250 { _ = episode.pass(episode.send(mix())) }
     }
 
     var page = portal.readiness()
@@ -177,10 +177,10 @@ test "a long season is paged by number, and every page counts all of it" {
 test "a reply shows one moment, while a mixer files and an administrator changes what's required" {
   set_time_limit(5m)
   with_portal(portal => {
-    _ = portal.pass(portal.send(tv()))
+    _ = portal.pass(portal.send(mix()))
     replies = simulate(only: [], () => tasks.map_index(3, i => match i {
       0 => portal.readiness()
-      1 => portal.send(tv(range: 81))
+      1 => portal.send(mix(range: 81))
       else => scenes.require_specs(portal.admin, portal.season_id, ["tv", "web"])
     }))
 

@@ -1,6 +1,6 @@
 import json
 import server/scenarios { Reply }
-import ./scenes { Portal, recut, tv, web, with_portal }
+import ./scenes { Portal, mix, recut, with_portal }
 
 with scenarios
 
@@ -28,7 +28,7 @@ test "an episode has a row for each required version, in order, or one if there'
   with_portal(portal => {
     leeds = scenes.add_house(portal.admin, "Leeds")
     expect scenes.add_episode(portal.admin, portal.season_id, 0, leeds, "Pilot").status() == 201
-    for report in [tv(), web(recut), web()] { _ = portal.pass(portal.send(report)) }
+    for report in [mix(), mix("web", recut), mix("web")] { _ = portal.pass(portal.send(report)) }
 
     portal.require_specs(["tv", "web"])
     rows = portal.rows()
@@ -59,7 +59,7 @@ test "people's text is written as in the sheet of reports, so none runs as a for
     expect scenes.publish_spec(admin, text).status() == 201
     expect scenes.require_specs(admin, season_id, [text]).status() == 200
     mixer = scenes.add_person(admin, "cy", house_id)
-    filed = mixer.post("/episodes/{id}/reports", scenes.report_json(text, 1000))
+    filed = mixer.post("/episodes/{id}/reports", mix(text))
     _ = portal.pass(filed, json.object().put("note", text).finish())
 
     ours = csv.rows(admin.get("/seasons/{season_id}/readiness.csv").body, ',')

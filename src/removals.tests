@@ -2,7 +2,7 @@
 import csv
 import tasks
 import server/scenarios { Reply, anonymous, kill, start }
-import ./scenes { Portal, add_episode, numbers_in, remove_episode, totals_in, tv, with_portal }
+import ./scenes { Portal, add_episode, mix, numbers_in, remove_episode, totals_in, with_portal }
 
 with scenarios
 
@@ -11,7 +11,7 @@ fn Portal.numbers(self) -> List<Int> { numbers_in(@rae.get("/seasons/{@season_id
 
 test "a removed episode is found nowhere, and no longer holds its season back" {
   with_portal(portal => {
-    _ = portal.pass(portal.send(tv()))
+    _ = portal.pass(portal.send(mix()))
     leeds = scenes.add_house(portal.admin, "Leeds")
     cy = scenes.add_person(portal.admin, "cy", leeds)
     slip = Portal {
@@ -33,7 +33,7 @@ test "a removed episode is found nowhere, and no longer holds its season back" {
       cy.get(portal.readiness_path()),
       cy.get(slip.reports_path()),
       portal.rae.get(slip.reports_path()),
-      cy.post(slip.reports_path(), tv()),
+      cy.post(slip.reports_path(), mix()),
       scenes.move_episode(portal.admin, slip.episode_id, portal.house_id),
       slip.remove(),
     ] {
@@ -56,10 +56,10 @@ test "an episode that has a report stays, whatever its verdict" {
       portal.with_episode(4),
       portal.with_episode(5),
     )
-    _ = portal.send_back(portal.send(tv()))
-    _ = pending.send(tv())
-    _ = portal.pass(accepted.send(tv()))
-    _ = unrequired.send(scenes.web())
+    _ = portal.send_back(portal.send(mix()))
+    _ = pending.send(mix())
+    _ = portal.pass(accepted.send(mix()))
+    _ = unrequired.send(mix("web"))
 
     for episode in [portal, pending, accepted, unrequired] {
       history = portal.ann.get(episode.reports_path())
@@ -111,7 +111,7 @@ test "a retry under its key neither brings a removed episode back, nor removes i
 test "of a first report and a removal at once, only one happens" {
   with_portal(portal => {
     statuses = simulate(only: [], () => tasks.map_index(2, i => {
-      if i == 0 { portal.send(tv()).status() } else { portal.remove().status() }
+      if i == 0 { portal.send(mix()).status() } else { portal.remove().status() }
     }))
 
     if statuses == [201, 409] {

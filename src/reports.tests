@@ -1,21 +1,19 @@
 import server/scenarios
 import ./scenes {
-  add_house, add_person, breaks, is_refused, mix, outcome_of, report_json, states_in, tv,
-  with_portal,
+  add_house, add_person, breaks, is_refused, mix, outcome_of, recut, states_in, with_portal,
 }
 
 with scenarios
 
 test "a report is kept as it was filed, and judged by its own spec version" {
   with_portal(portal => {
-    id = portal.ann.post(portal.reports_path(), report_json("tv", 2_640_000, -235, -10))
-      .int_at("id")
+    id = portal.ann.post(portal.reports_path(), mix(loudness: -235, peak: -10)).int_at("id")
     expect portal.rae.get("/reports/{id}").body.contains(
       `"spec_version":"tv","duration_ms":2640000,"integrated_tenths":-235,"range_tenths":80,"true_peak_tenths":-10,"passes":true,"standing":"current","supersedes":null,"is_flagged":false,"filed_by":"ann"`
     )
 
     for (version, integrated, peak) in [("tv", -236, -10), ("web", -190, -10), ("web", -190, -9)] {
-      _ = portal.ann.post(portal.reports_path(), report_json(version, 1000, integrated, peak))
+      _ = portal.ann.post(portal.reports_path(), mix(version, 1000, integrated, peak: peak))
     }
 
     expect portal.column("passes") == "true false true false"
@@ -25,13 +23,12 @@ test "a report is kept as it was filed, and judged by its own spec version" {
 test "a resubmission supersedes only with the same spec version and duration" {
   with_portal(portal => {
     for i, (version, duration_ms) in [("tv", 1000), ("tv", 1000), ("tv", 1001), ("web", 1000)] {
-      expect portal.file(version, duration_ms, range: i).status() == 201
+      expect portal.send(mix(version, duration_ms, range: i)).status() == 201
     }
 
     // Another episode's reports have nothing to do with these.
     other = scenes.add_episode(portal.admin, portal.season_id, 2, portal.house_id).int_at("id")
-    expect portal.ann.post("/episodes/{other}/reports", report_json("tv", 1000))
-        .json_at("is_flagged")
+    expect portal.ann.post("/episodes/{other}/reports", mix("tv", 1000)).json_at("is_flagged")
       == "false"
 
     expect portal.column("standing") == "superseded current set_aside current"
@@ -42,11 +39,10 @@ test "a resubmission supersedes only with the same spec version and duration" {
 
 test "an exact repeat files nothing, and gets the report that's already there" {
   with_portal(portal => {
-    recut = report_json("tv", 2_640_040, -230, -20)
-    (first, second) = (portal.send(mix()), portal.send(recut))
+    (first, second) = (portal.send(mix()), portal.send(mix("tv", recut)))
     expect outcome_of(second) == "201 set_aside passing flagged pending"
 
-    (second_again, first_again) = (portal.send(recut), portal.send(mix()))
+    (second_again, first_again) = (portal.send(mix("tv", recut)), portal.send(mix()))
     expect outcome_of(second_again) == "200 set_aside passing flagged pending"
     expect outcome_of(first_again) == "200 current passing unflagged pending"
     expect second_again.body == second.body and first_again.body == first.body
@@ -60,17 +56,17 @@ const shorter_cut = 2_610_000
 test "going back to a cut that was set aside is filed and flagged, but only once" {
   is_accepted = each(true, false)
   with_portal(portal => {
-    (first, recut) = (portal.send(tv()), portal.pass(portal.send(tv(shorter_cut))))
+    (first, shorter) = (portal.send(mix()), portal.pass(portal.send(mix("tv", shorter_cut))))
     expect states_in(portal.readiness()) == ["ready"]
 
-    again = portal.send(tv())
+    again = portal.send(mix())
     expect outcome_of(again) == "201 set_aside passing flagged pending"
     expect again.int_at("supersedes") == first.int_at("id")
     expect portal.flagged_ids() == [again.int_at("id")]
     expect states_in(portal.readiness()) == ["flagged"]
 
     for _ in 0..2 {
-      repeat = portal.send(tv())
+      repeat = portal.send(mix())
       expect repeat.status() == 200 and repeat.body == again.body
     }
 
@@ -79,7 +75,7 @@ test "going back to a cut that was set aside is filed and flagged, but only once
       (portal.pass(again), "superseded set_aside current")
     } else {
       _ = portal.send_back(again)
-      (recut, "superseded current set_aside")
+      (shorter, "superseded current set_aside")
     }
 
     expect portal.column("standing") == standings
@@ -90,7 +86,9 @@ test "going back to a cut that was set aside is filed and flagged, but only once
 
 test "a repeat of a report that's current, or on the flagged list, files nothing" {
   with_portal(portal => {
-    replies = [tv(), tv(), tv(shorter_cut), tv(shorter_cut), tv()].map(sent => portal.send(sent))
+    replies = [mix(), mix(), mix("tv", shorter_cut), mix("tv", shorter_cut), mix()].map(
+      sent => portal.send(sent)
+    )
     expect replies.map(reply => reply.status()) == [201, 200, 201, 200, 200]
     expect portal.column("standing") == "current set_aside"
     expect portal.flagged_ids() == [replies[2].int_at("id")]
@@ -100,10 +98,10 @@ test "a repeat of a report that's current, or on the flagged list, files nothing
 test "a retry under its key doesn't go back to a cut that has since been set aside" {
   with_portal(portal => {
     ann = portal.ann.with_header("idempotency-key", "first cut")
-    first = ann.post(portal.reports_path(), tv())
-    _ = portal.pass(portal.send(tv(shorter_cut)))
+    first = ann.post(portal.reports_path(), mix())
+    _ = portal.pass(portal.send(mix("tv", shorter_cut)))
 
-    retry = ann.post(portal.reports_path(), tv())
+    retry = ann.post(portal.reports_path(), mix())
     expect retry.status() == 201 and retry.body == first.body
     expect portal.column("standing") == "set_aside current"
   })
@@ -158,30 +156,30 @@ test "a retry under its key gets the first reply, whether that filed a report or
 
 test "only its own post house files for an episode, and no other sees it" {
   with_portal(portal => {
-    id = portal.file("tv", 1000).int_at("id")
+    id = portal.send(mix()).int_at("id")
     rival = add_person(portal.admin, "cy", add_house(portal.admin, "Leith Post"))
     for (person, status) in [(rival, 404), (portal.rae, 403), (portal.admin, 403)] {
-      expect person.post(portal.reports_path(), report_json("tv", 1000)).status() == status
+      expect person.post(portal.reports_path(), mix()).status() == status
     }
 
     expect rival.get(portal.reports_path()).status() == 404
     expect rival.get("/reports/{id}").status() == 404
-    expect portal.ann.post("/episodes/99/reports", report_json("tv", 1000)).status() == 404
+    expect portal.ann.post("/episodes/99/reports", mix()).status() == 404
 
     colleague = add_person(portal.admin, "bo", portal.house_id)
-    expect colleague.post(portal.reports_path(), report_json("tv", 1000)).int_at("supersedes") == id
+    expect colleague.post(portal.reports_path(), mix()).int_at("supersedes") == id
   })
 }
 
 test "a report needs a published spec, a duration and whole tenths" {
   with_portal(portal => {
-    good = report_json("tv", 1000)
+    good = mix()
     for bad in [
-      report_json("radio", 1000),
-      report_json("tv", 0),
-      report_json("tv", 1000, Int.min_value()),
+      mix("radio"),
+      mix("tv", 0),
+      mix(loudness: Int.min_value()),
       good.replace("-230", "-23.0"),
-      good.replace("-30", "-9.5"),
+      good.replace("-20", "-9.5"),
       good.replace("80", "-1"),
       good.replace("\{", `{"passes":true,`),
     ] {
@@ -208,7 +206,7 @@ test "the database itself refuses a second current report, or superseding anothe
 test "a report's levels go to 10,000 tenths and no further" {
   with_portal(portal => {
     for (integrated, range, peak, status) in scenes.levels_at_the_limits {
-      sent = report_json("tv", 1000, integrated, peak, range)
+      sent = mix(loudness: integrated, range: range, peak: peak)
       expect portal.ann.post(portal.reports_path(), sent).status() == status
     }
 
@@ -220,11 +218,11 @@ test "a report's levels go to 10,000 tenths and no further" {
 
 test "a level with a decimal point is refused, however its field is written" {
   with_portal(portal => {
-    good = report_json("tv", 1000)
+    good = mix()
     for bad in [
       good.replace("-230", "-2.3e1"),
       good.replace("80", "8.0"),
-      good.replace("-30", "-3.0"),
+      good.replace("-20", "-2.0"),
       good.replace(`tenths":-230`, `tenth\u0073":-23.0`),
       good.replace("-230", `-230,"integrated_tenths":-23.0`),
     ] {

@@ -5,14 +5,13 @@ with scenarios
 
 test "a returned report is corrected, and the correction is accepted" {
   with_portal(portal => {
-    first =
-      portal.ann.post(portal.reports_path(), scenes.report_json("tv", 1000, -200)).int_at("id")
+    first = portal.ann.post(portal.reports_path(), mix(loudness: -200)).int_at("id")
     expect portal.rae.post("/reports/{first}/return", `{"note":"3 LU too loud"}`).status() == 200
     seen = portal.ann.get("/reports/{first}")
     expect seen.text_at("note") == "3 LU too loud" and seen.text_at("reviewed_by") == "rae"
     expect seen.text_at("reviewed_at").starts_with("2027-03-01T09:")
 
-    second = portal.file("tv", 1000).int_at("id")
+    second = portal.send(mix()).int_at("id")
     expect portal.rae.post("/reports/{second}/accept", `{}`).status() == 200
     expect portal.column("verdict") == "returned accepted"
     expect portal.column("standing") == "superseded current"
@@ -70,7 +69,7 @@ test "a verdict is final, and a superseded report gets none" {
 
 test "a mixer can't review, and a reviewer's waiver doesn't make a report pass" {
   with_portal(portal => {
-    id = portal.ann.post(portal.reports_path(), scenes.report_json("tv", 1000, -200)).int_at("id")
+    id = portal.ann.post(portal.reports_path(), mix(loudness: -200)).int_at("id")
     expect portal.ann.get("/flagged-reports").status() == 403
     for action in ["accept", "return"] {
       expect portal.ann.post("/reports/{id}/{action}", `{}`).status() == 403
@@ -94,7 +93,7 @@ test "accepting a failing report needs a note, and returning one doesn't" {
     waived = portal.accept(peaky, `{"note":"Peak is in the supplied ident"}`)
     expect outcome_of(waived) == "200 current failing unflagged accepted"
 
-    recut = portal.send(scenes.report_json("tv", 1000, -200))
+    recut = portal.send(mix("tv", scenes.recut, loudness: -200))
     expect portal.accept(recut).status() == 400
     expect portal.column("standing") == "superseded current set_aside"
     expect portal.rae.post("/reports/{recut.int_at("id")}/return", `{}`).status() == 200
@@ -108,7 +107,7 @@ test "a note takes 2,000 characters, and a refused one leaves the report pending
   action = each("accept", "return")
   with_portal(portal => {
     for i, (note, status) in scenes.texts_around(2_000, 200) {
-      path = "/reports/{portal.file("tv", 1000, range: i).int_at("id")}"
+      path = "/reports/{portal.send(mix(range: i)).int_at("id")}"
       expect portal.rae.post("{path}/{action}", json.object().put("note", note).finish()).status()
         == status
       saved = portal.ann.get(path)

@@ -180,19 +180,25 @@ pub fn with_portal(scene: fn(Portal)) {
   })
 }
 
-pub fn report_json(
-  spec_version: Str,
-  duration_ms: Int,
-  integrated_tenths: Int = -230,
-  true_peak_tenths: Int = -30,
-  range_tenths: Int = 80,
+// Two durations of a 44-minute episode, a frame apart.
+pub const cut = 2_640_000
+pub const recut = 2_640_040
+
+// The body of a report. It's on its spec's target, and so passes, unless it's given other levels.
+pub fn mix(
+  spec: Str = "tv",
+  duration_ms: Int = cut,
+  loudness: Int? = none,
+  range: Int = 80,
+  peak: Int = -20,
 ) -> Text {
+  on_target = if spec == "web" { -180 } else { -230 }
   json.object()
-    .put("spec_version", spec_version)
+    .put("spec_version", spec)
     .put("duration_ms", duration_ms)
-    .put("integrated_tenths", integrated_tenths)
-    .put("range_tenths", range_tenths)
-    .put("true_peak_tenths", true_peak_tenths)
+    .put("integrated_tenths", loudness else on_target)
+    .put("range_tenths", range)
+    .put("true_peak_tenths", peak)
     .finish()
 }
 
@@ -200,18 +206,9 @@ pub fn Portal.reports_path(self) -> Text { "/episodes/{@episode_id}/reports" }
 
 pub fn Portal.send(self, report: Str) -> Reply { @ann.post(@reports_path(), report) }
 
-pub fn Portal.file(self, spec_version: Str, duration_ms: Int, range: Int = 80) -> Reply {
-  @send(report_json(spec_version, duration_ms, range_tenths: range))
-}
-
 // Files a report of each duration under tv, and returns their ids. No two have the same range.
 pub fn Portal.file_each(self, durations: [Int]) -> List<Int> {
-  List.filled_by(durations.size, i => @file("tv", durations[i], range: i).int_at("id"))
-}
-
-// A report of a 44-minute cut under tv, which passes unless it's given other levels.
-pub fn mix(loudness: Int = -230, range: Int = 80, peak: Int = -20) -> Text {
-  report_json("tv", 2_640_000, loudness, peak, range)
+  List.filled_by(durations.size, i => @send(mix("tv", durations[i], range: i)).int_at("id"))
 }
 
 pub fn Portal.accept(self, report: Reply, remarks: Str = `{}`) -> Reply {
@@ -267,9 +264,6 @@ pub const levels_at_the_limits = [
 
 // ## Readiness
 
-pub const cut = 2_640_000
-pub const recut = 2_640_040
-
 pub fn Portal.require_specs(self, versions: [Text]) {
   expect require_specs(@admin, @season_id, versions).status() == 200
 }
@@ -279,13 +273,6 @@ pub fn Portal.with_episode(self, number: Int) -> Portal {
   episode_id = add_episode(@admin, @season_id, number, @house_id).int_at("id")
   Portal { ..self, episode_id }
 }
-
-// Reports that pass, unless they're given other levels.
-pub fn tv(duration_ms: Int = cut, loudness: Int = -230, range: Int = 80, peak: Int = -20) -> Text {
-  report_json("tv", duration_ms, loudness, peak, range)
-}
-
-pub fn web(duration_ms: Int = cut) -> Text { report_json("web", duration_ms, -180, -20) }
 
 // These return the report with its verdict.
 pub fn Portal.pass(self, report: Reply, remarks: Str = `{}`) -> Reply {
@@ -328,11 +315,11 @@ pub fn totals_in(page: Reply) -> Text {
 pub fn Portal.deliver_seven(self) {
   [second, third, fourth, fifth, sixth, _] =
     List.filled_by(6, i => @with_episode(i + 2)) else panic("there are six")
-  _ = @pass(@send(tv()))
-  _ = second.send(tv())
-  _ = @send_back(third.send(tv(peak: -4)), `{"note":"Peak at 10:02"}`)
-  _ = @pass(fourth.send(tv()))
-  _ = fourth.send(tv(loudness: -210))
-  _ = @pass(fifth.send(tv(peak: -9)), `{"note":"A concert"}`)
-  _ = @pass(sixth.send(web()))
+  _ = @pass(@send(mix()))
+  _ = second.send(mix())
+  _ = @send_back(third.send(mix(peak: -4)), `{"note":"Peak at 10:02"}`)
+  _ = @pass(fourth.send(mix()))
+  _ = fourth.send(mix(loudness: -210))
+  _ = @pass(fifth.send(mix(peak: -9)), `{"note":"A concert"}`)
+  _ = @pass(sixth.send(mix("web")))
 }

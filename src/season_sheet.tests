@@ -1,5 +1,5 @@
 import server/scenarios { Reply }
-import ./scenes { add_episode, add_house, add_person, report_json, with_portal }
+import ./scenes { add_episode, add_house, add_person, mix, with_portal }
 
 with scenarios
 
@@ -19,13 +19,13 @@ test "the sheet has each of a season's reports, by episode, and no other season'
     for season_id in [portal.season_id, scenes.add_season(portal.admin, "Other")] {
       pilot = add_episode(portal.admin, season_id, 0, leith, "Pilot").int_at("id")
       for range in [79, 80] {
-        _ = cy.post("/episodes/{pilot}/reports", report_json("web", 500, -180, -5, range))
+        _ = cy.post("/episodes/{pilot}/reports", mix("web", 500, range: range, peak: -5))
       }
     }
 
-    for duration_ms in [1000, 2000] { _ = portal.file("tv", duration_ms) }
+    for duration_ms in [1000, 2000] { _ = portal.send(mix("tv", duration_ms)) }
 
-    _ = cy.post("/episodes/2/reports", report_json("web", 500, -185, -10))
+    _ = cy.post("/episodes/2/reports", mix("web", 500, loudness: -185, peak: -10))
     _ = portal.rae.post("/reports/6/return", `{"note":"Wrong cut, \"web\"\nTry again"}`)
 
     sheet = portal.rae.get("/seasons/{portal.season_id}/reports.csv")
@@ -36,8 +36,8 @@ test "the sheet has each of a season's reports, by episode, and no other season'
       "0|Pilot|Leith Post|1|web|500|-18.0|7.9|-0.5|no|superseded||no|cy|2027-03-01|pending|||",
       "0|Pilot|Leith Post|2|web|500|-18.0|8.0|-0.5|no|superseded|1|no|cy|2027-03-01|pending|||",
       "0|Pilot|Leith Post|7|web|500|-18.5|8.0|-1.0|yes|current|2|no|cy|2027-03-01|pending|||",
-      "1|Low Tide|Soho Sound|5|tv|1000|-23.0|8.0|-3.0|yes|current||no|ann|2027-03-01|pending|||",
-      "1|Low Tide|Soho Sound|6|tv|2000|-23.0|8.0|-3.0|yes|set_aside||yes|ann|2027-03-01|returned|Wrong cut, \"web\"\nTry again|rae|2027-03-01",
+      "1|Low Tide|Soho Sound|5|tv|1000|-23.0|8.0|-2.0|yes|current||no|ann|2027-03-01|pending|||",
+      "1|Low Tide|Soho Sound|6|tv|2000|-23.0|8.0|-2.0|yes|set_aside||yes|ann|2027-03-01|returned|Wrong cut, \"web\"\nTry again|rae|2027-03-01",
     ]
   })
 }
@@ -45,7 +45,7 @@ test "the sheet has each of a season's reports, by episode, and no other season'
 test "a title can't run as a formula" {
   with_portal(portal => {
     id = add_episode(portal.admin, portal.season_id, 2, portal.house_id, "=1+1").int_at("id")
-    _ = portal.ann.post("/episodes/{id}/reports", report_json("tv", 1000))
+    _ = portal.ann.post("/episodes/{id}/reports", mix())
     expect rows_in(portal.rae.get("/seasons/{portal.season_id}/reports.csv"))[1]
       .starts_with("2|'=1+1|")
   })

@@ -2,8 +2,8 @@ import tasks
 import server/scenarios { TestClient, as_user, day, kill, start, wait }
 import server/test_db
 import ./scenes {
-  Portal, add_house, add_person, id_of, invite_again, order, password_of, report_json, sign_in,
-  try_order, try_sign_in, with_portal, with_server,
+  Portal, add_house, add_person, id_of, invite_again, mix, order, password_of, sign_in, try_order,
+  try_sign_in, with_portal, with_server,
 }
 
 with scenarios
@@ -110,7 +110,7 @@ test "a session lasts thirty days" {
 test "signing in leaves the session that I'm working in alone" {
   with_portal(portal => {
     idle = List.filled_by(19, _ => sign_in("ann"))
-    expect portal.file("tv", 1000).status() == 201
+    expect portal.send(mix()).status() == 201
     suites = [portal.ann, sign_in("ann")] + idle
     expect suites.all(suite => suite.get("/me").status() == 200)
   })
@@ -173,16 +173,16 @@ fn Portal.try_reports(self, session: TestClient) -> List<Int> {
   writes = [
     ("/reports/1/accept", `{}`),
     ("/reports/1/return", `{}`),
-    (@reports_path()[..], report_json("tv", 2000)[..]),
+    (@reports_path()[..], mix("tv", 2000)[..]),
   ].map(((path, body)) => session.with_header("idempotency-key", path).post(path, body).status())
-  reads + writes + [session.post(@reports_path(), report_json("tv", 3000)).status()]
+  reads + writes + [session.post(@reports_path(), mix("tv", 3000)).status()]
 }
 
 test "however a session ends, it never again reads, files or reviews" {
   set_time_limit(5m)
   ending = each(Ending.all)
   with_portal(portal => {
-    _ = portal.file("tv", 1000)
+    _ = portal.send(mix())
     for (name, when_live) in [
       ("ann", [200, 200, 403, 403, 200, 403, 403, 403, 201, 201]),
       ("rae", [200, 200, 200, 200, 200, 200, 200, 409, 403, 403]),
@@ -210,14 +210,12 @@ test "a report that's still being sent isn't filed after a sign-out, a new passw
   with_portal(portal => {
     statuses = tasks.map_index(2, i => {
       if i == 0 {
-        return portal.ann.with_slow_body(10s)
-          .post(portal.reports_path(), report_json("tv", 1000))
-          .status()
+        return portal.ann.with_slow_body(10s).post(portal.reports_path(), mix()).status()
       }
 
       wait(9s)
       end_by(ending, "ann", portal.ann)
-      portal.file("tv", 1000).status()
+      portal.send(mix()).status()
     })
 
     expect statuses == [503, 401]
@@ -236,7 +234,7 @@ test "a leaver who holds back the end of a request can't read a report that's fi
 
       wait(1s)
       order(portal.admin, "disable", ann_id)
-      bo.post(portal.reports_path(), report_json("tv", 7_654_321))
+      bo.post(portal.reports_path(), mix("tv", 7_654_321))
     })
 
     expect not replies[0].contains("7654321")
@@ -248,7 +246,7 @@ test "however a session ends, the reads that it has waiting are refused, and no 
   set_time_limit(5m)
   ending = each(Ending.all)
   with_portal(portal => {
-    _ = portal.file("tv", 1000)
+    _ = portal.send(mix())
     (rae, expires_at) = (sign_in("rae"), Clock.now() + day * 30)
     if ending == :old_age {
       scenes.skip_time(day * 30 - 1m)

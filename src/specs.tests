@@ -1,5 +1,5 @@
 import server/scenarios
-import ./scenes { add_person, publish_spec, sign_in, with_portal, with_server }
+import ./scenes { add_person, mix, publish_spec, sign_in, with_portal, with_server }
 
 with scenarios
 
@@ -37,7 +37,7 @@ test "a version takes 64 characters" {
   with_portal(portal => {
     for (version, status) in scenes.texts_around(64) {
       expect publish_spec(portal.admin, version).status() == status
-      expect portal.file(version, 1000).status() == status
+      expect portal.send(mix(version)).status() == status
     }
   })
 }
@@ -63,6 +63,6 @@ test "a version that's stored can be filed under, even if it couldn't be publish
     expect not scenes.is_refused(
       "insert into loudness_spec values ('tv' || chr(160), -230, 5, -10)"
     )
-    expect portal.file("tv\u{a0}", 1000).status() == 201
+    expect portal.send(mix("tv\u{a0}")).status() == 201
   })
 }
