@@ -5,21 +5,21 @@ import server/db { Schema }
 import server/scenarios
 import server/test_db
 import ./main
-import ./scenes { Portal, breaks, is_refused, mix, with_portal }
+import ./scenes { Episode, Portal, breaks, is_refused, mix, with_portal }
 
 with scenarios
 
 // Report 1 is superseded by 3, which is current and accepted. Report 2 is set aside, and pending.
-fn with_reports(scene: fn(Portal)) {
-  with_portal(portal => {
-    _ = portal.file_each([1000, 2000, 1000])
+fn with_reports(scene: fn(Portal, Episode)) {
+  with_portal((portal, episode) => {
+    _ = episode.file_each([1000, 2000, 1000])
     expect portal.rae.post("/reports/3/accept", `{"note":"Good"}`).status() == 200
-    scene(portal)
+    scene(portal, episode)
   })
 }
 
 test "the database refuses to rewrite what was filed, its result or its flag" {
-  with_reports(portal => {
+  with_reports((portal, _) => {
     _ = scenes.add_episode(portal.admin, portal.season_id, 2, portal.house_id)
     changes: List<Sql> = [
       "id = 99",
@@ -45,7 +45,7 @@ test "the database refuses to rewrite what was filed, its result or its flag" {
 }
 
 test "the database refuses to rewrite a verdict, or to give a superseded report one" {
-  with_reports(_ => {
+  with_reports((_, _) => {
     changes: List<Sql> = [
       "verdict = 'returned'",
       "note = 'Bad'",
@@ -66,16 +66,17 @@ test "the database refuses to rewrite a verdict, or to give a superseded report 
 }
 
 test "a waiver that was stored without a note stays, and its episode can still change" {
-  with_portal(portal => {
-    _ = portal.send(mix(peak: -9))
+  with_portal((portal, episode) => {
+    _ = episode.file(mix(peak: -9))
     expect not is_refused("update report set verdict = 'accepted' where id = 1")
-    expect portal.accept(portal.send(mix())).status() == 200
-    expect portal.column("verdict") == "accepted accepted" and portal.column("note") == "null null"
+    expect portal.accept(episode.file(mix())).status() == 200
+    expect episode.column("verdict") == "accepted accepted"
+      and episode.column("note") == "null null"
   })
 }
 
 test "the database refuses to bring a superseded report back" {
-  with_reports(_ => {
+  with_reports((_, _) => {
     // With no current report in the way, only this rule stops it.
     expect not is_refused("update report set standing = 'set_aside' where id = 3")
     for standing in ["current", "set_aside"] {
@@ -85,18 +86,18 @@ test "the database refuses to bring a superseded report back" {
 }
 
 test "the database keeps a report's spec version and its episode, at its post house" {
-  with_reports(portal => {
+  with_reports((portal, episode) => {
     leith = scenes.add_house(portal.admin, "Leith Post")
     expect breaks("report_spec_version_fkey", "delete from loudness_spec where version = 'tv'")
     expect breaks("report_house_id_episode_id_fkey", "update episode set house_id = {leith}")
     expect breaks("report_house_id_episode_id_fkey", "delete from episode")
     expect is_refused("truncate report")
-    expect portal.column("id") == "1 2 3"
+    expect episode.column("id") == "1 2 3"
   })
 }
 
 test "the database refuses to swap a report's spec for another of the same name" {
-  with_reports(portal => {
+  with_reports((portal, _) => {
     // The name is back by the end of the statement.
     swap: Sql = """
       with gone as (delete from loudness_spec where version = 'tv' returning version)

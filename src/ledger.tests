@@ -275,7 +275,7 @@ fn Model.compare(self, portal: Portal) {
 }
 
 fn play(steps: [Step]) {
-  with_portal(portal => {
+  with_portal((portal, _) => {
     expect scenes.add_episode(portal.admin, portal.season_id, 2, portal.house_id).int_at("id") == 2
     expect scenes.publish_spec(portal.admin, versions[1], -240).status() == 201
     leeds = scenes.add_house(portal.admin, house_names[1])

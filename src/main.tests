@@ -9,39 +9,39 @@ import ./scenes { add_person, id_of, mix, order, sign_in, try_order, with_portal
 with scenarios
 
 test "suites that file the same cut at once leave one chain, with one current report" {
-  with_portal(portal => {
+  with_portal((portal, episode) => {
     suites = [portal.ann, sign_in("ann"), sign_in("ann")]
     simulate(only: [], () => {
       statuses =
-        tasks.map_index(3, i => suites[i].post(portal.reports_path(), mix(range: i)).status())
+        tasks.map_index(3, i => suites[i].post(episode.reports_path(), mix(range: i)).status())
       expect statuses == [201, 201, 201]
     })
 
-    ids = portal.column("id").words().list()
-    expect portal.column("standing") == "superseded superseded current"
-    expect portal.column("supersedes") == "null {ids[0]} {ids[1]}"
+    ids = episode.column("id").words().list()
+    expect episode.column("standing") == "superseded superseded current"
+    expect episode.column("supersedes") == "null {ids[0]} {ids[1]}"
   })
 }
 
 test "of two cuts that are filed at once, one is current and the other is flagged" {
-  with_portal(portal => {
-    _ = simulate(only: [], () => tasks.map_index(2, i => portal.send(mix("tv", 1000 + i))))
-    expect portal.column("standing") == "current set_aside"
-    expect portal.column("is_flagged") == "false true"
+  with_portal((_, episode) => {
+    _ = simulate(only: [], () => tasks.map_index(2, i => episode.file(mix("tv", 1000 + i))))
+    expect episode.column("standing") == "current set_aside"
+    expect episode.column("is_flagged") == "false true"
   })
 }
 
 test "two reviewers and a mixer at once give a report one verdict at most" {
-  with_portal(portal => {
-    path = "/reports/{portal.send(mix()).int_at("id")}"
+  with_portal((portal, episode) => {
+    path = "/reports/{episode.file(mix()).int_at("id")}"
     statuses = simulate(only: [], () => tasks.map_index(3, i => match i {
       0 => portal.rae.post("{path}/accept", `{}`).status()
       1 => portal.admin.post("{path}/return", `{}`).status()
-      else => portal.send(mix(range: 81)).status()
+      else => episode.file(mix(range: 81)).status()
     }))
 
-    expect portal.column("standing") == "superseded current"
-    expect statuses == match portal.column("verdict") {
+    expect episode.column("standing") == "superseded current"
+    expect statuses == match episode.column("verdict") {
       "accepted pending" => [200, 409, 201]
       "returned pending" => [409, 200, 201]
       else => [409, 409, 201]
@@ -51,30 +51,30 @@ test "two reviewers and a mixer at once give a report one verdict at most" {
 
 test "whatever fails, a report that's sent again under its key is filed once" {
   set_time_limit(5m)
-  with_portal(portal => {
-    _ = portal.send(mix(range: 81))
+  with_portal((portal, episode) => {
+    _ = episode.file(mix(range: 81))
     ann = portal.ann.with_header("idempotency-key", "second try")
-    _ = simulate(() => ann.post(portal.reports_path(), mix()))
-    expect ann.post(portal.reports_path(), mix()).status() == 201
-    expect portal.column("standing") == "superseded current"
+    _ = simulate(() => ann.post(episode.reports_path(), mix()))
+    expect ann.post(episode.reports_path(), mix()).status() == 201
+    expect episode.column("standing") == "superseded current"
   })
 }
 
 test "an ended session can't read or file, or have an earlier reply repeated" {
-  with_portal(portal => {
+  with_portal((portal, episode) => {
     ann = portal.ann.with_header("idempotency-key", "first")
-    id = ann.post(portal.reports_path(), mix()).int_at("id")
+    id = ann.post(episode.reports_path(), mix()).int_at("id")
     people = [ann, portal.rae].map(id_of)
     for action in ["disable", "enable"] {
       for person in people { order(portal.admin, action, person) }
 
       for suite in [ann, portal.ann] {
-        expect suite.post(portal.reports_path(), mix()).status() == 401
+        expect suite.post(episode.reports_path(), mix()).status() == 401
       }
 
       expect portal.rae.post("/reports/{id}/accept", `{}`).status() == 401
       for path in [
-        portal.reports_path(),
+        episode.reports_path(),
         "/reports/{id}",
         "/flagged-reports",
         "/seasons/{portal.season_id}/reports.csv",
@@ -83,16 +83,16 @@ test "an ended session can't read or file, or have an earlier reply repeated" {
       }
     }
 
-    expect portal.admin.get(portal.reports_path()).int_at("items.size") == 1
+    expect portal.admin.get(episode.reports_path()).int_at("items.size") == 1
   })
 }
 
 test "a report that's still being sent when its session ends isn't filed" {
-  with_portal(portal => {
+  with_portal((portal, episode) => {
     ann_id = id_of(portal.ann)
     statuses = tasks.map_index(2, i => {
       if i == 0 {
-        return portal.ann.with_slow_body(10s).post(portal.reports_path(), mix()).status()
+        return portal.ann.with_slow_body(10s).post(episode.reports_path(), mix()).status()
       }
 
       wait(9500ms)
@@ -100,22 +100,22 @@ test "a report that's still being sent when its session ends isn't filed" {
     })
 
     // The library drops the request with a 503, and it's the retry that gets the 401.
-    expect statuses == [503, 204] and portal.send(mix()).status() == 401
-    expect portal.column("id") == ""
+    expect statuses == [503, 204] and episode.file(mix()).status() == 401
+    expect episode.column("id") == ""
   })
 }
 
 test "no report is saved after its mixer's removal has been answered" {
-  with_portal(portal => {
+  with_portal((portal, episode) => {
     ann_id = id_of(portal.ann)
     seen = simulate(only: [], () => tasks.map_index(2, i => {
-      if i == 0 { return "{portal.send(mix()).status()}" }
+      if i == 0 { return "{episode.file(mix()).status()}" }
       order(portal.admin, "disable", ann_id)
-      portal.column("standing")
+      episode.column("standing")
     }))
 
     expect seen == ["201", "current"] or seen == ["401", ""]
-    expect portal.column("standing") == seen[1]
+    expect episode.column("standing") == seen[1]
   })
 }
 
@@ -200,7 +200,7 @@ fn add_rival() -> TestClient {
   cy
 }
 
-fn with_bare_portal(scene: fn()) { with_portal(_ => scene()) }
+fn with_bare_portal(scene: fn()) { with_portal((_, _) => scene()) }
 
 test "no reply tells another post house what we filed, or how it was judged" {
   set_time_limit(5m)

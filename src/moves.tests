@@ -2,7 +2,9 @@
 import csv
 import tasks
 import server/scenarios { Reply, TestClient, kill, start }
-import ./scenes { Portal, mix, move_episode, numbers_in, states_in, totals_in, with_portal }
+import ./scenes {
+  Episode, Portal, mix, move_episode, numbers_in, states_in, totals_in, with_portal,
+}
 
 with scenarios
 
@@ -14,20 +16,23 @@ fn open_house(admin: TestClient, name: Str) -> House {
   House { id, mixer: scenes.add_person(admin, name.lower_ascii(), id) }
 }
 
-// The portal's episode starts at Soho, and each house's mixer is signed in.
-fn with_houses(scene: fn(Portal, Houses)) {
-  with_portal(portal => {
+// The episode starts at Soho, and each house's mixer is signed in.
+fn with_houses(scene: fn(Portal, Episode, Houses)) {
+  with_portal((portal, episode) => {
     soho = House { id: portal.house_id, mixer: portal.ann }
     (leeds, bath) = (open_house(portal.admin, "Leeds"), open_house(portal.admin, "Bath"))
-    scene(portal, Houses { soho, leeds, bath })
+    scene(portal, episode, Houses { soho, leeds, bath })
   })
 }
 
-fn Portal.move_to(self, house: House) -> Reply { move_episode(@admin, @episode_id, house.id) }
+fn Portal.move(self, episode: Episode, house: House) -> Reply {
+  move_episode(@admin, episode.id, house.id)
+}
+
 fn Portal.episodes_path(self) -> Text { "/seasons/{@season_id}/episodes" }
 
-// The ids of the houses whose mixers reach the portal's episode. The others have to get 404.
-fn Portal.holders(self, houses: Houses) -> List<Int> {
+// The ids of the houses whose mixers reach the episode. The others have to get 404.
+fn Episode.holders(self, houses: Houses) -> List<Int> {
   [houses.soho, houses.leeds, houses.bath].filter_map(house => {
     status = house.mixer.get(@reports_path()).status()
     expect status is 200 | 404
@@ -42,9 +47,9 @@ fn Portal.houses_in(self, sheet: Str) -> List<Text> {
 }
 
 test "a moved episode is its new house's to deliver" {
-  with_houses((portal, houses) => {
+  with_houses((portal, episode, houses) => {
     leeds = houses.leeds
-    moved = portal.move_to(leeds)
+    moved = portal.move(episode, leeds)
     expect moved.status() == 200
     expect moved.body == `{"id":1,"season_id":1,"number":1,"title":"Low Tide","house_id":2}`
     expect leeds.mixer.get("/seasons").int_at("items.0.id") == portal.season_id
@@ -52,8 +57,8 @@ test "a moved episode is its new house's to deliver" {
       expect person.get(portal.episodes_path()).json_at("items") == "[{moved.body}]"
     }
 
-    expect leeds.mixer.get(portal.reports_path()).json_at("items") == "[]"
-    filed = leeds.mixer.post(portal.reports_path(), mix())
+    expect leeds.mixer.get(episode.reports_path()).json_at("items") == "[]"
+    filed = leeds.mixer.post(episode.reports_path(), mix())
     expect scenes.outcome_of(filed) == "201 current passing unflagged pending"
 
     _ = portal.pass(filed)
@@ -66,23 +71,23 @@ test "a moved episode is its new house's to deliver" {
 }
 
 test "the old house loses the episode, and the season if that was its last there" {
-  with_houses((portal, houses) => {
-    expect portal.move_to(houses.leeds).status() == 200
+  with_houses((portal, episode, houses) => {
+    expect portal.move(episode, houses.leeds).status() == 200
     expect portal.ann.get("/seasons").json_at("items") == "[]"
-    for path in [portal.episodes_path(), portal.readiness_path(), portal.reports_path()] {
+    for path in [portal.episodes_path(), portal.readiness_path(), episode.reports_path()] {
       expect portal.ann.get(path).status() == 404
     }
 
-    expect portal.send(mix()).status() == 404
-    expect portal.column("id") == ""
+    expect episode.file(mix()).status() == 404
+    expect episode.column("id") == ""
   })
 }
 
 test "a move changes no other episode, or what the season requires" {
-  with_houses((portal, houses) => {
-    (second, _) = (portal.with_episode(2), portal.with_episode(3))
+  with_houses((portal, _, houses) => {
+    (second, _) = (portal.new_episode(portal.season_id, 2), portal.new_episode(portal.season_id, 3))
     before = portal.readiness()
-    expect second.move_to(houses.leeds).status() == 200
+    expect portal.move(second, houses.leeds).status() == 200
 
     at_soho = portal.ann.get(portal.readiness_path())
     expect numbers_in(at_soho) == [1, 3] and at_soho.int_at("episodes") == 2
@@ -102,21 +107,21 @@ test "a move changes no other episode, or what the season requires" {
 }
 
 test "an episode can be moved to the house that it has, moved on, and moved back" {
-  with_houses((portal, houses) => {
+  with_houses((portal, episode, houses) => {
     at_first = portal.rae.get(portal.episodes_path()).json_at("items.0")
     for house in [houses.soho, houses.leeds, houses.bath, houses.soho] {
-      moved = portal.move_to(house)
+      moved = portal.move(episode, house)
       expect moved.status() == 200 and moved.int_at("house_id") == house.id
       expect (moved.body == at_first) == (house.id == houses.soho.id)
-      expect portal.holders(houses) == [house.id]
+      expect episode.holders(houses) == [house.id]
     }
 
-    expect portal.send(mix()).status() == 201
+    expect episode.file(mix()).status() == 201
   })
 }
 
 test "a move needs an administrator, an episode and a post house, and a refusal changes nothing" {
-  with_houses((portal, houses) => {
+  with_houses((portal, episode, houses) => {
     for body in [
       `{}`,
       `{"house_id":999999}`,
@@ -125,101 +130,101 @@ test "a move needs an administrator, an episode and a post house, and a refusal 
       `{"house_id":null}`,
       `{"house_id":"Leeds"}`,
     ] {
-      reply = portal.admin.post("/episodes/{portal.episode_id}/move", body)
+      reply = portal.admin.post("/episodes/{episode.id}/move", body)
       expect reply.status() == 400 and reply.text_at("field") == "house_id"
     }
 
     expect move_episode(portal.admin, 999_999, houses.leeds.id).status() == 404
     for person in [portal.rae, portal.ann, houses.leeds.mixer] {
-      expect move_episode(person, portal.episode_id, houses.leeds.id).status() == 403
+      expect move_episode(person, episode.id, houses.leeds.id).status() == 403
     }
 
     expect portal.admin.post("/sign-out", "").status() == 204
-    expect portal.move_to(houses.leeds).status() == 401
-    expect portal.holders(houses) == [houses.soho.id]
+    expect portal.move(episode, houses.leeds).status() == 401
+    expect episode.holders(houses) == [houses.soho.id]
   })
 }
 
 test "an episode that has a report stays, so no other house sees it, whatever its verdict" {
-  with_houses((portal, houses) => {
-    (returned, accepted, unrequired, empty) = (
-      portal.with_episode(2),
-      portal.with_episode(3),
-      portal.with_episode(4),
-      portal.with_episode(5),
-    )
-    _ = portal.send(mix())
-    _ = portal.send_back(returned.send(mix()))
-    _ = portal.pass(accepted.send(mix()))
-    _ = unrequired.send(mix("web"))
+  with_houses((portal, episode, houses) => {
+    [returned, accepted, unrequired, empty] = List.filled_by(
+      4,
+      i => portal.new_episode(portal.season_id, i + 2),
+    ) else panic("there are four")
+    _ = episode.file(mix())
+    _ = portal.send_back(returned.file(mix()))
+    _ = portal.pass(accepted.file(mix()))
+    _ = unrequired.file(mix("web"))
 
-    for episode in [portal, returned, accepted, unrequired] {
-      history = portal.ann.get(episode.reports_path())
-      refused = episode.move_to(houses.leeds)
+    for held in [episode, returned, accepted, unrequired] {
+      history = portal.ann.get(held.reports_path())
+      refused = portal.move(held, houses.leeds)
       expect refused.status() == 409 and refused.text_at("code") == "has_reports"
-      expect move_episode(portal.admin, episode.episode_id, 999_999).status() == 400
-      expect episode.move_to(houses.soho).status() == 200
+      expect move_episode(portal.admin, held.id, 999_999).status() == 400
+      expect portal.move(held, houses.soho).status() == 200
 
-      expect episode.holders(houses) == [houses.soho.id]
-      expect portal.ann.get(episode.reports_path()).body == history.body
+      expect held.holders(houses) == [houses.soho.id]
+      expect portal.ann.get(held.reports_path()).body == history.body
       expect houses.leeds.mixer.get("/reports/{history.int_at("items.0.id")}").status() == 404
     }
 
     // Only an episode's own reports hold it.
-    expect empty.move_to(houses.leeds).status() == 200
+    expect portal.move(empty, houses.leeds).status() == 200
   })
 }
 
 test "of two moves at once, both get 200 and one stays, even after a restart" {
-  with_houses((portal, houses) => {
+  with_houses((portal, episode, houses) => {
     (admins, ids) = ([portal.admin, scenes.add_admin("admin2")], [houses.leeds.id, houses.bath.id])
-    replies = simulate(
-      only: [],
-      () => tasks.map_index(2, i => move_episode(admins[i], portal.episode_id, ids[i])),
-    )
+    replies =
+      simulate(only: [], () => tasks.map_index(2, i => move_episode(admins[i], episode.id, ids[i])))
 
     for i, reply in replies {
       expect reply.status() == 200 and reply.int_at("house_id") == ids[i]
     }
 
-    holders = portal.holders(houses)
+    holders = episode.holders(houses)
     expect ids.any(id => holders == [id])
     kill()
     start([])
-    expect portal.holders(houses) == holders
+    expect episode.holders(houses) == holders
   })
 }
 
 test "of a first report and a move at once, only one happens" {
-  with_houses((portal, houses) => {
+  with_houses((portal, episode, houses) => {
     statuses = simulate(only: [], () => tasks.map_index(2, i => {
-      if i == 0 { portal.send(mix()).status() } else { portal.move_to(houses.leeds).status() }
+      if i == 0 {
+        episode.file(mix()).status()
+      } else {
+        portal.move(episode, houses.leeds).status()
+      }
     }))
 
     if statuses == [201, 409] {
-      expect portal.holders(houses) == [houses.soho.id] and portal.column("standing") == "current"
+      expect episode.holders(houses) == [houses.soho.id] and episode.column("standing") == "current"
     } else {
       expect statuses == [404, 200]
-      expect portal.holders(houses) == [houses.leeds.id] and portal.column("standing") == ""
+      expect episode.holders(houses) == [houses.leeds.id] and episode.column("standing") == ""
     }
   })
 }
 
 test "a retry under its key never undoes a later move" {
-  with_houses((portal, houses) => {
+  with_houses((portal, episode, houses) => {
     admin = portal.admin.with_header("idempotency-key", "to Leeds")
-    first = move_episode(admin, portal.episode_id, houses.leeds.id)
-    again = move_episode(admin, portal.episode_id, houses.leeds.id)
+    first = move_episode(admin, episode.id, houses.leeds.id)
+    again = move_episode(admin, episode.id, houses.leeds.id)
     expect again.status() == 200 and again.body == first.body
 
-    expect portal.move_to(houses.bath).status() == 200
-    expect move_episode(admin, portal.episode_id, houses.leeds.id).status() == 409
-    expect portal.holders(houses) == [houses.bath.id]
+    expect portal.move(episode, houses.bath).status() == 200
+    expect move_episode(admin, episode.id, houses.leeds.id).status() == 409
+    expect episode.holders(houses) == [houses.bath.id]
   })
 }
 
 test "adding an episode again under its key doesn't bring it back from its new house" {
-  with_houses((portal, houses) => {
+  with_houses((portal, _, houses) => {
     admin = portal.admin.with_header("idempotency-key", "second episode")
     id = scenes.add_episode(admin, portal.season_id, 2, houses.soho.id).int_at("id")
     expect move_episode(portal.admin, id, houses.leeds.id).status() == 200

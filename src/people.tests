@@ -278,7 +278,7 @@ test "of two administrators who disable each other at once, only one succeeds" {
 }
 
 test "a disabled administrator can't finish a request that they've held back" {
-  scenes.with_portal(portal => {
+  scenes.with_portal((portal, _) => {
     (leaver_id, admin2) = (id_of(portal.admin), scenes.add_admin("admin2"))
     paths = [
       "/me", "/people", "/houses", "/specs", "/seasons", "/seasons/1/episodes", "/flagged-reports",

@@ -13,13 +13,12 @@ fn Portal.state(self) -> Text { state_of(@readiness(), 0) }
 fn Portal.shown_report(self) -> Text { @readiness().json_at("items.0.required.0.report") }
 
 test "readiness follows what the season requires, which never changes a report" {
-  with_portal(first_season => {
-    season_id = scenes.add_season(first_season.admin, "New")
-    empty = Portal { ..first_season, season_id }
-    expect empty.readiness().body == `{"items":[],"episodes":0,"ready_episodes":0,"ready":false}`
+  with_portal((first_season, _) => {
+    portal = Portal { ..first_season, season_id: scenes.add_season(first_season.admin, "New") }
+    expect portal.readiness().body == `{"items":[],"episodes":0,"ready_episodes":0,"ready":false}`
 
-    portal = empty.with_episode(1)
-    report = portal.pass(portal.send(mix()))
+    episode = portal.new_episode(portal.season_id, 1)
+    report = portal.pass(episode.file(mix()))
     expect portal.readiness().json_at("items.0")
       == `{"id":2,"season_id":2,"number":1,"title":"Low Tide","house_id":1,`
         + `"ready":false,"reasons":["no_requirements"],"required":[]}`
@@ -34,13 +33,13 @@ test "readiness follows what the season requires, which never changes a report" 
 
     portal.require_specs([])
     expect portal.state() == "no_requirements" and totals_in(portal.readiness()) == "0 of 1 false"
-    expect portal.rae.get(portal.reports_path()).json_at("items") == "[{report.body}]"
+    expect portal.rae.get(episode.reports_path()).json_at("items") == "[{report.body}]"
   })
 }
 
 test "each episode has its own reasons, and a waiver counts as accepted" {
-  with_portal(portal => {
-    portal.deliver_seven()
+  with_portal((portal, episode) => {
+    portal.deliver_seven(episode)
     expect states_in(portal.readiness())
       == ["ready", "pending", "returned", "pending flagged", "ready", "missing", "missing"]
     expect totals_in(portal.readiness()) == "2 of 7 false"
@@ -48,21 +47,21 @@ test "each episode has its own reasons, and a waiver counts as accepted" {
 }
 
 test "only the current report counts, whatever was accepted before it" {
-  with_portal(portal => {
-    a = portal.pass(portal.send(mix()))
+  with_portal((portal, episode) => {
+    a = portal.pass(episode.file(mix()))
     expect portal.state() == "ready"
 
-    b = portal.send(mix("tv", recut))
+    b = episode.file(mix("tv", recut))
     expect portal.state() == "flagged" and portal.shown_report() == a.body
     _ = portal.send_back(b)
     expect portal.state() == "ready" and portal.shown_report() == a.body
 
-    filed = portal.send(mix("tv", recut, range: 81))
+    filed = episode.file(mix("tv", recut, range: 81))
     expect portal.state() == "flagged"
     c = portal.pass(filed)
     expect portal.state() == "ready" and portal.shown_report() == c.body
 
-    d = portal.send(mix("tv", recut, range: 82))
+    d = episode.file(mix("tv", recut, range: 82))
     expect portal.state() == "pending flagged"
     returned = portal.send_back(d)
     expect portal.state() == "returned" and portal.shown_report() == returned.body
@@ -70,14 +69,14 @@ test "only the current report counts, whatever was accepted before it" {
 }
 
 test "two required versions have to be accepted for the same cut" {
-  with_portal(portal => {
+  with_portal((portal, episode) => {
     portal.require_specs(["tv", "web"])
     for (report, when_filed, when_accepted) in [
       (mix(), "missing pending", "missing"),
       (mix("web", recut), "pending flagged cuts_differ", "cuts_differ"),
       (mix("web"), "flagged cuts_differ", "ready"),
     ] {
-      filed = portal.send(report)
+      filed = episode.file(report)
       expect portal.state() == when_filed
       _ = portal.pass(filed)
       expect portal.state() == when_accepted
@@ -86,24 +85,26 @@ test "two required versions have to be accepted for the same cut" {
 }
 
 test "a flag under any version holds an episode back, and one episode holds back its season" {
-  with_portal(portal => {
-    _ = portal.pass(portal.send(mix()))
-    other = portal.send(mix("web"))
+  with_portal((portal, episode) => {
+    _ = portal.pass(episode.file(mix()))
+    other = episode.file(mix("web"))
     expect other.status() == 201 and portal.state() == "flagged"
     _ = portal.send_back(other)
     expect portal.state() == "ready" and totals_in(portal.readiness()) == "1 of 1 true"
 
-    _ = portal.with_episode(2)
+    _ = portal.new_episode(portal.season_id, 2)
     expect portal.state() == "ready" and totals_in(portal.readiness()) == "1 of 2 false"
   })
 }
 
 test "a mixer's readiness shows and counts only their own post house's episodes" {
-  with_portal(portal => {
+  with_portal((portal, episode) => {
     (admin, path) = (portal.admin, portal.readiness_path())
     leeds = add_house(admin, "Leeds")
     expect scenes.add_episode(admin, portal.season_id, 2, leeds).status() == 201
-    for episode in [portal, portal.with_episode(3)] { _ = episode.pass(episode.send(mix())) }
+    for own in [episode, portal.new_episode(portal.season_id, 3)] {
+      _ = portal.pass(own.file(mix()))
+    }
 
     for (person, numbers, totals) in [
       (portal.ann, "1 3", "2 of 2 true"),
@@ -127,8 +128,8 @@ test "a mixer's readiness shows and counts only their own post house's episodes"
 }
 
 test "a reason lists only the episodes that have it, and leaves the counts alone" {
-  with_portal(portal => {
-    portal.deliver_seven()
+  with_portal((portal, episode) => {
+    portal.deliver_seven(episode)
     expected: List<(Text, List<Int>)> = [
       ("no_requirements", []),
       ("missing", [6, 7]),
@@ -155,12 +156,12 @@ test "a reason lists only the episodes that have it, and leaves the counts alone
 
 test "a long season is paged by number, and every page counts all of it" {
   set_time_limit(5m)
-  with_portal(first_season => {
+  with_portal((first_season, _) => {
     portal = Portal { ..first_season, season_id: scenes.add_season(first_season.admin, "Long") }
     portal.require_specs(["tv"])
     for number in reverse 1..=250 {
-      episode = portal.with_episode(number)
-      if number != 250 { _ = episode.pass(episode.send(mix())) }
+      episode = portal.new_episode(portal.season_id, number)
+      if number != 250 { _ = portal.pass(episode.file(mix())) }
     }
 
     var page = portal.readiness()
@@ -176,11 +177,11 @@ test "a long season is paged by number, and every page counts all of it" {
 
 test "a reply shows one moment, while a mixer files and an administrator changes what's required" {
   set_time_limit(5m)
-  with_portal(portal => {
-    _ = portal.pass(portal.send(mix()))
+  with_portal((portal, episode) => {
+    _ = portal.pass(episode.file(mix()))
     replies = simulate(only: [], () => tasks.map_index(3, i => match i {
       0 => portal.readiness()
-      1 => portal.send(mix(range: 81))
+      1 => episode.file(mix(range: 81))
       else => scenes.require_specs(portal.admin, portal.season_id, ["tv", "web"])
     }))
 

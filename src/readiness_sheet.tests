@@ -10,8 +10,8 @@ fn Portal.sheet(self) -> Reply { @rae.get("{@readiness_path()}.csv") }
 fn Portal.rows(self) -> List<Text> { csv.rows(@sheet().body, ',')[1..].map(row => row.join("|")) }
 
 test "the sheet has each episode's reasons, beside its current report" {
-  with_portal(portal => {
-    portal.deliver_seven()
+  with_portal((portal, episode) => {
+    portal.deliver_seven(episode)
     expect portal.rows() == [
       "1|Low Tide|Soho Sound|yes||tv|1|2640000|-23.0|-2.0|yes|accepted|",
       "2|Low Tide|Soho Sound|no|pending|tv|2|2640000|-23.0|-2.0|yes|pending|",
@@ -25,10 +25,10 @@ test "the sheet has each episode's reasons, beside its current report" {
 }
 
 test "an episode has a row for each required version, in order, or one if there's none" {
-  with_portal(portal => {
+  with_portal((portal, episode) => {
     leeds = scenes.add_house(portal.admin, "Leeds")
     expect scenes.add_episode(portal.admin, portal.season_id, 0, leeds, "Pilot").status() == 201
-    for report in [mix(), mix("web", recut), mix("web")] { _ = portal.pass(portal.send(report)) }
+    for report in [mix(), mix("web", recut), mix("web")] { _ = portal.pass(episode.file(report)) }
 
     portal.require_specs(["tv", "web"])
     rows = portal.rows()
@@ -52,7 +52,7 @@ test "an episode has a row for each required version, in order, or one if there'
 
 test "people's text is written as in the sheet of reports, so none runs as a formula" {
   text = each("=1+1", "3-4")
-  with_portal(portal => {
+  with_portal((portal, _) => {
     (admin, season_id) = (portal.admin, scenes.add_season(portal.admin, "Other"))
     house_id = scenes.add_house(admin, text)
     id = scenes.add_episode(admin, season_id, 1, house_id, text).int_at("id")
@@ -73,7 +73,7 @@ test "people's text is written as in the sheet of reports, so none runs as a for
 }
 
 test "only the broadcaster downloads it, and an empty season's has just its headings" {
-  with_portal(portal => {
+  with_portal((portal, episode) => {
     empty = Portal { ..portal, season_id: scenes.add_season(portal.admin, "New") }
     sheet = empty.sheet()
     expect sheet.header("content-type") == "text/csv; charset=utf-8"

@@ -156,28 +156,37 @@ pub fn remove_episode(admin: TestClient, episode_id: Int) -> Reply {
   admin.post("/episodes/{episode_id}/remove", "")
 }
 
-// Ann mixes at Soho Sound, which delivers one episode, and Rae reviews. The specs tv and web have
-// targets of -23.0 and -18.0 LUFS, and the season requires tv.
+// Ann mixes at Soho Sound, and Rae reviews. The specs tv and web have targets of -23.0 and -18.0
+// LUFS, and the season requires tv.
 pub data Portal {
   admin: TestClient,
   ann: TestClient,
   rae: TestClient,
   house_id: Int,
   season_id: Int,
-  episode_id: Int,
 }
 
-pub fn with_portal(scene: fn(Portal)) {
+// An episode, with someone who files for it and someone who reads its history.
+pub data Episode { id: Int, mixer: TestClient, reviewer: TestClient }
+
+// The scene is also given the season's first episode, which has no reports.
+pub fn with_portal(scene: fn(Portal, Episode)) {
   with_server(() => {
     admin = sign_in("admin")
     expect publish_spec(admin, "tv").status() == 201
       and publish_spec(admin, "web", -180, 10).status() == 201
     (house_id, season_id) = (add_house(admin, "Soho Sound"), add_season(admin, "Harbor"))
     expect require_specs(admin, season_id, ["tv"]).status() == 200
-    episode_id = add_episode(admin, season_id, 1, house_id).int_at("id")
     (ann, rae) = (add_person(admin, "ann", house_id), add_person(admin, "rae", none))
-    scene(Portal { admin, ann, rae, house_id, season_id, episode_id })
+    portal = Portal { admin, ann, rae, house_id, season_id }
+    scene(portal, portal.new_episode(season_id, 1))
   })
+}
+
+// Adds an episode for Ann to deliver.
+pub fn Portal.new_episode(self, season_id: Int, number: Int) -> Episode {
+  id = add_episode(@admin, season_id, number, @house_id).int_at("id")
+  Episode { id, mixer: @ann, reviewer: @rae }
 }
 
 // Two durations of a 44-minute episode, a frame apart.
@@ -202,13 +211,13 @@ pub fn mix(
     .finish()
 }
 
-pub fn Portal.reports_path(self) -> Text { "/episodes/{@episode_id}/reports" }
+pub fn Episode.reports_path(self) -> Text { "/episodes/{@id}/reports" }
 
-pub fn Portal.send(self, report: Str) -> Reply { @ann.post(@reports_path(), report) }
+pub fn Episode.file(self, report: Str) -> Reply { @mixer.post(@reports_path(), report) }
 
 // Files a report of each duration under tv, and returns their ids. No two have the same range.
-pub fn Portal.file_each(self, durations: [Int]) -> List<Int> {
-  List.filled_by(durations.size, i => @send(mix("tv", durations[i], range: i)).int_at("id"))
+pub fn Episode.file_each(self, durations: [Int]) -> List<Int> {
+  List.filled_by(durations.size, i => @file(mix("tv", durations[i], range: i)).int_at("id"))
 }
 
 pub fn Portal.accept(self, report: Reply, remarks: Str = `{}`) -> Reply {
@@ -228,8 +237,8 @@ pub fn Portal.flagged_ids(self) -> List<Int> {
 }
 
 // One field of each of the episode's reports, oldest first.
-pub fn Portal.column(self, field: Str) -> Text {
-  page = @rae.get(@reports_path())
+pub fn Episode.column(self, field: Str) -> Text {
+  page = @reviewer.get(@reports_path())
   List
     .filled_by(page.int_at("items.size"), i => page.json_at("items.{i}.{field}").replace(`"`, ""))
     .join(" ")
@@ -266,12 +275,6 @@ pub const levels_at_the_limits = [
 
 pub fn Portal.require_specs(self, versions: [Text]) {
   expect require_specs(@admin, @season_id, versions).status() == 200
-}
-
-// Returns the portal with a new episode of its season, which is then the one that it files for.
-pub fn Portal.with_episode(self, number: Int) -> Portal {
-  episode_id = add_episode(@admin, @season_id, number, @house_id).int_at("id")
-  Portal { ..self, episode_id }
 }
 
 // These return the report with its verdict.
@@ -311,15 +314,15 @@ pub fn totals_in(page: Reply) -> Text {
   "{page.int_at("ready_episodes")} of {page.int_at("episodes")} {page.json_at("ready")}"
 }
 
-// Gives the season seven episodes, of which only the first and the fifth are ready.
-pub fn Portal.deliver_seven(self) {
+// Adds six episodes after the season's first. Only the first and the fifth are then ready.
+pub fn Portal.deliver_seven(self, first: Episode) {
   [second, third, fourth, fifth, sixth, _] =
-    List.filled_by(6, i => @with_episode(i + 2)) else panic("there are six")
-  _ = @pass(@send(mix()))
-  _ = second.send(mix())
-  _ = @send_back(third.send(mix(peak: -4)), `{"note":"Peak at 10:02"}`)
-  _ = @pass(fourth.send(mix()))
-  _ = fourth.send(mix(loudness: -210))
-  _ = @pass(fifth.send(mix(peak: -9)), `{"note":"A concert"}`)
-  _ = @pass(sixth.send(mix("web")))
+    List.filled_by(6, i => @new_episode(@season_id, i + 2)) else panic("there are six")
+  _ = @pass(first.file(mix()))
+  _ = second.file(mix())
+  _ = @send_back(third.file(mix(peak: -4)), `{"note":"Peak at 10:02"}`)
+  _ = @pass(fourth.file(mix()))
+  _ = fourth.file(mix(loudness: -210))
+  _ = @pass(fifth.file(mix(peak: -9)), `{"note":"A concert"}`)
+  _ = @pass(sixth.file(mix("web")))
 }

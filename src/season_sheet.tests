@@ -13,7 +13,7 @@ fn rows_in(sheet: Reply) -> List<Text> {
 }
 
 test "the sheet has each of a season's reports, by episode, and no other season's" {
-  with_portal(portal => {
+  with_portal((portal, episode) => {
     leith = add_house(portal.admin, "Leith Post")
     cy = add_person(portal.admin, "cy", leith)
     for season_id in [portal.season_id, scenes.add_season(portal.admin, "Other")] {
@@ -23,7 +23,7 @@ test "the sheet has each of a season's reports, by episode, and no other season'
       }
     }
 
-    for duration_ms in [1000, 2000] { _ = portal.send(mix("tv", duration_ms)) }
+    for duration_ms in [1000, 2000] { _ = episode.file(mix("tv", duration_ms)) }
 
     _ = cy.post("/episodes/2/reports", mix("web", 500, loudness: -185, peak: -10))
     _ = portal.rae.post("/reports/6/return", `{"note":"Wrong cut, \"web\"\nTry again"}`)
@@ -43,7 +43,7 @@ test "the sheet has each of a season's reports, by episode, and no other season'
 }
 
 test "a title can't run as a formula" {
-  with_portal(portal => {
+  with_portal((portal, _) => {
     id = add_episode(portal.admin, portal.season_id, 2, portal.house_id, "=1+1").int_at("id")
     _ = portal.ann.post("/episodes/{id}/reports", mix())
     expect rows_in(portal.rae.get("/seasons/{portal.season_id}/reports.csv"))[1]
@@ -52,7 +52,7 @@ test "a title can't run as a formula" {
 }
 
 test "only the broadcaster downloads a sheet, and an empty season's has just its headings" {
-  with_portal(portal => {
+  with_portal((portal, _) => {
     path = "/seasons/{portal.season_id}/reports.csv"
     expect rows_in(portal.rae.get(path)).size == 1
     expect portal.ann.get(path).status() == 403

@@ -63,7 +63,7 @@ fn required_as_seen_by(person: TestClient) -> Text {
 }
 
 test "a season starts with no required specs, and each list replaces the last, in its own order" {
-  with_portal(portal => {
+  with_portal((portal, _) => {
     added = portal.admin.post("/seasons", `{"series":"Other","number":1}`)
     expect added.json_at("required_specs") == "[]"
 
@@ -79,7 +79,7 @@ test "a season starts with no required specs, and each list replaces the last, i
 }
 
 test "a season takes ten published versions, each once, and a refusal changes nothing" {
-  with_portal(portal => {
+  with_portal((portal, _) => {
     // These would break an array that was written out as text.
     odd: List<Text> = ["NULL", "a,b", `{"c"}`, `d\e`, "f g", "'", "🎧", "1", "\{}"]
     for version in odd {
@@ -118,7 +118,7 @@ test "a season takes ten published versions, each once, and a refusal changes no
 }
 
 test "of two lists that are required at once, one stays whole, even after a restart" {
-  with_portal(portal => {
+  with_portal((portal, _) => {
     admins = [portal.admin, scenes.add_admin("admin2")]
     lists: List<List<Text>> = [["tv", "web"], ["web"]]
     replies = simulate(

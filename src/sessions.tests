@@ -2,8 +2,8 @@ import tasks
 import server/scenarios { TestClient, as_user, day, kill, start, wait }
 import server/test_db
 import ./scenes {
-  Portal, add_house, add_person, id_of, invite_again, mix, order, password_of, sign_in, try_order,
-  try_sign_in, with_portal, with_server,
+  Episode, Portal, add_house, add_person, id_of, invite_again, mix, order, password_of, sign_in,
+  try_order, try_sign_in, with_portal, with_server,
 }
 
 with scenarios
@@ -108,16 +108,16 @@ test "a session lasts thirty days" {
 }
 
 test "signing in leaves the session that I'm working in alone" {
-  with_portal(portal => {
+  with_portal((portal, episode) => {
     idle = List.filled_by(19, _ => sign_in("ann"))
-    expect portal.send(mix()).status() == 201
+    expect episode.file(mix()).status() == 201
     suites = [portal.ann, sign_in("ann")] + idle
     expect suites.all(suite => suite.get("/me").status() == 200)
   })
 }
 
 test "a hundred sessions all work, until one signs out or their owner leaves" {
-  with_portal(portal => {
+  with_portal((portal, _) => {
     (ann_id, suites) = (id_of(portal.ann), List.filled_by(100, _ => sign_in("ann")))
     expect suites.all(suite => suite.get("/me").status() == 200)
 
@@ -154,9 +154,9 @@ fn end_by(ending: Ending, name: Str, session: TestClient) {
 }
 
 // Every way to read reports, in a portal that has report 1.
-fn Portal.paths_to_read(self) -> List<Text> {
+fn Portal.paths_to_read(self, episode: Episode) -> List<Text> {
   [
-    @reports_path(),
+    episode.reports_path(),
     "/reports/1",
     "/flagged-reports",
     "/seasons/{@season_id}/reports.csv",
@@ -166,39 +166,39 @@ fn Portal.paths_to_read(self) -> List<Text> {
 }
 
 // The statuses of every way to read, file or review. The episode has to have report 1.
-fn Portal.try_reports(self, session: TestClient) -> List<Int> {
-  reads = @paths_to_read().map(path => session.get(path).status())
+fn Portal.try_reports(self, episode: Episode, session: TestClient) -> List<Int> {
+  reads = @paths_to_read(episode).map(path => session.get(path).status())
 
   // A write's key is the same each time, so a later try asks for the first one's reply.
   writes = [
     ("/reports/1/accept", `{}`),
     ("/reports/1/return", `{}`),
-    (@reports_path()[..], mix("tv", 2000)[..]),
+    (episode.reports_path()[..], mix("tv", 2000)[..]),
   ].map(((path, body)) => session.with_header("idempotency-key", path).post(path, body).status())
-  reads + writes + [session.post(@reports_path(), mix("tv", 3000)).status()]
+  reads + writes + [session.post(episode.reports_path(), mix("tv", 3000)).status()]
 }
 
 test "however a session ends, it never again reads, files or reviews" {
   set_time_limit(5m)
   ending = each(Ending.all)
-  with_portal(portal => {
-    _ = portal.send(mix())
+  with_portal((portal, episode) => {
+    _ = episode.file(mix())
     for (name, when_live) in [
       ("ann", [200, 200, 403, 403, 200, 403, 403, 403, 201, 201]),
       ("rae", [200, 200, 200, 200, 200, 200, 200, 409, 403, 403]),
     ] {
       session = sign_in(name)
-      expect portal.try_reports(session) == when_live
+      expect portal.try_reports(episode, session) == when_live
       reports = test_db.rows("select * from report order by id")
 
       end_by(ending, name, session)
-      expect portal.try_reports(session) == [401; 10]
+      expect portal.try_reports(episode, session) == [401; 10]
 
       // Neither a restart nor a new sign-in brings it back.
       kill()
       start([])
-      expect sign_in(name).get(portal.reports_path()).status() == 200
-      expect portal.try_reports(session) == [401; 10]
+      expect sign_in(name).get(episode.reports_path()).status() == 200
+      expect portal.try_reports(episode, session) == [401; 10]
       expect test_db.rows("select * from report order by id") == reports
     }
   })
@@ -207,34 +207,34 @@ test "however a session ends, it never again reads, files or reviews" {
 // main.tests tries this for a leaver.
 test "a report that's still being sent isn't filed after a sign-out, a new password or a new invitation" {
   ending = each(Ending.sign_out, Ending.new_password, Ending.new_invitation)
-  with_portal(portal => {
+  with_portal((portal, episode) => {
     statuses = tasks.map_index(2, i => {
       if i == 0 {
-        return portal.ann.with_slow_body(10s).post(portal.reports_path(), mix()).status()
+        return portal.ann.with_slow_body(10s).post(episode.reports_path(), mix()).status()
       }
 
       wait(9s)
       end_by(ending, "ann", portal.ann)
-      portal.send(mix()).status()
+      episode.file(mix()).status()
     })
 
     expect statuses == [503, 401]
-    expect portal.column("id") == ""
+    expect episode.column("id") == ""
   })
 }
 
 test "a leaver who holds back the end of a request can't read a report that's filed after they left" {
-  with_portal(portal => {
+  with_portal((portal, episode) => {
     (ann_id, bo) = (id_of(portal.ann), add_person(portal.admin, "bo", portal.house_id))
     replies = tasks.map_index(2, i => {
       if i == 0 {
         // After three seconds, the library would check the session again by itself.
-        return portal.ann.with_slow_body(2s).call("GET", portal.reports_path(), `{}`)
+        return portal.ann.with_slow_body(2s).call("GET", episode.reports_path(), `{}`)
       }
 
       wait(1s)
       order(portal.admin, "disable", ann_id)
-      bo.post(portal.reports_path(), mix("tv", 7_654_321))
+      bo.post(episode.reports_path(), mix("tv", 7_654_321))
     })
 
     expect not replies[0].contains("7654321")
@@ -245,8 +245,8 @@ test "a leaver who holds back the end of a request can't read a report that's fi
 test "however a session ends, the reads that it has waiting are refused, and no other session's are" {
   set_time_limit(5m)
   ending = each(Ending.all)
-  with_portal(portal => {
-    _ = portal.send(mix())
+  with_portal((portal, episode) => {
+    _ = episode.file(mix())
     (rae, expires_at) = (sign_in("rae"), Clock.now() + day * 30)
     if ending == :old_age {
       scenes.skip_time(day * 30 - 1m)
@@ -254,7 +254,7 @@ test "however a session ends, the reads that it has waiting are refused, and no 
     }
 
     // Not even a 404 may tell them what has been filed.
-    paths = portal.paths_to_read() + ["/reports/2"]
+    paths = portal.paths_to_read(episode) + ["/reports/2"]
     sessions = [rae, sign_in("admin")]
     statuses = tasks.map_index(3, i => {
       if i < 2 {

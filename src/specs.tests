@@ -34,10 +34,10 @@ test "a spec needs a version, whole tenths and a tolerance that isn't negative" 
 }
 
 test "a version takes 64 characters" {
-  with_portal(portal => {
+  with_portal((portal, episode) => {
     for (version, status) in scenes.texts_around(64) {
       expect publish_spec(portal.admin, version).status() == status
-      expect portal.send(mix(version)).status() == status
+      expect episode.file(mix(version)).status() == status
     }
   })
 }
@@ -59,10 +59,10 @@ test "a spec's levels go to 10,000 tenths and no further" {
 }
 
 test "a version that's stored can be filed under, even if it couldn't be published now" {
-  with_portal(portal => {
+  with_portal((_, episode) => {
     expect not scenes.is_refused(
       "insert into loudness_spec values ('tv' || chr(160), -230, 5, -10)"
     )
-    expect portal.send(mix("tv\u{a0}")).status() == 201
+    expect episode.file(mix("tv\u{a0}")).status() == 201
   })
 }
