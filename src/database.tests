@@ -5,12 +5,12 @@ import server/db { Schema }
 import server/scenarios
 import server/test_db
 import ./main
-import ./scenes { Episode, Portal, breaks, is_refused, mix, with_portal }
+import ./scenes { TestEpisode, Portal, breaks, is_refused, mix, with_portal }
 
 with scenarios
 
 // Report 1 is superseded by 3, which is current and accepted. Report 2 is set aside, and pending.
-fn with_reports(scene: fn(Portal, Episode)) {
+fn with_reports(scene: fn(Portal, TestEpisode)) {
   with_portal((portal, episode) => {
     _ = episode.file_each([1000, 2000, 1000])
     expect portal.rae.post("/reports/3/accept", `{"note":"Good"}`).status() == 200
@@ -20,7 +20,7 @@ fn with_reports(scene: fn(Portal, Episode)) {
 
 test "the database refuses to rewrite what was filed, its result or its flag" {
   with_reports((portal, _) => {
-    _ = scenes.add_episode(portal.admin, portal.season_id, 2, portal.house_id)
+    _ = scenes.add_episode(portal.admin, portal.harbor.id, 2, portal.house_id)
     changes: List<Sql> = [
       "id = 99",
       "episode_id = 2",

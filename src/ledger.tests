@@ -132,7 +132,7 @@ const lists_to_require: List<List<Int>> = [[0], [0, 1], [1], [1, 0], []]
 
 fn Model.require_specs(edit self, portal: Portal, pick: Pick) {
   @required = lists_to_require[pick % lists_to_require.size]
-  portal.require_specs(@required.map(version => copy versions[version]))
+  portal.harbor.require_specs(@required.map(version => copy versions[version]))
 }
 
 fn Model.has_reports(self, episode: Choice) -> Bool {
@@ -153,7 +153,7 @@ fn Model.remove(edit self, portal: Portal, episode: Choice) {
 }
 
 fn Model.add_again(edit self, portal: Portal, episode: Choice) {
-  reply = scenes.add_episode(portal.admin, portal.season_id, episode + 1, @house_of[episode] + 1)
+  reply = scenes.add_episode(portal.admin, portal.harbor.id, episode + 1, @house_of[episode] + 1)
   expect reply.status() == if @is_removed[episode] { 201 } else { 409 }
   if not @is_removed[episode] { return }
 
@@ -188,7 +188,7 @@ fn Model.state(self, episode: Int) -> Text {
 
 fn Model.compare_readiness_at(self, portal: Portal, house: Int) {
   episodes = [0, 1].filter(episode => @house_of[episode] == house and not @is_removed[episode])
-  page = @mixers[house][0].get(portal.readiness_path())
+  page = @mixers[house][0].get(portal.harbor.path("readiness"))
   expect page.status() == if episodes.is_empty() { 404 } else { 200 }
   if episodes.is_empty() { return }
 
@@ -224,7 +224,7 @@ fn Model.compare_readiness(self, portal: Portal) {
     }
   }
 
-  sheet = csv.rows(portal.rae.get("{portal.readiness_path()}.csv").body, ',')
+  sheet = csv.rows(portal.harbor.get("readiness.csv").body, ',')
   expect sheet[1..].map(row => "{row[2]}|{row[4..7].join("|")}") == rows
 }
 
@@ -270,13 +270,13 @@ fn Model.compare(self, portal: Portal) {
 
   expect lines_in_page(portal.rae.get("/flagged-reports"))
     == @entries.filter(entry => @is_waiting(entry)).map(entry => @line(entry))
-  expect lines_in_sheet(portal.rae.get("/seasons/{portal.season_id}/reports.csv"))
+  expect lines_in_sheet(portal.harbor.get("reports.csv"))
     == @entries.sorted_by(entry => entry.sent.episode).map(entry => @line(entry))
 }
 
 fn play(steps: [Step]) {
   with_portal((portal, _) => {
-    expect scenes.add_episode(portal.admin, portal.season_id, 2, portal.house_id).int_at("id") == 2
+    expect scenes.add_episode(portal.admin, portal.harbor.id, 2, portal.house_id).int_at("id") == 2
     expect scenes.publish_spec(portal.admin, versions[1], -240).status() == 201
     leeds = scenes.add_house(portal.admin, house_names[1])
     var model = Model {

@@ -77,7 +77,7 @@ test "an ended session can't read or file, or have an earlier reply repeated" {
         episode.reports_path(),
         "/reports/{id}",
         "/flagged-reports",
-        "/seasons/{portal.season_id}/reports.csv",
+        portal.harbor.path("reports.csv"),
       ] {
         expect ann.get(path).status() == 401 and portal.rae.get(path).status() == 401
       }

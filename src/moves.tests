@@ -3,7 +3,7 @@ import csv
 import tasks
 import server/scenarios { Reply, TestClient, kill, start }
 import ./scenes {
-  Episode, Portal, mix, move_episode, numbers_in, states_in, totals_in, with_portal,
+  TestEpisode, Portal, TestSeason, mix, move_episode, numbers_in, states_in, totals_in, with_portal,
 }
 
 with scenarios
@@ -17,7 +17,7 @@ fn open_house(admin: TestClient, name: Str) -> House {
 }
 
 // The episode starts at Soho, and each house's mixer is signed in.
-fn with_houses(scene: fn(Portal, Episode, Houses)) {
+fn with_houses(scene: fn(Portal, TestEpisode, Houses)) {
   with_portal((portal, episode) => {
     soho = House { id: portal.house_id, mixer: portal.ann }
     (leeds, bath) = (open_house(portal.admin, "Leeds"), open_house(portal.admin, "Bath"))
@@ -25,14 +25,12 @@ fn with_houses(scene: fn(Portal, Episode, Houses)) {
   })
 }
 
-fn Portal.move(self, episode: Episode, house: House) -> Reply {
+fn Portal.move(self, episode: TestEpisode, house: House) -> Reply {
   move_episode(@admin, episode.id, house.id)
 }
 
-fn Portal.episodes_path(self) -> Text { "/seasons/{@season_id}/episodes" }
-
 // The ids of the houses whose mixers reach the episode. The others have to get 404.
-fn Episode.holders(self, houses: Houses) -> List<Int> {
+fn TestEpisode.holders(self, houses: Houses) -> List<Int> {
   [houses.soho, houses.leeds, houses.bath].filter_map(house => {
     status = house.mixer.get(@reports_path()).status()
     expect status is 200 | 404
@@ -40,8 +38,8 @@ fn Episode.holders(self, houses: Houses) -> List<Int> {
   })
 }
 
-fn Portal.houses_in(self, sheet: Str) -> List<Text> {
-  rows = csv.rows(@rae.get("/seasons/{@season_id}/{sheet}").body, ',')
+fn TestSeason.houses_in(self, sheet: Str) -> List<Text> {
+  rows = csv.rows(@get(sheet).body, ',')
   expect rows[0][2] == "post_house"
   rows[1..].map(row => copy row[2])
 }
@@ -52,9 +50,9 @@ test "a moved episode is its new house's to deliver" {
     moved = portal.move(episode, leeds)
     expect moved.status() == 200
     expect moved.body == `{"id":1,"season_id":1,"number":1,"title":"Low Tide","house_id":2}`
-    expect leeds.mixer.get("/seasons").int_at("items.0.id") == portal.season_id
+    expect leeds.mixer.get("/seasons").int_at("items.0.id") == portal.harbor.id
     for person in [leeds.mixer, portal.rae] {
-      expect person.get(portal.episodes_path()).json_at("items") == "[{moved.body}]"
+      expect person.get(portal.harbor.path("episodes")).json_at("items") == "[{moved.body}]"
     }
 
     expect leeds.mixer.get(episode.reports_path()).json_at("items") == "[]"
@@ -62,10 +60,10 @@ test "a moved episode is its new house's to deliver" {
     expect scenes.outcome_of(filed) == "201 current passing unflagged pending"
 
     _ = portal.pass(filed)
-    expect totals_in(portal.readiness()) == "1 of 1 true"
-    expect portal.readiness().int_at("items.0.house_id") == leeds.id
-    expect portal.houses_in("reports.csv") == ["Leeds"]
-    expect portal.houses_in("readiness.csv") == ["Leeds"]
+    expect totals_in(portal.harbor.readiness()) == "1 of 1 true"
+    expect portal.harbor.readiness().int_at("items.0.house_id") == leeds.id
+    expect portal.harbor.houses_in("reports.csv") == ["Leeds"]
+    expect portal.harbor.houses_in("readiness.csv") == ["Leeds"]
     expect portal.ann.get("/reports/{filed.int_at("id")}").status() == 404
   })
 }
@@ -74,7 +72,11 @@ test "the old house loses the episode, and the season if that was its last there
   with_houses((portal, episode, houses) => {
     expect portal.move(episode, houses.leeds).status() == 200
     expect portal.ann.get("/seasons").json_at("items") == "[]"
-    for path in [portal.episodes_path(), portal.readiness_path(), episode.reports_path()] {
+    for path in [
+      portal.harbor.path("episodes"),
+      portal.harbor.path("readiness"),
+      episode.reports_path(),
+    ] {
       expect portal.ann.get(path).status() == 404
     }
 
@@ -85,30 +87,30 @@ test "the old house loses the episode, and the season if that was its last there
 
 test "a move changes no other episode, or what the season requires" {
   with_houses((portal, _, houses) => {
-    (second, _) = (portal.new_episode(portal.season_id, 2), portal.new_episode(portal.season_id, 3))
-    before = portal.readiness()
+    (second, _) = (portal.new_episode(portal.harbor, 2), portal.new_episode(portal.harbor, 3))
+    before = portal.harbor.readiness()
     expect portal.move(second, houses.leeds).status() == 200
 
-    at_soho = portal.ann.get(portal.readiness_path())
+    at_soho = portal.ann.get(portal.harbor.path("readiness"))
     expect numbers_in(at_soho) == [1, 3] and at_soho.int_at("episodes") == 2
-    at_leeds = houses.leeds.mixer.get(portal.readiness_path())
+    at_leeds = houses.leeds.mixer.get(portal.harbor.path("readiness"))
     expect numbers_in(at_leeds) == [2] and at_leeds.int_at("episodes") == 1
     expect states_in(at_leeds) == ["missing"]
 
-    after = portal.readiness()
+    after = portal.harbor.readiness()
     expect numbers_in(after) == [1, 2, 3]
     for at in [0, 2] {
       expect after.json_at("items.{at}") == before.json_at("items.{at}")
     }
 
-    expect portal.houses_in("readiness.csv") == ["Soho Sound", "Leeds", "Soho Sound"]
+    expect portal.harbor.houses_in("readiness.csv") == ["Soho Sound", "Leeds", "Soho Sound"]
     expect portal.rae.get("/seasons").json_at("items.0.required_specs") == `["tv"]`
   })
 }
 
 test "an episode can be moved to the house that it has, moved on, and moved back" {
   with_houses((portal, episode, houses) => {
-    at_first = portal.rae.get(portal.episodes_path()).json_at("items.0")
+    at_first = portal.harbor.get("episodes").json_at("items.0")
     for house in [houses.soho, houses.leeds, houses.bath, houses.soho] {
       moved = portal.move(episode, house)
       expect moved.status() == 200 and moved.int_at("house_id") == house.id
@@ -147,10 +149,8 @@ test "a move needs an administrator, an episode and a post house, and a refusal 
 
 test "an episode that has a report stays, so no other house sees it, whatever its verdict" {
   with_houses((portal, episode, houses) => {
-    [returned, accepted, unrequired, empty] = List.filled_by(
-      4,
-      i => portal.new_episode(portal.season_id, i + 2),
-    ) else panic("there are four")
+    [returned, accepted, unrequired, empty] =
+      List.filled_by(4, i => portal.new_episode(portal.harbor, i + 2)) else panic("there are four")
     _ = episode.file(mix())
     _ = portal.send_back(returned.file(mix()))
     _ = portal.pass(accepted.file(mix()))
@@ -226,9 +226,9 @@ test "a retry under its key never undoes a later move" {
 test "adding an episode again under its key doesn't bring it back from its new house" {
   with_houses((portal, _, houses) => {
     admin = portal.admin.with_header("idempotency-key", "second episode")
-    id = scenes.add_episode(admin, portal.season_id, 2, houses.soho.id).int_at("id")
+    id = scenes.add_episode(admin, portal.harbor.id, 2, houses.soho.id).int_at("id")
     expect move_episode(portal.admin, id, houses.leeds.id).status() == 200
-    expect scenes.add_episode(admin, portal.season_id, 2, houses.soho.id).status() == 409
-    expect portal.houses_in("readiness.csv") == ["Soho Sound", "Leeds"]
+    expect scenes.add_episode(admin, portal.harbor.id, 2, houses.soho.id).status() == 409
+    expect portal.harbor.houses_in("readiness.csv") == ["Soho Sound", "Leeds"]
   })
 }

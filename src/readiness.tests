@@ -1,38 +1,38 @@
 import tasks
 import server/scenarios { Reply }
 import ./scenes {
-  Portal, add_house, add_person, mix, numbers_in, recut, state_of, states_in, totals_in,
+  TestSeason, add_house, add_person, mix, numbers_in, recut, state_of, states_in, totals_in,
   with_portal,
 }
 
 with scenarios
 
-fn Portal.state(self) -> Text { state_of(@readiness(), 0) }
+fn TestSeason.state(self) -> Text { state_of(@readiness(), 0) }
 
 // The first episode's current report for the first required version.
-fn Portal.shown_report(self) -> Text { @readiness().json_at("items.0.required.0.report") }
+fn TestSeason.shown_report(self) -> Text { @readiness().json_at("items.0.required.0.report") }
 
 test "readiness follows what the season requires, which never changes a report" {
-  with_portal((first_season, _) => {
-    portal = Portal { ..first_season, season_id: scenes.add_season(first_season.admin, "New") }
-    expect portal.readiness().body == `{"items":[],"episodes":0,"ready_episodes":0,"ready":false}`
+  with_portal((portal, _) => {
+    season = portal.new_season("New")
+    expect season.readiness().body == `{"items":[],"episodes":0,"ready_episodes":0,"ready":false}`
 
-    episode = portal.new_episode(portal.season_id, 1)
+    episode = portal.new_episode(season, 1)
     report = portal.pass(episode.file(mix()))
-    expect portal.readiness().json_at("items.0")
+    expect season.readiness().json_at("items.0")
       == `{"id":2,"season_id":2,"number":1,"title":"Low Tide","house_id":1,`
         + `"ready":false,"reasons":["no_requirements"],"required":[]}`
 
-    portal.require_specs(["web", "tv"])
-    expect portal.state() == "missing"
-    expect portal.readiness().json_at("items.0.required")
+    season.require_specs(["web", "tv"])
+    expect season.state() == "missing"
+    expect season.readiness().json_at("items.0.required")
       == `[{"spec_version":"web","report":null},{"spec_version":"tv","report":` + report.body + "}]"
 
-    portal.require_specs(["tv"])
-    expect portal.state() == "ready" and totals_in(portal.readiness()) == "1 of 1 true"
+    season.require_specs(["tv"])
+    expect season.state() == "ready" and totals_in(season.readiness()) == "1 of 1 true"
 
-    portal.require_specs([])
-    expect portal.state() == "no_requirements" and totals_in(portal.readiness()) == "0 of 1 false"
+    season.require_specs([])
+    expect season.state() == "no_requirements" and totals_in(season.readiness()) == "0 of 1 false"
     expect portal.rae.get(episode.reports_path()).json_at("items") == "[{report.body}]"
   })
 }
@@ -40,46 +40,46 @@ test "readiness follows what the season requires, which never changes a report" 
 test "each episode has its own reasons, and a waiver counts as accepted" {
   with_portal((portal, episode) => {
     portal.deliver_seven(episode)
-    expect states_in(portal.readiness())
+    expect states_in(portal.harbor.readiness())
       == ["ready", "pending", "returned", "pending flagged", "ready", "missing", "missing"]
-    expect totals_in(portal.readiness()) == "2 of 7 false"
+    expect totals_in(portal.harbor.readiness()) == "2 of 7 false"
   })
 }
 
 test "only the current report counts, whatever was accepted before it" {
   with_portal((portal, episode) => {
     a = portal.pass(episode.file(mix()))
-    expect portal.state() == "ready"
+    expect portal.harbor.state() == "ready"
 
     b = episode.file(mix("tv", recut))
-    expect portal.state() == "flagged" and portal.shown_report() == a.body
+    expect portal.harbor.state() == "flagged" and portal.harbor.shown_report() == a.body
     _ = portal.send_back(b)
-    expect portal.state() == "ready" and portal.shown_report() == a.body
+    expect portal.harbor.state() == "ready" and portal.harbor.shown_report() == a.body
 
     filed = episode.file(mix("tv", recut, range: 81))
-    expect portal.state() == "flagged"
+    expect portal.harbor.state() == "flagged"
     c = portal.pass(filed)
-    expect portal.state() == "ready" and portal.shown_report() == c.body
+    expect portal.harbor.state() == "ready" and portal.harbor.shown_report() == c.body
 
     d = episode.file(mix("tv", recut, range: 82))
-    expect portal.state() == "pending flagged"
+    expect portal.harbor.state() == "pending flagged"
     returned = portal.send_back(d)
-    expect portal.state() == "returned" and portal.shown_report() == returned.body
+    expect portal.harbor.state() == "returned" and portal.harbor.shown_report() == returned.body
   })
 }
 
 test "two required versions have to be accepted for the same cut" {
   with_portal((portal, episode) => {
-    portal.require_specs(["tv", "web"])
+    portal.harbor.require_specs(["tv", "web"])
     for (report, when_filed, when_accepted) in [
       (mix(), "missing pending", "missing"),
       (mix("web", recut), "pending flagged cuts_differ", "cuts_differ"),
       (mix("web"), "flagged cuts_differ", "ready"),
     ] {
       filed = episode.file(report)
-      expect portal.state() == when_filed
+      expect portal.harbor.state() == when_filed
       _ = portal.pass(filed)
-      expect portal.state() == when_accepted
+      expect portal.harbor.state() == when_accepted
     }
   })
 }
@@ -88,23 +88,23 @@ test "a flag under any version holds an episode back, and one episode holds back
   with_portal((portal, episode) => {
     _ = portal.pass(episode.file(mix()))
     other = episode.file(mix("web"))
-    expect other.status() == 201 and portal.state() == "flagged"
+    expect other.status() == 201 and portal.harbor.state() == "flagged"
     _ = portal.send_back(other)
-    expect portal.state() == "ready" and totals_in(portal.readiness()) == "1 of 1 true"
+    expect portal.harbor.state() == "ready"
+      and totals_in(portal.harbor.readiness()) == "1 of 1 true"
 
-    _ = portal.new_episode(portal.season_id, 2)
-    expect portal.state() == "ready" and totals_in(portal.readiness()) == "1 of 2 false"
+    _ = portal.new_episode(portal.harbor, 2)
+    expect portal.harbor.state() == "ready"
+      and totals_in(portal.harbor.readiness()) == "1 of 2 false"
   })
 }
 
 test "a mixer's readiness shows and counts only their own post house's episodes" {
   with_portal((portal, episode) => {
-    (admin, path) = (portal.admin, portal.readiness_path())
+    (admin, path) = (portal.admin, portal.harbor.path("readiness"))
     leeds = add_house(admin, "Leeds")
-    expect scenes.add_episode(admin, portal.season_id, 2, leeds).status() == 201
-    for own in [episode, portal.new_episode(portal.season_id, 3)] {
-      _ = portal.pass(own.file(mix()))
-    }
+    expect scenes.add_episode(admin, portal.harbor.id, 2, leeds).status() == 201
+    for own in [episode, portal.new_episode(portal.harbor, 3)] { _ = portal.pass(own.file(mix())) }
 
     for (person, numbers, totals) in [
       (portal.ann, "1 3", "2 of 2 true"),
@@ -115,7 +115,7 @@ test "a mixer's readiness shows and counts only their own post house's episodes"
       expect numbers_in(page).map(n => "{n}").join(" ") == numbers and totals_in(page) == totals
     }
 
-    expect numbers_in(portal.readiness("?reason=missing")) == [2]
+    expect numbers_in(portal.harbor.readiness("?reason=missing")) == [2]
     expect numbers_in(portal.ann.get("{path}?reason=missing")) == []
 
     outsider = add_person(admin, "di", add_house(admin, "Leith Post"))
@@ -140,38 +140,38 @@ test "a reason lists only the episodes that have it, and leaves the counts alone
     ]
 
     for (reason, numbers) in expected {
-      page = portal.readiness("?reason={reason}")
+      page = portal.harbor.readiness("?reason={reason}")
       expect numbers_in(page) == numbers and totals_in(page) == "2 of 7 false"
     }
 
-    first = portal.readiness("?reason=pending&limit=1")
-    second = portal.readiness("?reason=pending&limit=1&after={first.text_at("next")}")
+    first = portal.harbor.readiness("?reason=pending&limit=1")
+    second = portal.harbor.readiness("?reason=pending&limit=1&after={first.text_at("next")}")
     expect numbers_in(first) == [2] and numbers_in(second) == [4] and not second.contains(`"next"`)
 
     for reason in ["late", "Pending", "ready", "", "pending,missing", "pending&reason=missing"] {
-      expect portal.readiness("?reason={reason}").status() == 400
+      expect portal.harbor.readiness("?reason={reason}").status() == 400
     }
   })
 }
 
 test "a long season is paged by number, and every page counts all of it" {
   set_time_limit(5m)
-  with_portal((first_season, _) => {
-    portal = Portal { ..first_season, season_id: scenes.add_season(first_season.admin, "Long") }
-    portal.require_specs(["tv"])
+  with_portal((portal, _) => {
+    season = portal.new_season("Long")
+    season.require_specs(["tv"])
     for number in reverse 1..=250 {
-      episode = portal.new_episode(portal.season_id, number)
+      episode = portal.new_episode(season, number)
       if number != 250 { _ = portal.pass(episode.file(mix())) }
     }
 
-    var page = portal.readiness()
+    var page = season.readiness()
     for (from, to) in [(1, 100), (101, 200), (201, 250)] {
       expect numbers_in(page) == List.filled_by(to - from + 1, i => from + i)
       expect totals_in(page) == "249 of 250 false" and page.contains(`"next"`) == (to < 250)
-      if to < 250 { page = portal.readiness("?after={page.text_at("next")}") }
+      if to < 250 { page = season.readiness("?after={page.text_at("next")}") }
     }
 
-    expect numbers_in(portal.readiness("?reason=missing")) == [250]
+    expect numbers_in(season.readiness("?reason=missing")) == [250]
   })
 }
 
@@ -180,9 +180,9 @@ test "a reply shows one moment, while a mixer files and an administrator changes
   with_portal((portal, episode) => {
     _ = portal.pass(episode.file(mix()))
     replies = simulate(only: [], () => tasks.map_index(3, i => match i {
-      0 => portal.readiness()
+      0 => portal.harbor.readiness()
       1 => episode.file(mix(range: 81))
-      else => scenes.require_specs(portal.admin, portal.season_id, ["tv", "web"])
+      else => scenes.require_specs(portal.admin, portal.harbor.id, ["tv", "web"])
     }))
 
     page = replies[0]
@@ -190,6 +190,6 @@ test "a reply shows one moment, while a mixer files and an administrator changes
     expect "{page.int_at("items.0.required.size")} {verdict}: {state_of(page, 0)}, {totals_in(page)}" is "1 accepted: ready, 1 of 1 true"
       | "2 accepted: missing, 0 of 1 false" | "1 pending: pending flagged, 0 of 1 false"
       | "2 pending: missing pending flagged, 0 of 1 false"
-    expect portal.state() == "missing pending flagged"
+    expect portal.harbor.state() == "missing pending flagged"
   })
 }

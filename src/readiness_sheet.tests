@@ -1,18 +1,18 @@
 import json
-import server/scenarios { Reply }
-import ./scenes { Portal, mix, recut, with_portal }
+import server/scenarios
+import ./scenes { TestSeason, mix, recut, with_portal }
 
 with scenarios
 
-fn Portal.sheet(self) -> Reply { @rae.get("{@readiness_path()}.csv") }
-
 // The rows below the headings, with | between cells.
-fn Portal.rows(self) -> List<Text> { csv.rows(@sheet().body, ',')[1..].map(row => row.join("|")) }
+fn TestSeason.rows(self) -> List<Text> {
+  csv.rows(@get("readiness.csv").body, ',')[1..].map(row => row.join("|"))
+}
 
 test "the sheet has each episode's reasons, beside its current report" {
   with_portal((portal, episode) => {
     portal.deliver_seven(episode)
-    expect portal.rows() == [
+    expect portal.harbor.rows() == [
       "1|Low Tide|Soho Sound|yes||tv|1|2640000|-23.0|-2.0|yes|accepted|",
       "2|Low Tide|Soho Sound|no|pending|tv|2|2640000|-23.0|-2.0|yes|pending|",
       "3|Low Tide|Soho Sound|no|returned|tv|3|2640000|-23.0|-0.4|no|returned|Peak at 10:02",
@@ -27,11 +27,11 @@ test "the sheet has each episode's reasons, beside its current report" {
 test "an episode has a row for each required version, in order, or one if there's none" {
   with_portal((portal, episode) => {
     leeds = scenes.add_house(portal.admin, "Leeds")
-    expect scenes.add_episode(portal.admin, portal.season_id, 0, leeds, "Pilot").status() == 201
+    expect scenes.add_episode(portal.admin, portal.harbor.id, 0, leeds, "Pilot").status() == 201
     for report in [mix(), mix("web", recut), mix("web")] { _ = portal.pass(episode.file(report)) }
 
-    portal.require_specs(["tv", "web"])
-    rows = portal.rows()
+    portal.harbor.require_specs(["tv", "web"])
+    rows = portal.harbor.rows()
     expect rows == [
       "0|Pilot|Leeds|no|missing|tv|||||||",
       "0|Pilot|Leeds|no|missing|web|||||||",
@@ -39,11 +39,11 @@ test "an episode has a row for each required version, in order, or one if there'
       "1|Low Tide|Soho Sound|yes||web|3|2640000|-18.0|-2.0|yes|accepted|",
     ]
 
-    portal.require_specs(["web", "tv"])
-    expect portal.rows() == [rows[1], rows[0], rows[3], rows[2]]
+    portal.harbor.require_specs(["web", "tv"])
+    expect portal.harbor.rows() == [rows[1], rows[0], rows[3], rows[2]]
 
-    portal.require_specs([])
-    expect portal.rows() == [
+    portal.harbor.require_specs([])
+    expect portal.harbor.rows() == [
       "0|Pilot|Leeds|no|no_requirements||||||||",
       "1|Low Tide|Soho Sound|no|no_requirements||||||||",
     ]
@@ -74,13 +74,12 @@ test "people's text is written as in the sheet of reports, so none runs as a for
 
 test "only the broadcaster downloads it, and an empty season's has just its headings" {
   with_portal((portal, episode) => {
-    empty = Portal { ..portal, season_id: scenes.add_season(portal.admin, "New") }
-    sheet = empty.sheet()
+    sheet = portal.new_season("New").get("readiness.csv")
     expect sheet.header("content-type") == "text/csv; charset=utf-8"
     expect sheet.body
       == "\u{feff}episode,title,post_house,ready,reasons,spec_version,report_id,"
         + "duration_ms,integrated_lufs,true_peak_dbtp,passes,verdict,note\r\n"
-    expect portal.ann.get("{portal.readiness_path()}.csv").status() == 403
+    expect portal.ann.get(portal.harbor.path("readiness.csv")).status() == 403
     expect portal.rae.get("/seasons/99/readiness.csv").status() == 404
   })
 }

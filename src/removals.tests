@@ -3,34 +3,35 @@ import csv
 import tasks
 import server/scenarios { Reply, anonymous, kill, start }
 import ./scenes {
-  Episode, Portal, add_episode, mix, numbers_in, remove_episode, totals_in, with_portal,
+  TestEpisode, Portal, TestSeason, add_episode, mix, numbers_in, remove_episode, totals_in,
+  with_portal,
 }
 
 with scenarios
 
-fn Portal.remove(self, episode: Episode) -> Reply { remove_episode(@admin, episode.id) }
-fn Portal.numbers(self) -> List<Int> { numbers_in(@rae.get("/seasons/{@season_id}/episodes")) }
+fn Portal.remove(self, episode: TestEpisode) -> Reply { remove_episode(@admin, episode.id) }
+fn TestSeason.numbers(self) -> List<Int> { numbers_in(@get("episodes")) }
 
 test "a removed episode is found nowhere, and no longer holds its season back" {
   with_portal((portal, episode) => {
     _ = portal.pass(episode.file(mix()))
     leeds = scenes.add_house(portal.admin, "Leeds")
     cy = scenes.add_person(portal.admin, "cy", leeds)
-    id = add_episode(portal.admin, portal.season_id, 22, leeds).int_at("id")
-    slip = Episode { id, mixer: cy, reviewer: portal.rae }
+    id = add_episode(portal.admin, portal.harbor.id, 22, leeds).int_at("id")
+    slip = TestEpisode { id, mixer: cy, reviewer: portal.rae }
 
-    expect totals_in(portal.readiness()) == "1 of 2 false"
+    expect totals_in(portal.harbor.readiness()) == "1 of 2 false"
     expect portal.remove(slip).status() == 204
-    expect totals_in(portal.readiness()) == "1 of 1 true"
-    expect numbers_in(portal.readiness()) == [1] and portal.numbers() == [1]
-    expect numbers_in(portal.readiness("?reason=missing")).is_empty()
-    sheet = csv.rows(portal.rae.get("{portal.readiness_path()}.csv").body, ',')
+    expect totals_in(portal.harbor.readiness()) == "1 of 1 true"
+    expect numbers_in(portal.harbor.readiness()) == [1] and portal.harbor.numbers() == [1]
+    expect numbers_in(portal.harbor.readiness("?reason=missing")).is_empty()
+    sheet = csv.rows(portal.harbor.get("readiness.csv").body, ',')
     expect sheet[1..].map(row => copy row[0]) == ["1"]
 
     expect cy.get("/seasons").json_at("items") == "[]"
     for reply in [
-      cy.get("/seasons/{portal.season_id}/episodes"),
-      cy.get(portal.readiness_path()),
+      cy.get(portal.harbor.path("episodes")),
+      cy.get(portal.harbor.path("readiness")),
       cy.get(slip.reports_path()),
       portal.rae.get(slip.reports_path()),
       slip.file(mix()),
@@ -42,7 +43,7 @@ test "a removed episode is found nowhere, and no longer holds its season back" {
 
     kill()
     start([])
-    again = add_episode(portal.admin, portal.season_id, 22, leeds)
+    again = add_episode(portal.admin, portal.harbor.id, 22, leeds)
     expect again.status() == 201 and again.int_at("id") > slip.id
     expect cy.get(slip.reports_path()).status() == 404
   })
@@ -50,10 +51,8 @@ test "a removed episode is found nowhere, and no longer holds its season back" {
 
 test "an episode that has a report stays, whatever its verdict" {
   with_portal((portal, episode) => {
-    [pending, accepted, unrequired, empty] = List.filled_by(
-      4,
-      i => portal.new_episode(portal.season_id, i + 2),
-    ) else panic("there are four")
+    [pending, accepted, unrequired, empty] =
+      List.filled_by(4, i => portal.new_episode(portal.harbor, i + 2)) else panic("there are four")
     _ = portal.send_back(episode.file(mix()))
     _ = pending.file(mix())
     _ = portal.pass(accepted.file(mix()))
@@ -68,7 +67,7 @@ test "an episode that has a report stays, whatever its verdict" {
 
     // Only an episode's own reports hold it.
     expect portal.remove(empty).status() == 204
-    expect portal.numbers() == [1, 2, 3, 4]
+    expect portal.harbor.numbers() == [1, 2, 3, 4]
   })
 }
 
@@ -79,11 +78,11 @@ test "a removal needs an administrator and an episode" {
     }
 
     expect remove_episode(portal.admin, 999_999).status() == 404
-    expect portal.numbers() == [1]
+    expect portal.harbor.numbers() == [1]
 
     // A season with no episodes isn't ready.
     expect portal.remove(episode).status() == 204
-    expect totals_in(portal.readiness()) == "0 of 0 false"
+    expect totals_in(portal.harbor.readiness()) == "0 of 0 false"
   })
 }
 
@@ -92,17 +91,17 @@ test "a retry under its key neither brings a removed episode back, nor removes i
     [adder, mover, remover] = ["add", "move", "remove"].map(
       key => portal.admin.with_header("idempotency-key", key)
     ) else panic("there are three")
-    id = add_episode(adder, portal.season_id, 22, portal.house_id).int_at("id")
+    id = add_episode(adder, portal.harbor.id, 22, portal.house_id).int_at("id")
     expect scenes.move_episode(mover, id, portal.house_id).status() == 200
     expect remove_episode(remover, id).status() == 204
 
-    expect add_episode(adder, portal.season_id, 22, portal.house_id).status() == 409
+    expect add_episode(adder, portal.harbor.id, 22, portal.house_id).status() == 409
     expect scenes.move_episode(mover, id, portal.house_id).status() == 409
-    expect portal.numbers() == [1]
+    expect portal.harbor.numbers() == [1]
 
-    _ = portal.new_episode(portal.season_id, 22)
+    _ = portal.new_episode(portal.harbor, 22)
     expect remove_episode(remover, id).status() == 204
-    expect portal.numbers() == [1, 22]
+    expect portal.harbor.numbers() == [1, 22]
   })
 }
 
@@ -113,9 +112,9 @@ test "of a first report and a removal at once, only one happens" {
     }))
 
     if statuses == [201, 409] {
-      expect portal.numbers() == [1] and episode.column("standing") == "current"
+      expect portal.harbor.numbers() == [1] and episode.column("standing") == "current"
     } else {
-      expect statuses == [404, 204] and portal.numbers().is_empty()
+      expect statuses == [404, 204] and portal.harbor.numbers().is_empty()
     }
   })
 }

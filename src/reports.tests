@@ -27,7 +27,7 @@ test "a resubmission supersedes only with the same spec version and duration" {
     }
 
     // Another episode's reports have nothing to do with these.
-    other = portal.new_episode(portal.season_id, 2)
+    other = portal.new_episode(portal.harbor, 2)
     expect other.file(mix("tv", 1000)).json_at("is_flagged") == "false"
 
     expect episode.column("standing") == "superseded current set_aside current"
@@ -56,13 +56,13 @@ test "going back to a cut that was set aside is filed and flagged, but only once
   is_accepted = each(true, false)
   with_portal((portal, episode) => {
     (first, shorter) = (episode.file(mix()), portal.pass(episode.file(mix("tv", shorter_cut))))
-    expect states_in(portal.readiness()) == ["ready"]
+    expect states_in(portal.harbor.readiness()) == ["ready"]
 
     again = episode.file(mix())
     expect outcome_of(again) == "201 set_aside passing flagged pending"
     expect again.int_at("supersedes") == first.int_at("id")
     expect portal.flagged_ids() == [again.int_at("id")]
-    expect states_in(portal.readiness()) == ["flagged"]
+    expect states_in(portal.harbor.readiness()) == ["flagged"]
 
     for _ in 0..2 {
       repeat = episode.file(mix())
@@ -78,8 +78,8 @@ test "going back to a cut that was set aside is filed and flagged, but only once
     }
 
     expect episode.column("standing") == standings
-    expect states_in(portal.readiness()) == ["ready"]
-    expect portal.readiness().json_at("items.0.required.0.report") == to_air.body
+    expect states_in(portal.harbor.readiness()) == ["ready"]
+    expect portal.harbor.readiness().json_at("items.0.required.0.report") == to_air.body
   })
 }
 

@@ -157,36 +157,45 @@ pub fn remove_episode(admin: TestClient, episode_id: Int) -> Reply {
 }
 
 // Ann mixes at Soho Sound, and Rae reviews. The specs tv and web have targets of -23.0 and -18.0
-// LUFS, and the season requires tv.
+// LUFS, and Harbor's first season requires tv.
 pub data Portal {
   admin: TestClient,
   ann: TestClient,
   rae: TestClient,
   house_id: Int,
-  season_id: Int,
+  harbor: TestSeason,
 }
 
-// An episode, with someone who files for it and someone who reads its history.
-pub data Episode { id: Int, mixer: TestClient, reviewer: TestClient }
+// A season, with someone who sets what it requires and someone who reads all of it.
+pub data TestSeason { id: Int, admin: TestClient, reviewer: TestClient }
 
-// The scene is also given the season's first episode, which has no reports.
-pub fn with_portal(scene: fn(Portal, Episode)) {
+// An episode, with someone who files for it and someone who reads its history.
+pub data TestEpisode { id: Int, mixer: TestClient, reviewer: TestClient }
+
+// The scene is also given Harbor's first episode, which has no reports.
+pub fn with_portal(scene: fn(Portal, TestEpisode)) {
   with_server(() => {
     admin = sign_in("admin")
     expect publish_spec(admin, "tv").status() == 201
       and publish_spec(admin, "web", -180, 10).status() == 201
-    (house_id, season_id) = (add_house(admin, "Soho Sound"), add_season(admin, "Harbor"))
-    expect require_specs(admin, season_id, ["tv"]).status() == 200
+    house_id = add_house(admin, "Soho Sound")
     (ann, rae) = (add_person(admin, "ann", house_id), add_person(admin, "rae", none))
-    portal = Portal { admin, ann, rae, house_id, season_id }
-    scene(portal, portal.new_episode(season_id, 1))
+    harbor = TestSeason { id: add_season(admin, "Harbor"), admin, reviewer: rae }
+    harbor.require_specs(["tv"])
+    portal = Portal { admin, ann, rae, house_id, harbor }
+    scene(portal, portal.new_episode(harbor, 1))
   })
 }
 
+// Adds a season that has no episodes, and requires nothing.
+pub fn Portal.new_season(self, series: Str) -> TestSeason {
+  TestSeason { id: add_season(@admin, series), admin: @admin, reviewer: @rae }
+}
+
 // Adds an episode for Ann to deliver.
-pub fn Portal.new_episode(self, season_id: Int, number: Int) -> Episode {
-  id = add_episode(@admin, season_id, number, @house_id).int_at("id")
-  Episode { id, mixer: @ann, reviewer: @rae }
+pub fn Portal.new_episode(self, season: TestSeason, number: Int) -> TestEpisode {
+  id = add_episode(@admin, season.id, number, @house_id).int_at("id")
+  TestEpisode { id, mixer: @ann, reviewer: @rae }
 }
 
 // Two durations of a 44-minute episode, a frame apart.
@@ -211,12 +220,12 @@ pub fn mix(
     .finish()
 }
 
-pub fn Episode.reports_path(self) -> Text { "/episodes/{@id}/reports" }
+pub fn TestEpisode.reports_path(self) -> Text { "/episodes/{@id}/reports" }
 
-pub fn Episode.file(self, report: Str) -> Reply { @mixer.post(@reports_path(), report) }
+pub fn TestEpisode.file(self, report: Str) -> Reply { @mixer.post(@reports_path(), report) }
 
 // Files a report of each duration under tv, and returns their ids. No two have the same range.
-pub fn Episode.file_each(self, durations: [Int]) -> List<Int> {
+pub fn TestEpisode.file_each(self, durations: [Int]) -> List<Int> {
   List.filled_by(durations.size, i => @file(mix("tv", durations[i], range: i)).int_at("id"))
 }
 
@@ -237,7 +246,7 @@ pub fn Portal.flagged_ids(self) -> List<Int> {
 }
 
 // One field of each of the episode's reports, oldest first.
-pub fn Episode.column(self, field: Str) -> Text {
+pub fn TestEpisode.column(self, field: Str) -> Text {
   page = @reviewer.get(@reports_path())
   List
     .filled_by(page.int_at("items.size"), i => page.json_at("items.{i}.{field}").replace(`"`, ""))
@@ -273,8 +282,8 @@ pub const levels_at_the_limits = [
 
 // ## Readiness
 
-pub fn Portal.require_specs(self, versions: [Text]) {
-  expect require_specs(@admin, @season_id, versions).status() == 200
+pub fn TestSeason.require_specs(self, versions: [Text]) {
+  expect require_specs(@admin, @id, versions).status() == 200
 }
 
 // These return the report with its verdict.
@@ -290,9 +299,9 @@ pub fn Portal.send_back(self, report: Reply, remarks: Str = `{}`) -> Reply {
   returned
 }
 
-pub fn Portal.readiness_path(self) -> Text { "/seasons/{@season_id}/readiness" }
-
-pub fn Portal.readiness(self, query: Str = "") -> Reply { @rae.get("{@readiness_path()}{query}") }
+pub fn TestSeason.path(self, below: Str) -> Text { "/seasons/{@id}/{below}" }
+pub fn TestSeason.get(self, below: Str) -> Reply { @reviewer.get(@path(below)) }
+pub fn TestSeason.readiness(self, query: Str = "") -> Reply { @get("readiness{query}") }
 
 // An item's reasons with spaces between them, or "ready".
 pub fn state_of(page: Reply, at: Int) -> Text {
@@ -314,10 +323,10 @@ pub fn totals_in(page: Reply) -> Text {
   "{page.int_at("ready_episodes")} of {page.int_at("episodes")} {page.json_at("ready")}"
 }
 
-// Adds six episodes after the season's first. Only the first and the fifth are then ready.
-pub fn Portal.deliver_seven(self, first: Episode) {
+// Adds six episodes after Harbor's first. Only the first and the fifth are then ready.
+pub fn Portal.deliver_seven(self, first: TestEpisode) {
   [second, third, fourth, fifth, sixth, _] =
-    List.filled_by(6, i => @new_episode(@season_id, i + 2)) else panic("there are six")
+    List.filled_by(6, i => @new_episode(@harbor, i + 2)) else panic("there are six")
   _ = @pass(first.file(mix()))
   _ = second.file(mix())
   _ = @send_back(third.file(mix(peak: -4)), `{"note":"Peak at 10:02"}`)

@@ -16,7 +16,7 @@ test "the sheet has each of a season's reports, by episode, and no other season'
   with_portal((portal, episode) => {
     leith = add_house(portal.admin, "Leith Post")
     cy = add_person(portal.admin, "cy", leith)
-    for season_id in [portal.season_id, scenes.add_season(portal.admin, "Other")] {
+    for season_id in [portal.harbor.id, scenes.add_season(portal.admin, "Other")] {
       pilot = add_episode(portal.admin, season_id, 0, leith, "Pilot").int_at("id")
       for range in [79, 80] {
         _ = cy.post("/episodes/{pilot}/reports", mix("web", 500, range: range, peak: -5))
@@ -28,7 +28,7 @@ test "the sheet has each of a season's reports, by episode, and no other season'
     _ = cy.post("/episodes/2/reports", mix("web", 500, loudness: -185, peak: -10))
     _ = portal.rae.post("/reports/6/return", `{"note":"Wrong cut, \"web\"\nTry again"}`)
 
-    sheet = portal.rae.get("/seasons/{portal.season_id}/reports.csv")
+    sheet = portal.harbor.get("reports.csv")
     expect sheet.header("content-type") == "text/csv; charset=utf-8"
     expect sheet.body.starts_with("\u{feff}")
     expect rows_in(sheet) == [
@@ -44,16 +44,15 @@ test "the sheet has each of a season's reports, by episode, and no other season'
 
 test "a title can't run as a formula" {
   with_portal((portal, _) => {
-    id = add_episode(portal.admin, portal.season_id, 2, portal.house_id, "=1+1").int_at("id")
+    id = add_episode(portal.admin, portal.harbor.id, 2, portal.house_id, "=1+1").int_at("id")
     _ = portal.ann.post("/episodes/{id}/reports", mix())
-    expect rows_in(portal.rae.get("/seasons/{portal.season_id}/reports.csv"))[1]
-      .starts_with("2|'=1+1|")
+    expect rows_in(portal.harbor.get("reports.csv"))[1].starts_with("2|'=1+1|")
   })
 }
 
 test "only the broadcaster downloads a sheet, and an empty season's has just its headings" {
   with_portal((portal, _) => {
-    path = "/seasons/{portal.season_id}/reports.csv"
+    path = portal.harbor.path("reports.csv")
     expect rows_in(portal.rae.get(path)).size == 1
     expect portal.ann.get(path).status() == 403
     expect portal.rae.get("/seasons/99/reports.csv").status() == 404

@@ -69,7 +69,7 @@ test "a season starts with no required specs, and each list replaces the last, i
 
     lists: List<List<Text>> = [["web", "tv"], ["tv", "web"], ["web"], [], ["tv"]]
     for versions in lists {
-      reply = require_specs(portal.admin, portal.season_id, versions)
+      reply = require_specs(portal.admin, portal.harbor.id, versions)
       expect reply.status() == 200 and reply.text_at("series") == "Harbor"
       expect reply.json_at("required_specs") == json.encode(versions)
       expect required_as_seen_by(portal.ann) == json.encode(versions)
@@ -87,7 +87,7 @@ test "a season takes ten published versions, each once, and a refusal changes no
     }
 
     ten = odd + ["tv"]
-    expect require_specs(portal.admin, portal.season_id, ten).status() == 200
+    expect require_specs(portal.admin, portal.harbor.id, ten).status() == 200
 
     refused: List<List<Text>> = [
       ten + ["web"],
@@ -99,17 +99,17 @@ test "a season takes ten published versions, each once, and a refusal changes no
       ["t\u{0}"],
     ]
     for versions in refused {
-      reply = require_specs(portal.admin, portal.season_id, versions)
+      reply = require_specs(portal.admin, portal.harbor.id, versions)
       expect reply.status() == 400 and reply.text_at("field") == "versions"
     }
 
     for body in [`{}`, `{"versions":null}`, `{"versions":"tv"}`] {
-      reply = portal.admin.post("/seasons/{portal.season_id}/required-specs", body)
+      reply = portal.admin.post(portal.harbor.path("required-specs"), body)
       expect reply.status() == 400 and reply.text_at("field") == "versions"
     }
 
     for person in [portal.ann, portal.rae] {
-      expect require_specs(person, portal.season_id, ["tv"]).status() == 403
+      expect require_specs(person, portal.harbor.id, ["tv"]).status() == 403
     }
 
     expect require_specs(portal.admin, 99, ["tv"]).status() == 404
@@ -123,7 +123,7 @@ test "of two lists that are required at once, one stays whole, even after a rest
     lists: List<List<Text>> = [["tv", "web"], ["web"]]
     replies = simulate(
       only: [],
-      () => tasks.map_index(2, i => require_specs(admins[i], portal.season_id, lists[i])),
+      () => tasks.map_index(2, i => require_specs(admins[i], portal.harbor.id, lists[i])),
     )
 
     for i, reply in replies {

@@ -2,7 +2,7 @@ import tasks
 import server/scenarios { TestClient, as_user, day, kill, start, wait }
 import server/test_db
 import ./scenes {
-  Episode, Portal, add_house, add_person, id_of, invite_again, mix, order, password_of, sign_in,
+  TestEpisode, Portal, add_house, add_person, id_of, invite_again, mix, order, password_of, sign_in,
   try_order, try_sign_in, with_portal, with_server,
 }
 
@@ -154,19 +154,19 @@ fn end_by(ending: Ending, name: Str, session: TestClient) {
 }
 
 // Every way to read reports, in a portal that has report 1.
-fn Portal.paths_to_read(self, episode: Episode) -> List<Text> {
+fn Portal.paths_to_read(self, episode: TestEpisode) -> List<Text> {
   [
     episode.reports_path(),
     "/reports/1",
     "/flagged-reports",
-    "/seasons/{@season_id}/reports.csv",
-    @readiness_path(),
-    "{@readiness_path()}.csv",
+    @harbor.path("reports.csv"),
+    @harbor.path("readiness"),
+    @harbor.path("readiness.csv"),
   ]
 }
 
 // The statuses of every way to read, file or review. The episode has to have report 1.
-fn Portal.try_reports(self, episode: Episode, session: TestClient) -> List<Int> {
+fn Portal.try_reports(self, episode: TestEpisode, session: TestClient) -> List<Int> {
   reads = @paths_to_read(episode).map(path => session.get(path).status())
 
   // A write's key is the same each time, so a later try asks for the first one's reply.
