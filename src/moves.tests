@@ -3,7 +3,7 @@ import csv
 import tasks
 import server/scenarios { Reply, TestClient, kill, start }
 import ./scenes {
-  TestEpisode, Portal, TestSeason, mix, move_episode, numbers_in, states_in, totals_in, with_portal,
+  Portal, TestEpisode, TestSeason, mix, move_episode, numbers_in, states_in, totals_in, with_portal,
 }
 
 with scenarios
@@ -59,7 +59,7 @@ test "a moved episode is its new house's to deliver" {
     filed = leeds.mixer.post(episode.reports_path(), mix())
     expect scenes.outcome_of(filed) == "201 current passing unflagged pending"
 
-    _ = portal.pass(filed)
+    _ = portal.accept(filed)
     expect totals_in(portal.harbor.readiness()) == "1 of 1 true"
     expect portal.harbor.readiness().int_at("items.0.house_id") == leeds.id
     expect portal.harbor.houses_in("reports.csv") == ["Leeds"]
@@ -153,7 +153,7 @@ test "an episode that has a report stays, so no other house sees it, whatever it
       List.filled_by(4, i => portal.new_episode(portal.harbor, i + 2)) else panic("there are four")
     _ = episode.file(mix())
     _ = portal.send_back(returned.file(mix()))
-    _ = portal.pass(accepted.file(mix()))
+    _ = portal.accept(accepted.file(mix()))
     _ = unrequired.file(mix("web"))
 
     for held in [episode, returned, accepted, unrequired] {

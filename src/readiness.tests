@@ -18,7 +18,7 @@ test "readiness follows what the season requires, which never changes a report" 
     expect season.readiness().body == `{"items":[],"episodes":0,"ready_episodes":0,"ready":false}`
 
     episode = portal.new_episode(season, 1)
-    report = portal.pass(episode.file(mix()))
+    report = portal.accept(episode.file(mix()))
     expect season.readiness().json_at("items.0")
       == `{"id":2,"season_id":2,"number":1,"title":"Low Tide","house_id":1,`
         + `"ready":false,"reasons":["no_requirements"],"required":[]}`
@@ -48,7 +48,7 @@ test "each episode has its own reasons, and a waiver counts as accepted" {
 
 test "only the current report counts, whatever was accepted before it" {
   with_portal((portal, episode) => {
-    a = portal.pass(episode.file(mix()))
+    a = portal.accept(episode.file(mix()))
     expect portal.harbor.state() == "ready"
 
     b = episode.file(mix("tv", recut))
@@ -58,7 +58,7 @@ test "only the current report counts, whatever was accepted before it" {
 
     filed = episode.file(mix("tv", recut, range: 81))
     expect portal.harbor.state() == "flagged"
-    c = portal.pass(filed)
+    c = portal.accept(filed)
     expect portal.harbor.state() == "ready" and portal.harbor.shown_report() == c.body
 
     d = episode.file(mix("tv", recut, range: 82))
@@ -78,7 +78,7 @@ test "two required versions have to be accepted for the same cut" {
     ] {
       filed = episode.file(report)
       expect portal.harbor.state() == when_filed
-      _ = portal.pass(filed)
+      _ = portal.accept(filed)
       expect portal.harbor.state() == when_accepted
     }
   })
@@ -86,7 +86,7 @@ test "two required versions have to be accepted for the same cut" {
 
 test "a flag under any version holds an episode back, and one episode holds back its season" {
   with_portal((portal, episode) => {
-    _ = portal.pass(episode.file(mix()))
+    _ = portal.accept(episode.file(mix()))
     other = episode.file(mix("web"))
     expect other.status() == 201 and portal.harbor.state() == "flagged"
     _ = portal.send_back(other)
@@ -104,7 +104,9 @@ test "a mixer's readiness shows and counts only their own post house's episodes"
     (admin, path) = (portal.admin, portal.harbor.path("readiness"))
     leeds = add_house(admin, "Leeds")
     expect scenes.add_episode(admin, portal.harbor.id, 2, leeds).status() == 201
-    for own in [episode, portal.new_episode(portal.harbor, 3)] { _ = portal.pass(own.file(mix())) }
+    for own in [episode, portal.new_episode(portal.harbor, 3)] {
+      _ = portal.accept(own.file(mix()))
+    }
 
     for (person, numbers, totals) in [
       (portal.ann, "1 3", "2 of 2 true"),
@@ -161,7 +163,7 @@ test "a long season is paged by number, and every page counts all of it" {
     season.require_specs(["tv"])
     for number in reverse 1..=250 {
       episode = portal.new_episode(season, number)
-      if number != 250 { _ = portal.pass(episode.file(mix())) }
+      if number != 250 { _ = portal.accept(episode.file(mix())) }
     }
 
     var page = season.readiness()
@@ -178,7 +180,7 @@ test "a long season is paged by number, and every page counts all of it" {
 test "a reply shows one moment, while a mixer files and an administrator changes what's required" {
   set_time_limit(5m)
   with_portal((portal, episode) => {
-    _ = portal.pass(episode.file(mix()))
+    _ = portal.accept(episode.file(mix()))
     replies = simulate(only: [], () => tasks.map_index(3, i => match i {
       0 => portal.harbor.readiness()
       1 => episode.file(mix(range: 81))

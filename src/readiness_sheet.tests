@@ -28,7 +28,7 @@ test "an episode has a row for each required version, in order, or one if there'
   with_portal((portal, episode) => {
     leeds = scenes.add_house(portal.admin, "Leeds")
     expect scenes.add_episode(portal.admin, portal.harbor.id, 0, leeds, "Pilot").status() == 201
-    for report in [mix(), mix("web", recut), mix("web")] { _ = portal.pass(episode.file(report)) }
+    for report in [mix(), mix("web", recut), mix("web")] { _ = portal.accept(episode.file(report)) }
 
     portal.harbor.require_specs(["tv", "web"])
     rows = portal.harbor.rows()
@@ -60,7 +60,7 @@ test "people's text is written as in the sheet of reports, so none runs as a for
     expect scenes.require_specs(admin, season_id, [text]).status() == 200
     mixer = scenes.add_person(admin, "cy", house_id)
     filed = mixer.post("/episodes/{id}/reports", mix(text))
-    _ = portal.pass(filed, json.object().put("note", text).finish())
+    _ = portal.accept(filed, json.object().put("note", text).finish())
 
     ours = csv.rows(admin.get("/seasons/{season_id}/readiness.csv").body, ',')
     reports = csv.rows(admin.get("/seasons/{season_id}/reports.csv").body, ',')

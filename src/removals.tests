@@ -3,7 +3,7 @@ import csv
 import tasks
 import server/scenarios { Reply, anonymous, kill, start }
 import ./scenes {
-  TestEpisode, Portal, TestSeason, add_episode, mix, numbers_in, remove_episode, totals_in,
+  Portal, TestEpisode, TestSeason, add_episode, mix, numbers_in, remove_episode, totals_in,
   with_portal,
 }
 
@@ -14,7 +14,7 @@ fn TestSeason.numbers(self) -> List<Int> { numbers_in(@get("episodes")) }
 
 test "a removed episode is found nowhere, and no longer holds its season back" {
   with_portal((portal, episode) => {
-    _ = portal.pass(episode.file(mix()))
+    _ = portal.accept(episode.file(mix()))
     leeds = scenes.add_house(portal.admin, "Leeds")
     cy = scenes.add_person(portal.admin, "cy", leeds)
     id = add_episode(portal.admin, portal.harbor.id, 22, leeds).int_at("id")
@@ -55,7 +55,7 @@ test "an episode that has a report stays, whatever its verdict" {
       List.filled_by(4, i => portal.new_episode(portal.harbor, i + 2)) else panic("there are four")
     _ = portal.send_back(episode.file(mix()))
     _ = pending.file(mix())
-    _ = portal.pass(accepted.file(mix()))
+    _ = portal.accept(accepted.file(mix()))
     _ = unrequired.file(mix("web"))
 
     for held in [episode, pending, accepted, unrequired] {

@@ -55,7 +55,7 @@ const shorter_cut = 2_610_000
 test "going back to a cut that was set aside is filed and flagged, but only once" {
   is_accepted = each(true, false)
   with_portal((portal, episode) => {
-    (first, shorter) = (episode.file(mix()), portal.pass(episode.file(mix("tv", shorter_cut))))
+    (first, shorter) = (episode.file(mix()), portal.accept(episode.file(mix("tv", shorter_cut))))
     expect states_in(portal.harbor.readiness()) == ["ready"]
 
     again = episode.file(mix())
@@ -71,7 +71,7 @@ test "going back to a cut that was set aside is filed and flagged, but only once
 
     expect episode.column("standing") == "superseded current set_aside"
     (to_air, standings) = if is_accepted {
-      (portal.pass(again), "superseded set_aside current")
+      (portal.accept(again), "superseded set_aside current")
     } else {
       _ = portal.send_back(again)
       (shorter, "superseded current set_aside")
@@ -98,7 +98,7 @@ test "a retry under its key doesn't go back to a cut that has since been set asi
   with_portal((portal, episode) => {
     ann = portal.ann.with_header("idempotency-key", "first cut")
     first = ann.post(episode.reports_path(), mix())
-    _ = portal.pass(episode.file(mix("tv", shorter_cut)))
+    _ = portal.accept(episode.file(mix("tv", shorter_cut)))
 
     retry = ann.post(episode.reports_path(), mix())
     expect retry.status() == 201 and retry.body == first.body
@@ -142,7 +142,7 @@ test "a retry under its key gets the first reply, whether that filed a report or
     expect replies.map(reply => reply.status()) == [201, 200]
 
     // Without its key, either would now be filed.
-    expect portal.accept(replies[0]).status() == 200
+    _ = portal.accept(replies[0])
     for i, suite in suites {
       retry = suite.post(episode.reports_path(), mix())
       expect retry.status() == replies[i].status() and retry.body == replies[i].body

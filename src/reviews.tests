@@ -37,7 +37,7 @@ test "a flagged report waits for a reviewer, who can make it the current one" {
 test "a report that supersedes an accepted one waits for a reviewer, as does its correction" {
   with_portal((portal, episode) => {
     accepted = episode.file(mix())
-    expect portal.accept(accepted).status() == 200
+    _ = portal.accept(accepted)
 
     loud = episode.file(mix(loudness: -180))
     expect outcome_of(loud) == "201 current failing flagged pending"
@@ -84,22 +84,22 @@ test "accepting a failing report needs a note, and returning one doesn't" {
   with_portal((portal, episode) => {
     (stale, peaky) = (episode.file(mix(peak: -8)), episode.file(mix(peak: -9)))
     for remarks in [`{}`, `{"note":null}`] {
-      refusal = portal.accept(peaky, remarks)
+      refusal = portal.try_accept(peaky, remarks)
       expect refusal.status() == 400 and refusal.text_at("field") == "note"
       expect refusal.text_at("error").contains("is needed to accept a failing report")
       expect portal.rae.get("/reports/{peaky.int_at("id")}").body == peaky.body
     }
 
-    waived = portal.accept(peaky, `{"note":"Peak is in the supplied ident"}`)
+    waived = portal.try_accept(peaky, `{"note":"Peak is in the supplied ident"}`)
     expect outcome_of(waived) == "200 current failing unflagged accepted"
 
     recut = episode.file(mix("tv", scenes.recut, loudness: -200))
-    expect portal.accept(recut).status() == 400
+    expect portal.try_accept(recut).status() == 400
     expect episode.column("standing") == "superseded current set_aside"
-    expect portal.rae.post("/reports/{recut.int_at("id")}/return", `{}`).status() == 200
+    _ = portal.send_back(recut)
 
     // A note wouldn't help any of these.
-    for closed in [stale, peaky, recut] { expect portal.accept(closed).status() == 409 }
+    for closed in [stale, peaky, recut] { expect portal.try_accept(closed).status() == 409 }
   })
 }
 

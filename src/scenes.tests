@@ -8,6 +8,8 @@ import server/test_db
 import ./database
 import ./main
 
+// ## The server
+
 pub fn with_server(scene: fn()) {
   settings = ["ADMIN_NAME=admin", "ADMIN_PASSWORD=the password of admin"]
   test_db.run(main.main, database.Migrations.steps, settings: settings, scene)
@@ -20,6 +22,13 @@ pub fn skip_time(time: Duration) {
   start([])
 }
 
+// Restarts the server with this administrator in its settings.
+pub fn restart_with_admin(name: Str) {
+  start(["ADMIN_NAME={name}", "ADMIN_PASSWORD={password_of(name)}"])
+}
+
+// ## People
+
 pub fn password_of(name: Str) -> Text { "the password of {name}" }
 
 pub fn try_sign_in(name: Str, password: Str) -> Reply {
@@ -30,18 +39,9 @@ pub fn sign_in(name: Str) -> TestClient {
   as_user(name).with_login(try_sign_in(name, password_of(name)))
 }
 
-// Restarts the server with this administrator in its settings.
-pub fn restart_with_admin(name: Str) {
-  start(["ADMIN_NAME={name}", "ADMIN_PASSWORD={password_of(name)}"])
-}
-
 pub fn add_admin(name: Str) -> TestClient {
   restart_with_admin(name)
   sign_in(name)
-}
-
-pub fn add_house(admin: TestClient, name: Str) -> Int {
-  admin.post("/houses", json.object().put("name", name).finish()).int_at("id")
 }
 
 // Invites a mixer at that post house, or else a reviewer.
@@ -92,6 +92,12 @@ pub fn status_of(admin: TestClient, name: Str) -> Text? {
   people_seen_by(admin).first_where(person => person.name == name)?.status
 }
 
+// ## Post houses, specs, seasons and episodes
+
+pub fn add_house(admin: TestClient, name: Str) -> Int {
+  admin.post("/houses", json.object().put("name", name).finish()).int_at("id")
+}
+
 // Its ceiling is -1.0 dBTP.
 pub fn publish_spec(
   admin: TestClient,
@@ -108,22 +114,6 @@ pub fn publish_spec(
       .put("ceiling_tenths", -10)
       .finish(),
   )
-}
-
-// Why the database itself refuses a statement that no route would send, or none if it doesn't.
-fn refusal_of(statement: Sql) -> Text? {
-  with db.Pool = db.new_pool(), db.Db = test_db.of_scene() {
-    _ = db.execute(db.unchecked(statement)) catch e { return "{e.detail()}" }
-  }
-
-  none
-}
-
-pub fn is_refused(statement: Sql) -> Bool { refusal_of(statement) is not none }
-
-// Whether it's this rule or constraint that the database refuses the statement by.
-pub fn breaks(rule: Str, statement: Sql) -> Bool {
-  refusal_of(statement) is some(why) and why.contains(rule)
 }
 
 pub fn add_season(admin: TestClient, series: Str) -> Int {
@@ -155,6 +145,8 @@ pub fn move_episode(admin: TestClient, episode_id: Int, house_id: Int) -> Reply 
 pub fn remove_episode(admin: TestClient, episode_id: Int) -> Reply {
   admin.post("/episodes/{episode_id}/remove", "")
 }
+
+// ## The portal that most tests start with
 
 // Ann mixes at Soho Sound, and Rae reviews. The specs tv and web have targets of -23.0 and -18.0
 // LUFS, and Harbor's first season requires tv.
@@ -198,6 +190,15 @@ pub fn Portal.new_episode(self, season: TestSeason, number: Int) -> TestEpisode 
   TestEpisode { id, mixer: @ann, reviewer: @rae }
 }
 
+pub fn TestSeason.path(self, below: Str) -> Text { "/seasons/{@id}/{below}" }
+pub fn TestSeason.get(self, below: Str) -> Reply { @reviewer.get(@path(below)) }
+
+pub fn TestSeason.require_specs(self, versions: [Text]) {
+  expect require_specs(@admin, @id, versions).status() == 200
+}
+
+// ## Reports and verdicts
+
 // Two durations of a 44-minute episode, a frame apart.
 pub const cut = 2_640_000
 pub const recut = 2_640_040
@@ -229,8 +230,29 @@ pub fn TestEpisode.file_each(self, durations: [Int]) -> List<Int> {
   List.filled_by(durations.size, i => @file(mix("tv", durations[i], range: i)).int_at("id"))
 }
 
-pub fn Portal.accept(self, report: Reply, remarks: Str = `{}`) -> Reply {
+// One field of each of the episode's reports, oldest first.
+pub fn TestEpisode.column(self, field: Str) -> Text {
+  page = @reviewer.get(@reports_path())
+  List
+    .filled_by(page.int_at("items.size"), i => page.json_at("items.{i}.{field}").replace(`"`, ""))
+    .join(" ")
+}
+
+pub fn Portal.try_accept(self, report: Reply, remarks: Str = `{}`) -> Reply {
   @rae.post("/reports/{report.int_at("id")}/accept", remarks)
+}
+
+// These two have to succeed, and return the report with its verdict.
+pub fn Portal.accept(self, report: Reply, remarks: Str = `{}`) -> Reply {
+  accepted = @try_accept(report, remarks)
+  expect accepted.status() == 200
+  accepted
+}
+
+pub fn Portal.send_back(self, report: Reply, remarks: Str = `{}`) -> Reply {
+  returned = @rae.post("/reports/{report.int_at("id")}/return", remarks)
+  expect returned.status() == 200
+  returned
 }
 
 // A reply's status, and what it says of its report, as in "201 current passing flagged pending".
@@ -245,13 +267,62 @@ pub fn Portal.flagged_ids(self) -> List<Int> {
   List.filled_by(page.int_at("items.size"), i => page.int_at("items.{i}.id"))
 }
 
-// One field of each of the episode's reports, oldest first.
-pub fn TestEpisode.column(self, field: Str) -> Text {
-  page = @reviewer.get(@reports_path())
-  List
-    .filled_by(page.int_at("items.size"), i => page.json_at("items.{i}.{field}").replace(`"`, ""))
-    .join(" ")
+// ## Readiness
+
+pub fn TestSeason.readiness(self, query: Str = "") -> Reply { @get("readiness{query}") }
+
+// An item's reasons with spaces between them, or "ready".
+pub fn state_of(page: Reply, at: Int) -> Text {
+  reasons = json.decode<List<Text>>(page.json_at("items.{at}.reasons"))
+  expect page.json_at("items.{at}.ready") == "{reasons.is_empty()}"
+  if reasons.is_empty() { "ready" } else { reasons.join(" ") }
 }
+
+pub fn states_in(page: Reply) -> List<Text> {
+  List.filled_by(page.int_at("items.size"), at => state_of(page, at))
+}
+
+pub fn numbers_in(page: Reply) -> List<Int> {
+  List.filled_by(page.int_at("items.size"), at => page.int_at("items.{at}.number"))
+}
+
+// The counts and the season's `ready`, as in "2 of 7 false".
+pub fn totals_in(page: Reply) -> Text {
+  "{page.int_at("ready_episodes")} of {page.int_at("episodes")} {page.json_at("ready")}"
+}
+
+// Adds six episodes after Harbor's first. Only the first and the fifth are then ready.
+pub fn Portal.deliver_seven(self, first: TestEpisode) {
+  [second, third, fourth, fifth, sixth, _] =
+    List.filled_by(6, i => @new_episode(@harbor, i + 2)) else panic("there are six")
+  _ = @accept(first.file(mix()))
+  _ = second.file(mix())
+  _ = @send_back(third.file(mix(peak: -4)), `{"note":"Peak at 10:02"}`)
+  _ = @accept(fourth.file(mix()))
+  _ = fourth.file(mix(loudness: -210))
+  _ = @accept(fifth.file(mix(peak: -9)), `{"note":"A concert"}`)
+  _ = @accept(sixth.file(mix("web")))
+}
+
+// ## Statements that no route sends
+
+// Why the database itself refuses a statement that no route would send, or none if it doesn't.
+fn refusal_of(statement: Sql) -> Text? {
+  with db.Pool = db.new_pool(), db.Db = test_db.of_scene() {
+    _ = db.execute(db.unchecked(statement)) catch e { return "{e.detail()}" }
+  }
+
+  none
+}
+
+pub fn is_refused(statement: Sql) -> Bool { refusal_of(statement) is not none }
+
+// Whether it's this rule or constraint that the database refuses the statement by.
+pub fn breaks(rule: Str, statement: Sql) -> Bool {
+  refusal_of(statement) is some(why) and why.contains(rule)
+}
+
+// ## Inputs at their limits
 
 // Texts for a field that takes `limit` characters, each with the status that it should get.
 pub fn texts_around(limit: Size, success: Int = 201) -> List<(Text, Int)> {
@@ -279,59 +350,3 @@ pub const levels_at_the_limits = [
   (0, 0, 10_001, 400),
   (0, 0, -10_001, 400),
 ]
-
-// ## Readiness
-
-pub fn TestSeason.require_specs(self, versions: [Text]) {
-  expect require_specs(@admin, @id, versions).status() == 200
-}
-
-// These return the report with its verdict.
-pub fn Portal.pass(self, report: Reply, remarks: Str = `{}`) -> Reply {
-  accepted = @accept(report, remarks)
-  expect accepted.status() == 200
-  accepted
-}
-
-pub fn Portal.send_back(self, report: Reply, remarks: Str = `{}`) -> Reply {
-  returned = @rae.post("/reports/{report.int_at("id")}/return", remarks)
-  expect returned.status() == 200
-  returned
-}
-
-pub fn TestSeason.path(self, below: Str) -> Text { "/seasons/{@id}/{below}" }
-pub fn TestSeason.get(self, below: Str) -> Reply { @reviewer.get(@path(below)) }
-pub fn TestSeason.readiness(self, query: Str = "") -> Reply { @get("readiness{query}") }
-
-// An item's reasons with spaces between them, or "ready".
-pub fn state_of(page: Reply, at: Int) -> Text {
-  reasons = json.decode<List<Text>>(page.json_at("items.{at}.reasons"))
-  expect page.json_at("items.{at}.ready") == "{reasons.is_empty()}"
-  if reasons.is_empty() { "ready" } else { reasons.join(" ") }
-}
-
-pub fn states_in(page: Reply) -> List<Text> {
-  List.filled_by(page.int_at("items.size"), at => state_of(page, at))
-}
-
-pub fn numbers_in(page: Reply) -> List<Int> {
-  List.filled_by(page.int_at("items.size"), at => page.int_at("items.{at}.number"))
-}
-
-// The counts and the season's `ready`, as in "2 of 7 false".
-pub fn totals_in(page: Reply) -> Text {
-  "{page.int_at("ready_episodes")} of {page.int_at("episodes")} {page.json_at("ready")}"
-}
-
-// Adds six episodes after Harbor's first. Only the first and the fifth are then ready.
-pub fn Portal.deliver_seven(self, first: TestEpisode) {
-  [second, third, fourth, fifth, sixth, _] =
-    List.filled_by(6, i => @new_episode(@harbor, i + 2)) else panic("there are six")
-  _ = @pass(first.file(mix()))
-  _ = second.file(mix())
-  _ = @send_back(third.file(mix(peak: -4)), `{"note":"Peak at 10:02"}`)
-  _ = @pass(fourth.file(mix()))
-  _ = fourth.file(mix(loudness: -210))
-  _ = @pass(fifth.file(mix(peak: -9)), `{"note":"A concert"}`)
-  _ = @pass(sixth.file(mix("web")))
-}

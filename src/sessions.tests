@@ -2,7 +2,7 @@ import tasks
 import server/scenarios { TestClient, as_user, day, kill, start, wait }
 import server/test_db
 import ./scenes {
-  TestEpisode, Portal, add_house, add_person, id_of, invite_again, mix, order, password_of, sign_in,
+  Portal, TestEpisode, add_house, add_person, id_of, invite_again, mix, order, password_of, sign_in,
   try_order, try_sign_in, with_portal, with_server,
 }
 
