@@ -1,10 +1,7 @@
 // What Postgres itself refuses, whichever program sends it. Each test names the rule that should be
 // broken, so that it can't pass on a mistyped statement, or because another rule refused.
 import sql
-import server/db { Schema }
 import server/scenarios
-import server/test_db
-import ./main
 import ./scenes { Portal, TestEpisode, breaks, is_refused, mix, with_portal }
 
 with scenarios
@@ -112,14 +109,9 @@ test "the database refuses to swap a report's spec for another of the same name"
 }
 
 test "a season from before there were requirements requires nothing" {
-  test_db.run(
-    main.main,
-    Migrations.steps[..18],
-    settings: ["ADMIN_NAME=admin", "ADMIN_PASSWORD=the password of admin"],
-    inserts: ["insert into season (series, number) values ('Harbor', 1)"],
-    () => {
-      expect scenes.sign_in("admin").get("/seasons").json_at("items")
-        == `[{"id":1,"series":"Harbor","number":1,"required_specs":[]}]`
-    },
-  )
+  season: Sql = "insert into season (series, number) values ('Harbor', 1)"
+  scenes.with_upgraded_server(:before_required_specs, [season], () => {
+    expect scenes.sign_in("admin").get("/seasons").json_at("items")
+      == `[{"id":1,"series":"Harbor","number":1,"required_specs":[]}]`
+  })
 }

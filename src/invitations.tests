@@ -1,10 +1,6 @@
 // What becomes of a code when the administrator who made it is disabled.
 import tasks
-import server/db { Schema }
 import server/scenarios { Reply, TestClient, kill, start }
-import server/test_db
-import ./database
-import ./main
 import ./scenes {
   accept_invitation, id_of, invite, invite_again, order, password_of, sign_in, status_of, try_order,
   with_server,
@@ -79,23 +75,16 @@ test "a code whose maker isn't known ends when any administrator is disabled, an
 
 test "an older build's codes end at the upgrade if an administrator is disabled by then" {
   (role, is_disabled, status) = each((2, true, 403), (2, false, 200), (1, true, 200))
-  test_db.run(
-    main.main,
-    database.Migrations.steps[..19],
-    settings: ["ADMIN_NAME=admin", "ADMIN_PASSWORD=the password of admin"],
-    inserts: [
-      """
-        insert into st_member (id, name, login_name, stamp, role, disabled)
-        values ('m1', 'lee', 'lee', 'a hash', {role}, {is_disabled})
-        """,
-    ],
-    () => {
-      admin = sign_in("admin")
-      (older, newer) = (invite_as_older_build(admin, "bo"), invite(admin, "cy", none))
-      expect accept_invitation(older, password_of("bo")).status() == status
-      expect accept_invitation(newer, password_of("cy")).status() == 200
-    },
-  )
+  lee: Sql = """
+    insert into st_member (id, name, login_name, stamp, role, disabled)
+    values ('m1', 'lee', 'lee', 'a hash', {role}, {is_disabled})
+    """
+  scenes.with_upgraded_server(:before_tenures, [lee], () => {
+    admin = sign_in("admin")
+    (older, newer) = (invite_as_older_build(admin, "bo"), invite(admin, "cy", none))
+    expect accept_invitation(older, password_of("bo")).status() == status
+    expect accept_invitation(newer, password_of("cy")).status() == 200
+  })
 }
 
 type Choice = Int where 0 <= it <= 1

@@ -105,7 +105,7 @@ test "a report that's still being sent when its session ends isn't filed" {
   })
 }
 
-test "no report is saved after its mixer's removal has been answered" {
+test "no report is saved after its mixer's disabling has been answered" {
   with_portal((portal, episode) => {
     ann_id = id_of(portal.ann)
     seen = simulate(only: [], () => tasks.map_index(2, i => {

@@ -10,9 +10,22 @@ import ./main
 
 // ## The server
 
+const settings: [Str] = ["ADMIN_NAME=admin", "ADMIN_PASSWORD=the password of admin"]
+
 pub fn with_server(scene: fn()) {
-  settings = ["ADMIN_NAME=admin", "ADMIN_PASSWORD=the password of admin"]
   test_db.run(main.main, database.Migrations.steps, settings: settings, scene)
+}
+
+// Each had run the migrations that come before add_required_specs, or before create_tenure.
+pub table OlderBuild    | migrations: Size {
+  before_required_specs | 18
+  before_tenures        | 19
+}
+
+// The server starts on a database that an older build left, with what `inserts` add to it.
+pub fn with_upgraded_server(build: OlderBuild, inserts: [Sql], scene: fn()) {
+  steps = database.Migrations.steps[..build.migrations]
+  test_db.run(main.main, steps, settings: settings, inserts: inserts, scene)
 }
 
 // Time passes quickest while the server is off.

@@ -47,7 +47,7 @@ test "a leaver's sessions all end, and stay ended after a restart and a return" 
   })
 }
 
-test "a sign-in that races with the leaver's removal gives no working session" {
+test "a sign-in that races with the leaver's disabling gives no working session" {
   with_server(() => {
     admin = sign_in("admin")
     ann_id = id_of(add_person(admin, "ann", add_house(admin, "Soho Sound")))
