@@ -4,7 +4,9 @@ import tasks
 import server/access_test { Customer }
 import server/scenarios { TestClient, anonymous, wait }
 import server/two_worlds
-import ./scenes { add_person, id_of, mix, order, sign_in, try_order, with_portal, with_server }
+import ./scenes {
+  add_person, id_of, mix, order, refusal_in, sign_in, try_order, with_portal, with_server,
+}
 
 with scenarios
 
@@ -116,6 +118,84 @@ test "no report is saved after its mixer's disabling has been answered" {
 
     expect seen == ["201", "current"] or seen == ["401", ""]
     expect episode.column("standing") == seen[1]
+  })
+}
+
+test "every list takes a limit from 1 to 100" {
+  with_portal((portal, episode) => {
+    for path in [
+      "/houses",
+      "/people",
+      "/specs",
+      "/seasons",
+      portal.harbor.path("episodes"),
+      episode.reports_path(),
+      "/flagged-reports",
+      portal.harbor.path("readiness"),
+    ] {
+      for limit in [1, 100] {
+        expect portal.admin.get("{path}?limit={limit}").status() == 200
+      }
+
+      for limit in [0, 101] {
+        expect refusal_in(portal.admin.get("{path}?limit={limit}")) == "400 limit"
+      }
+    }
+  })
+}
+
+test "a page has 100 items, and leads to the rest" {
+  with_portal((portal, _) => {
+    for number in 2..=121 { _ = scenes.add_house(portal.admin, "House {number}") }
+
+    first = portal.admin.get("/houses")
+    second = portal.admin.get("/houses?after={first.text_at("next")}")
+    expect first.int_at("items.size") == 100 and second.int_at("items.size") == 21
+    expect second.text_at("items.0.name") == "House 101" and not second.contains(`"next"`)
+  })
+}
+
+test "a body takes 65,536 bytes" {
+  with_portal((portal, _) => {
+    for (size, status) in [(65_537, 413), (65_536, 201)] {
+      expect portal.admin.post("/houses", `{"name":"Leeds"}`.pad_end(size)).status() == status
+    }
+  })
+}
+
+test "a spec, a post house, a season or an episode that's added twice is taken" {
+  with_portal((portal, _) => {
+    for reply in [
+      scenes.publish_spec(portal.admin, "tv"),
+      portal.admin.post("/houses", `{"name":"Soho Sound"}`),
+      portal.admin.post("/seasons", `{"series":"Harbor","number":1}`),
+      scenes.add_episode(portal.admin, portal.harbor.id, 1, portal.house_id),
+    ] {
+      expect refusal_in(reply) == "409 taken"
+    }
+  })
+}
+
+test "an unknown post house is refused alike everywhere, after a taken name, a season or an episode" {
+  with_portal((portal, episode) => {
+    admin = portal.admin
+    for reply in [
+      scenes.invite(admin, "bo", 99),
+      scenes.add_episode(admin, portal.harbor.id, 2, 99),
+      scenes.add_episode(admin, portal.harbor.id, 1, 99),
+      scenes.move_episode(admin, episode.id, 99),
+    ] {
+      expect refusal_in(reply) == "400 house_id"
+      expect reply.text_at("error") == "house_id: names no post house"
+    }
+
+    expect scenes.status_of(admin, "bo") is none
+    for name in ["ann", "rae"] {
+      expect refusal_in(scenes.invite(admin, name, 99)) == "409 taken"
+    }
+
+    expect scenes.add_episode(admin, 99, 1, 99).status() == 404
+    expect scenes.move_episode(admin, 99, 99).status() == 404
   })
 }
 

@@ -25,6 +25,17 @@ test "an invited mixer chooses a password once, and then signs in" {
   })
 }
 
+test "an invitation's reply shows the person as they're listed" {
+  with_server(() => {
+    admin = sign_in("admin")
+    house_id = scenes.add_house(admin, "Soho Sound")
+    invitation = scenes.invite(admin, "Bo", each(some(house_id), none))
+    listed = admin.get("/people").json_at("items.1")
+    expect invitation.status() == 201 and invitation.text_at("status") == "invited"
+    expect invitation.body.replace(`,"code":` + invitation.json_at("code"), "") == listed
+  })
+}
+
 test "only an administrator manages post houses and people" {
   with_server(() => {
     admin = sign_in("admin")

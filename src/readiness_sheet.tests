@@ -83,3 +83,10 @@ test "only the broadcaster downloads it, and an empty season's has just its head
     expect portal.rae.get("/seasons/99/readiness.csv").status() == 404
   })
 }
+
+test "the sheet is an attachment that's named for its season" {
+  with_portal((portal, _) => {
+    expect portal.harbor.get("readiness.csv").header("content-disposition")
+      == `attachment; filename="season-1-readiness.csv"; filename*=UTF-8''season-1-readiness.csv`
+  })
+}

@@ -1,6 +1,7 @@
 import server/scenarios
 import ./scenes {
-  add_house, add_person, breaks, is_refused, mix, outcome_of, recut, states_in, with_portal,
+  add_house, add_person, breaks, is_refused, mix, outcome_of, recut, refusal_in, states_in,
+  with_portal,
 }
 
 with scenarios
@@ -186,6 +187,15 @@ test "a report needs a published spec, a duration and whole tenths" {
     }
 
     expect episode.column("id") == ""
+  })
+}
+
+test "a decimal level is refused before an unknown spec, and that before an unknown episode" {
+  with_portal((portal, episode) => {
+    expect portal.ann.post("/episodes/99/reports", mix()).status() == 404
+    expect refusal_in(portal.ann.post("/episodes/99/reports", mix("radio"))) == "400 spec_version"
+    expect refusal_in(episode.file(mix("radio").replace("-230", "-23.0")))
+      == "400 integrated_tenths"
   })
 }
 

@@ -335,7 +335,13 @@ pub fn breaks(rule: Str, statement: Sql) -> Bool {
   refusal_of(statement) is some(why) and why.contains(rule)
 }
 
-// ## Inputs at their limits
+// ## Refusals, and inputs at their limits
+
+// A refusal's status, and its field if it has one or else its code, as in "400 limit" or "409
+// taken".
+pub fn refusal_in(reply: Reply) -> Text {
+  "{reply.status()} {reply.text_at(if reply.body.contains(`"field":`) { "field" } else { "code" })}"
+}
 
 // Texts for a field that takes `limit` characters, each with the status that it should get.
 pub fn texts_around(limit: Size, success: Int = 201) -> List<(Text, Int)> {

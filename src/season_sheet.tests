@@ -58,3 +58,10 @@ test "only the broadcaster downloads a sheet, and an empty season's has just its
     expect portal.rae.get("/seasons/99/reports.csv").status() == 404
   })
 }
+
+test "the sheet is an attachment that's named for its season" {
+  with_portal((portal, _) => {
+    expect portal.harbor.get("reports.csv").header("content-disposition")
+      == `attachment; filename="season-1-loudness.csv"; filename*=UTF-8''season-1-loudness.csv`
+  })
+}

@@ -57,6 +57,24 @@ test "a title, a series or a post house's name takes 200 characters, and can't b
   })
 }
 
+test "a season's or an episode's number is from 0 to 1,000,000" {
+  with_portal((portal, _) => {
+    for number in [0, 1_000_000, -1, 1_000_001] {
+      season = json.object().put("series", "Other").put("number", number).finish()
+      for reply in [
+        portal.admin.post("/seasons", season),
+        scenes.add_episode(portal.admin, portal.harbor.id, number, portal.house_id),
+      ] {
+        if number is 0 | 1_000_000 {
+          expect reply.status() == 201
+        } else {
+          expect scenes.refusal_in(reply) == "400 number"
+        }
+      }
+    }
+  })
+}
+
 // What the first season requires, as JSON.
 fn required_as_seen_by(person: TestClient) -> Text {
   person.get("/seasons").json_at("items.0.required_specs")

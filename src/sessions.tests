@@ -97,6 +97,16 @@ test "a new password or a new invitation ends every session" {
   })
 }
 
+test "a wrong old password ends no session, and changes no password" {
+  with_portal((portal, _) => {
+    suites = [portal.ann, sign_in("ann")]
+    change = `{"old_password":"a wrong guess","new_password":"a better password"}`
+    expect scenes.refusal_in(portal.ann.post("/change-password", change)) == "403 bad_password"
+    expect suites.all(suite => suite.get("/me").status() == 200)
+    expect try_sign_in("ann", password_of("ann")).status() == 200
+  })
+}
+
 test "a session lasts thirty days" {
   with_server(() => {
     admin = sign_in("admin")
