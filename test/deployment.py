@@ -7,7 +7,7 @@ from concurrent.futures import ThreadPoolExecutor
 from pathlib import Path
 from threading import Event
 
-from harness import PORTS, Client, start, stop_all
+from harness import PORTS, Client, two_servers
 
 STRANGER, OWNER = "203.0.113.9", "198.51.100.7"
 
@@ -44,18 +44,14 @@ settings, is_over = readme_settings(), Event()
 # Each copy keeps its own count. At the second, the stranger sends a header that names the owner, and
 # the proxy adds their real address to it.
 strangers = dict(zip(PORTS, [STRANGER, f"{OWNER}, {STRANGER}"]))
-with ThreadPoolExecutor(16) as pool:
+with ThreadPoolExecutor(16) as pool, two_servers(**settings):
     try:
-        for port in PORTS:
-            start(port, **settings)
-
         guessers = [pool.submit(guess, port, strangers[port]) for port in PORTS * 8]
         time.sleep(50)
         statuses = [[sign_in(port, OWNER, settings["ADMIN_PASSWORD"]) for _ in range(5)] for port in PORTS]
         assert statuses == [[200] * 5] * 2, statuses
     finally:
         is_over.set()
-        stop_all()
 
 for guesser in guessers:
     guesser.result()

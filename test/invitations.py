@@ -1,12 +1,11 @@
 #!/usr/bin/env python3
-# Runs two copies of the built server on one database, and disables an administrator on one while
-# their codes are made or used on the other.
+# Disables an administrator on one server, while their codes are made or used on the other.
 import itertools
 import json
 import time
 from concurrent.futures import ThreadPoolExecutor, wait
 
-from harness import PASSWORD, PORTS, Client, held_up, start, stop_all
+from harness import PASSWORD, PORTS, Client, held_up, two_servers
 
 numbers = itertools.count()
 
@@ -81,14 +80,9 @@ def check_flood(lee):
         use(invitation, 403)
 
 
-try:
-    for port in PORTS:
-        start(port)
-
+with two_servers():
     kim = Client(PORTS[0], "admin")
     lee_id = json.loads(Client(PORTS[1], "admin2").get("/me"))["id"]
     for check in [check_both_copies, check_held_up_invitation, check_held_up_code, check_flood]:
         order("enable")
         check(Client(PORTS[1], "admin2"))
-finally:
-    stop_all()

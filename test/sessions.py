@@ -1,13 +1,12 @@
 #!/usr/bin/env python3
-# Runs two copies of the built server on one database, and signs one mixer in a thousand times.
-# Their other sessions, up to the ceiling, are made by SQL.
+# Signs one mixer in a thousand times. Their other sessions, up to the ceiling, are made by SQL.
 import json
 import os
 import subprocess
 import time
 from concurrent.futures import ThreadPoolExecutor
 
-from harness import PORTS, Client, add_person, held_up, mix, start, stop_all
+from harness import PORTS, Client, Portal, held_up, mix, two_servers
 
 
 def sign_in(count):
@@ -15,13 +14,14 @@ def sign_in(count):
         return list(pool.map(lambda n: Client(PORTS[n % 2], "ann"), range(count)))
 
 
-def check_held_up_report(first):
-    """Signs in many times while the first session's report is waiting to be saved."""
+def check_held_up_report():
+    """Signs in many times while the first session's report is waiting to be saved, and returns them all."""
+    [first] = sign_in(1)
     with held_up("share", lambda: first.post(history, mix(0))):
         others = sign_in(30)
 
     first.get("/me")
-    return others
+    return [first, *others]
 
 
 def seconds_to_read(suite):
@@ -32,13 +32,23 @@ def seconds_to_read(suite):
     return elapsed
 
 
+def check_speed_with_a_thousand(suites):
+    """Every session still reads. The other scripts share this machine, so it's the median that's timed."""
+    for n in range(1, 100):
+        suites[0].post(history, mix(n))
+
+    suites += sign_in(1000 - len(suites))
+    times = sorted(seconds_to_read(suite) for suite in suites)
+    assert times[500] < 0.1, times[500]
+
+
 def query(statement):
     return subprocess.check_output(["psql", "-XqAtc", statement, os.environ["DATABASE_URL"]], text=True)
 
 
-def check_ceiling(person, suites):
+def check_ceiling(suites):
     """Adds idle sessions, an hour older than the first suite's, until there's room for one more."""
-    theirs = f"st_session where who = '{person}'"
+    theirs = f"st_session where who = '{portal.ann_id}'"
     query(f"""
         insert into st_session (sum, who, stamp, idle, born, seen, ends)
         select sha256(n::text::bytea), who, stamp, idle, born - hour, born - hour, ends - hour
@@ -67,32 +77,17 @@ def check_session_ended_by_ceiling():
     oldest.post(history, mix(0), 401)
 
 
-try:
-    for port in PORTS:
-        start(port)
-
-    admin = Client(PORTS[0], "admin")
-    admin.post("/specs", {"version": "v1", "target_tenths": -230, "tolerance_tenths": 5, "ceiling_tenths": -10})
-    house = admin.post("/houses", {"name": "Soho"})["id"]
-    season = admin.post("/seasons", {"series": "Harbor", "number": 1})["id"]
-    episode = admin.post(f"/seasons/{season}/episodes", {"number": 1, "title": "Ebb", "house_id": house})["id"]
-    history = f"/episodes/{episode}/reports"
-    ann = add_person(admin, {"name": "ann", "role": "mixer", "house_id": house})
-
-    suites = sign_in(1)
-    suites += check_held_up_report(suites[0])
-    for n in range(1, 100):
-        suites[0].post(history, mix(n))
-
-    # Every session still reads. The other scripts share this machine, so it's the median that's timed.
-    suites += sign_in(1000 - len(suites))
-    times = sorted(seconds_to_read(suite) for suite in suites)
-    assert times[500] < 0.1, times[500]
-
-    check_ceiling(ann, suites)
-    check_session_ended_by_ceiling()
-    admin.post(f"/people/{ann}/disable", None, 204)
+def check_disabling_ends_all(suites):
+    portal.admin.post(f"/people/{portal.ann_id}/disable", None, 204)
     for suite in suites:
         suite.get(history, 401)
-finally:
-    stop_all()
+
+
+with two_servers():
+    portal = Portal()
+    history = f"{portal.next_episode()}/reports"
+    sessions = check_held_up_report()
+    check_speed_with_a_thousand(sessions)
+    check_ceiling(sessions)
+    check_session_ended_by_ceiling()
+    check_disabling_ends_all(sessions)

@@ -7,7 +7,7 @@ import json
 from collections import Counter
 from concurrent.futures import ThreadPoolExecutor, wait
 
-from harness import ADMINS, PASSWORD, PORTS, Client, add_person, held_up, mix, start, stop_all
+from harness import ADMINS, PASSWORD, PORTS, Client, Portal, held_up, mix, two_servers
 
 MAX_REPORTS = 1000
 CUTS = 990  # Nearly every report has a duration of its own, which is the slowest history to check.
@@ -15,7 +15,7 @@ CUTS = 990  # Nearly every report has a duration of its own, which is the slowes
 
 def report(number):
     return {
-        "spec_version": "v1",
+        "spec_version": "tv",
         "duration_ms": 2**63 - 1 - number % CUTS,
         "integrated_tenths": -240 + number % 21,
         "range_tenths": 10_000,
@@ -97,20 +97,13 @@ def check_repeat_when_full(mixer, history):
     assert mixer.post(history, mix(998), 409)["code"] == "too_many_reports"
 
 
-try:
-    for port in PORTS:
-        start(port)
-
+with two_servers() as restart:
     check_mutual_disabling()
-    admin = Client(PORTS[0], "admin")
-    admin.post("/specs", {"version": "v1", "target_tenths": -230, "tolerance_tenths": 5, "ceiling_tenths": -10})
-    house = admin.post("/houses", {"name": "🎧" * 200})["id"]
-    season = admin.post("/seasons", {"series": "🎬" * 200, "number": 1})["id"]
-    episode = admin.post(f"/seasons/{season}/episodes", {"number": 1, "title": "🌊" * 200, "house_id": house})["id"]
-    ann = add_person(admin, {"name": "ann", "role": "mixer", "house_id": house})
-    add_person(admin, {"name": "rae", "role": "reviewer"})
+    portal = Portal("🎧" * 200)
+    admin, ann, season = portal.admin, portal.ann_id, portal.add_season("🎬" * 200)
+    episode = portal.add_episode(season, 1, "🌊" * 200)
     suites, rae = [Client(port, "ann") for port in PORTS * 2], Client(PORTS[1], "rae")
-    history = f"/episodes/{episode}/reports"
+    history = f"{episode}/reports"
 
     def file_share(suite):
         return [suites[suite].post(history, report(n))["id"] for n in range(suite, MAX_REPORTS, len(suites))]
@@ -125,7 +118,7 @@ try:
 
     # A session that one server has just served is refused there once the other has ended it.
     new_password = {"old_password": PASSWORD, "new_password": PASSWORD}
-    bo_id = add_person(admin, {"name": "bo", "role": "mixer", "house_id": house})
+    bo_id = portal.add_person("bo", portal.house)
     for path, body, status in [("/sign-out", None, 204), ("/change-password", new_password, 200)]:
         bo = Client(PORTS[1], "bo")
         bo.get(history)
@@ -136,14 +129,10 @@ try:
         bo.post(history, report(0), 401)
 
     # These episodes are in another season, and so stay out of the sheet.
-    other_season = admin.post("/seasons", {"series": "Harbor", "number": 1})["id"]
-    other, stuck, full = [
-        admin.post(f"/seasons/{other_season}/episodes", {"number": n, "title": "Ebb", "house_id": house})["id"]
-        for n in [1, 2, 3]
-    ]
+    other, stuck, full = [portal.next_episode() for _ in range(3)]
 
-    check_stuck_script(suites[:2], Client(PORTS[0], "bo"), f"/episodes/{stuck}/reports")
-    check_repeat_when_full(suites[0], f"/episodes/{full}/reports")
+    check_stuck_script(suites[:2], Client(PORTS[0], "bo"), f"{stuck}/reports")
+    check_repeat_when_full(suites[0], f"{full}/reports")
 
     for n, (path, body, status) in enumerate([
         ("/sign-out", None, 204),
@@ -154,10 +143,10 @@ try:
         admin.post(f"/people/{bo_id}/enable", None, 204)
         bo = Client(PORTS[1], "bo")
         sender = admin if path.startswith("/people") else bo
-        check_held_up_report(bo, rae, f"/episodes/{other}/reports", report(n), lambda: sender.post(path, body, status))
+        check_held_up_report(bo, rae, f"{other}/reports", report(n), lambda: sender.post(path, body, status))
 
     # A read that's waiting for the database is refused if its session ends meanwhile.
-    season_paths = [f"/seasons/{season}/{name}" for name in ["reports.csv", "readiness", "readiness.csv"]]
+    season_paths = [f"{season}/{name}" for name in ["reports.csv", "readiness", "readiness.csv"]]
     for path in [history, f"/reports/{last_id}", "/flagged-reports", *season_paths]:
         reader = Client(PORTS[1], "rae")
         with held_up("access exclusive", lambda: reader.get(path, 401)):
@@ -169,13 +158,8 @@ try:
     for suite in suites:
         suite.get(history, 401)
 
-    stop_all()
-    for port in PORTS:
-        start(port)
-
+    restart()
     for suite in suites:
         suite.post(history, report(0), 401)
 
-    check_sheet(rae.get(f"/seasons/{season}/reports.csv"), note)
-finally:
-    stop_all()
+    check_sheet(rae.get(f"{season}/reports.csv"), note)
