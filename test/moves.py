@@ -1,11 +1,10 @@
 #!/usr/bin/env python3
-# Runs two copies of the built server on one database, and moves an episode on one while the other
-# moves it too, or files its first report. A removal races a first report in the same ways.
+# Moves an episode on one server, while the other moves it too, or files its first report.
 import json
-import time
 from concurrent.futures import ThreadPoolExecutor
 
-from harness import PORTS, Client, Portal, held_up, mix, two_servers
+from first_report import overtakes_report, report_overtakes
+from harness import PORTS, Client, Portal, held_up, two_servers
 
 
 def move(admin, episode, name, status=200):
@@ -45,57 +44,14 @@ def check_many_moves(episode):
     holder_of(episode)
 
 
-def check_report_overtakes_move(episode):
-    """Files the first report after the move has found none, and before it's saved."""
-    history, refusals = f"{episode}/reports", []
-    with held_up("share", lambda: refusals.append(move(admins[0], episode, "leeds", 409)), table="episode"):
-        filed = soho.post(history, mix(80))
-
-    assert refusals[0]["code"] == "has_reports" and holder_of(episode) == "soho"
-    assert json.loads(soho.get(history))["items"] == [filed]
+def check_report_first(episode):
+    report_overtakes(lambda status: move(admins[0], episode, "leeds", status), soho, episode)
+    assert holder_of(episode) == "soho"
 
 
-def check_move_overtakes_report(episode):
-    """Moves the episode after the first report has passed its checks, and before it's saved."""
-    history = f"{episode}/reports"
-    with held_up("share", lambda: soho.post(history, mix(80), 404)):
-        move(admins[0], episode, "leeds")
-
-    assert holder_of(episode) == "leeds" and json.loads(admins[0].get(history))["items"] == []
-
-
-def check_report_overtakes_removal(episode):
-    """Files the first report after the removal has found none, and before it's saved."""
-    history, refusals = f"{episode}/reports", []
-    with held_up("share", lambda: refusals.append(admins[0].post(f"{episode}/remove", None, 409)), table="episode"):
-        filed = soho.post(history, mix(80))
-
-    assert refusals[0]["code"] == "has_reports"
-    assert json.loads(soho.get(history))["items"] == [filed]
-
-
-def check_removal_overtakes_report(episode):
-    """Removes the episode after the first report has passed its checks, and before it's saved."""
-    history = f"{episode}/reports"
-    with held_up("share", lambda: soho.post(history, mix(80), 404)):
-        admins[0].post(f"{episode}/remove", None, 204)
-
-    admins[1].get(history, 404)
-
-
-def check_removal_and_report_at_once(episode):
-    history = f"{episode}/reports"
-    with ThreadPoolExecutor(2) as pool:
-        filing = pool.submit(soho.send, "POST", history, mix(80))
-        time.sleep(int(episode.split("/")[-1]) % 10 / 2000)  # A removal is the quicker, and would always win.
-        removed, refusal = admins[0].send("POST", f"{episode}/remove", None)
-
-    filed, report = filing.result()
-    if (filed, removed) == (201, 409):
-        assert json.loads(refusal)["code"] == "has_reports"
-        assert json.loads(soho.get(history))["items"] == [json.loads(report)]
-    else:
-        assert (filed, removed) == (404, 204), (report, refusal)
+def check_move_first(episode):
+    overtakes_report(lambda status: move(admins[0], episode, "leeds", status), 200, soho, episode)
+    assert holder_of(episode) == "leeds" and json.loads(admins[0].get(f"{episode}/reports"))["items"] == []
 
 
 with two_servers() as restart:
@@ -107,7 +63,7 @@ with two_servers() as restart:
         portal.add_person(name, houses[name])
         mixers[name] = Client(PORTS[0], name)
 
-    checks = [check_moves_at_once, check_many_moves, check_report_overtakes_move, check_move_overtakes_report]
+    checks = [check_moves_at_once, check_many_moves, check_report_first, check_move_first]
     episodes = [portal.next_episode() for _ in checks]
     for check, episode in zip(checks, episodes):
         check(episode)
@@ -115,7 +71,3 @@ with two_servers() as restart:
     kept = [holder_of(episode) for episode in episodes]
     restart()
     assert [holder_of(episode) for episode in episodes] == kept
-
-    removals = [check_report_overtakes_removal, check_removal_overtakes_report] + [check_removal_and_report_at_once] * 200
-    for check in removals:
-        check(portal.next_episode())
