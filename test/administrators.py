@@ -1,11 +1,12 @@
 #!/usr/bin/env python3
-# Disables an administrator on one server, while their codes are made or used on the other.
+# Disables an administrator on one server, while on the other they disable someone too, or their codes
+# are made or used.
 import itertools
 import json
 import time
 from concurrent.futures import ThreadPoolExecutor, wait
 
-from harness import PASSWORD, PORTS, Client, held_up, two_servers
+from harness import ADMINS, PASSWORD, PORTS, Client, held_up, two_servers
 
 numbers = itertools.count()
 
@@ -20,6 +21,27 @@ def use(invitation, status, port=PORTS[1]):
 
 def order(action):
     kim.post(f"/people/{lee_id}/{action}", None, 204)
+
+
+def check_mutual_disabling():
+    """Has each copy's administrator disable the other's at once, and then enables the loser."""
+    admins = [Client(port, name) for port, name in ADMINS.items()]
+    ids = [json.loads(admin.get("/me"))["id"] for admin in admins]
+    statuses = [None, None]
+
+    def disable_other(i):
+        statuses[i], _ = admins[i].send("POST", f"/people/{ids[1 - i]}/disable", None)
+
+    # Neither can save until both have begun.
+    with held_up("share", lambda: disable_other(0), lambda: disable_other(1), table="st_member"):
+        pass
+
+    assert sorted(statuses) == [204, 401], statuses
+    winner, loser = statuses.index(204), statuses.index(401)
+    people = json.loads(admins[winner].get("/people"))["items"]
+    assert [person["id"] for person in people if person["status"] == "disabled"] == [ids[loser]]
+    admins[winner].post(f"/people/{ids[loser]}/enable", None, 204)
+    admins[loser].get("/me", 401)
 
 
 def check_both_copies(lee):
@@ -81,6 +103,7 @@ def check_flood(lee):
 
 
 with two_servers():
+    check_mutual_disabling()
     kim = Client(PORTS[0], "admin")
     lee_id = json.loads(Client(PORTS[1], "admin2").get("/me"))["id"]
     for check in [check_both_copies, check_held_up_invitation, check_held_up_code, check_flood]:
