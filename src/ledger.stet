@@ -11,8 +11,10 @@ import ./loudness
 import ./specs { Published }
 
 // An episode and its reports, which are locked together.
-data Delivery { episode: Episode = Episode { number: 0 }, history: History = History {} }
-data Episode is Row { number: Int }
+data Delivery { episode: EpisodeRow = EpisodeRow {}, history: History = History {} }
+
+// The episode's row only has to be there, so none of its columns is read.
+data EpisodeRow is Row {}
 
 fn Delivery.tables(edit self, edit tables: db_group.Tables) {
   tables.required_row("episode (house_id, id)", edit @episode)
@@ -22,17 +24,17 @@ fn Delivery.tables(edit self, edit tables: db_group.Tables) {
 fn Delivery.is_valid(self) -> Bool { @history.is_valid() }
 
 fn keep_rules<T: Owned>(
-  edit episode: History,
+  edit history: History,
   filed_under: Published?,
   change: pure fn(edit History, Published?) -> T fails error.Error,
 ) -> T {
-  claim if succeeds and (old episode).is_valid() { episode.is_valid() }
+  claim if succeeds and (old history).is_valid() { history.is_valid() }
 
   // There's at most one current report for each spec version.
-  claim every id, report in episode.reports {
-    every other_id, other in episode.reports {
+  claim every id, report in history.reports {
+    every other_id, other in history.reports {
       if succeeds
-          and (old episode).is_valid()
+          and (old history).is_valid()
           and report.standing == :current
           and other.standing == :current {
         id == other_id or report.filing.spec_version != other.filing.spec_version
@@ -41,9 +43,9 @@ fn keep_rules<T: Owned>(
   }
 
   // No report is lost or rewritten.
-  claim every id, earlier in old episode.reports {
+  claim every id, earlier in old history.reports {
     if succeeds {
-      episode.reports.get(id) is some(kept)
+      history.reports.get(id) is some(kept)
         and kept.filing == earlier.filing
         and kept.passes == earlier.passes
         and kept.supersedes == earlier.supersedes
@@ -53,39 +55,39 @@ fn keep_rules<T: Owned>(
   }
 
   // A verdict is final.
-  claim every id, earlier in old episode.reports {
+  claim every id, earlier in old history.reports {
     if succeeds and earlier.review.verdict != :pending {
-      episode.reports[id].review == earlier.review
+      history.reports[id].review == earlier.review
     }
   }
 
   // A failing report is never accepted without a reason. One that already was stays so.
-  claim every id, earlier in old episode.reports {
+  claim every id, earlier in old history.reports {
     if succeeds
         and not earlier.passes
         and earlier.review.verdict != :accepted
-        and episode.reports[id].review.verdict == :accepted {
-      episode.reports[id].review.note is not none
+        and history.reports[id].review.verdict == :accepted {
+      history.reports[id].review.note is not none
     }
   }
 
   // A change gives one verdict at most, so no report is judged along with another.
-  claim every id, earlier in old episode.reports {
-    every other_id, other in old episode.reports {
+  claim every id, earlier in old history.reports {
+    every other_id, other in old history.reports {
       if succeeds and id != other_id {
-        episode.reports[id].review == earlier.review
-          or episode.reports[other_id].review == other.review
+        history.reports[id].review == earlier.review
+          or history.reports[other_id].review == other.review
       }
     }
   }
 
   // A report is only superseded by a new one that has its spec version and its duration.
-  claim every id, earlier in old episode.reports {
+  claim every id, earlier in old history.reports {
     if succeeds
         and earlier.standing != :superseded
-        and episode.reports[id].standing == :superseded {
-      episode.reports.any(
-        (new_id, new) => not (old episode).reports.has(new_id)
+        and history.reports[id].standing == :superseded {
+      history.reports.any(
+        (new_id, new) => not (old history).reports.has(new_id)
           and new.supersedes == id
           and new.filing.spec_version == earlier.filing.spec_version
           and new.filing.duration_ms == earlier.filing.duration_ms
@@ -94,12 +96,12 @@ fn keep_rules<T: Owned>(
   }
 
   // An acceptance is never lost unseen. Whatever takes that report's place waits for a reviewer.
-  claim every id, earlier in old episode.reports {
+  claim every id, earlier in old history.reports {
     if succeeds
         and earlier.review.verdict == :accepted
         and earlier.standing != :superseded
-        and episode.reports[id].standing == :superseded {
-      episode.reports.any(
+        and history.reports[id].standing == :superseded {
+      history.reports.any(
         (_, new) => new.supersedes == id
           and new.is_flagged
           and new.review.verdict == :pending
@@ -109,8 +111,8 @@ fn keep_rules<T: Owned>(
   }
 
   // A new report passes exactly when it's within the limits of the spec version that it names.
-  claim every id, new in episode.reports {
-    if succeeds and not (old episode).reports.has(id) {
+  claim every id, new in history.reports {
+    if succeeds and not (old history).reports.has(id) {
       filed_under is some(published)
         and new.filing.spec_version == published.version
         and new.passes == loudness.is_within(new.filing.levels, published.limits)
@@ -118,11 +120,11 @@ fn keep_rules<T: Owned>(
   }
 
   // A change adds one report at most, so the claims below need only compare it with the old ones.
-  claim every id, _ in episode.reports {
-    every other_id, _ in episode.reports {
+  claim every id, _ in history.reports {
+    every other_id, _ in history.reports {
       if succeeds
-          and not (old episode).reports.has(id)
-          and not (old episode).reports.has(other_id) {
+          and not (old history).reports.has(id)
+          and not (old history).reports.has(other_id) {
         id == other_id
       }
     }
@@ -130,16 +132,16 @@ fn keep_rules<T: Owned>(
 
   // A new report supersedes the one that has its spec version and duration, and takes its standing.
   // It's then flagged unless it's a plain correction. It leaves every other report alone.
-  claim every id, new in episode.reports {
-    every earlier_id, earlier in old episode.reports {
-      if succeeds and (old episode).is_valid() and not (old episode).reports.has(id) {
+  claim every id, new in history.reports {
+    every earlier_id, earlier in old history.reports {
+      if succeeds and (old history).is_valid() and not (old history).reports.has(id) {
         if may_supersede(new.filing, earlier) {
-          episode.reports[earlier_id] == Report { ..earlier, standing: :superseded }
+          history.reports[earlier_id] == Report { ..earlier, standing: :superseded }
             and new.supersedes == earlier_id
             and new.standing == earlier.standing
             and new.is_flagged == not is_plain_to_correct(earlier)
         } else {
-          episode.reports[earlier_id] == earlier
+          history.reports[earlier_id] == earlier
         }
       }
     }
@@ -147,14 +149,14 @@ fn keep_rules<T: Owned>(
 
   // Any other resubmission is flagged, and is current only if its spec version had no current
   // report. An episode's first report isn't flagged.
-  claim every id, new in episode.reports {
+  claim every id, new in history.reports {
     if succeeds
-        and not (old episode).reports.has(id)
-        and not (old episode).reports.any((_, earlier) => may_supersede(new.filing, earlier)) {
+        and not (old history).reports.has(id)
+        and not (old history).reports.any((_, earlier) => may_supersede(new.filing, earlier)) {
       new.supersedes is none
-        and new.is_flagged == ((old episode).reports.size > 0)
+        and new.is_flagged == ((old history).reports.size > 0)
         and new.standing
-          == if (old episode).reports.any(
+          == if (old history).reports.any(
             (_, earlier) => is_current_for(new.filing.spec_version, earlier)
           ) {
             :set_aside
@@ -165,38 +167,38 @@ fn keep_rules<T: Owned>(
   }
 
   // An exact repeat never takes up room in an episode.
-  claim every id, new in episode.reports {
-    every _, earlier in old episode.reports {
-      if succeeds and (old episode).is_valid() and not (old episode).reports.has(id) {
+  claim every id, new in history.reports {
+    every _, earlier in old history.reports {
+      if succeeds and (old history).is_valid() and not (old history).reports.has(id) {
         not is_exact_repeat(new.filing, earlier)
       }
     }
   }
 
   // Nobody files a report that has its verdict already.
-  claim every id, new in episode.reports {
-    if succeeds and not (old episode).reports.has(id) { new.review == Review {} }
+  claim every id, new in history.reports {
+    if succeeds and not (old history).reports.has(id) { new.review == Review {} }
   }
 
   // A current report only gives way to another cut when that one is accepted.
-  claim every id, earlier in old episode.reports {
-    if succeeds and earlier.standing == :current and episode.reports[id].standing == :set_aside {
-      any other_id, other in old episode.reports {
+  claim every id, earlier in old history.reports {
+    if succeeds and earlier.standing == :current and history.reports[id].standing == :set_aside {
+      any other_id, other in old history.reports {
         other.review.verdict == :pending
-          and episode.reports[other_id].review.verdict == :accepted
-          and is_current_for(earlier.filing.spec_version, episode.reports[other_id])
+          and history.reports[other_id].review.verdict == :accepted
+          and is_current_for(earlier.filing.spec_version, history.reports[other_id])
       }
     }
   }
 
   // And a report that's set aside only becomes current by being accepted.
-  claim every id, earlier in old episode.reports {
-    if succeeds and earlier.standing == :set_aside and episode.reports[id].standing == :current {
-      earlier.review.verdict == :pending and episode.reports[id].review.verdict == :accepted
+  claim every id, earlier in old history.reports {
+    if succeeds and earlier.standing == :set_aside and history.reports[id].standing == :current {
+      earlier.review.verdict == :pending and history.reports[id].review.verdict == :accepted
     }
   }
 
-  change(edit episode, filed_under)
+  change(edit history, filed_under)
 }
 
 // Returns what `change` does, or fails with 404 if the key reaches no episode. A change that files

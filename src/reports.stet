@@ -117,7 +117,7 @@ fn file_report(
   }
 
   new_id = ledger.next_report_id(edit tx)
-  report_id = ledger.update(edit tx, mixer.episode_key(id), published, (episode, filed_under) => {
+  report_id = ledger.update(edit tx, mixer.episode_key(id), published, (history, filed_under) => {
     under = filed_under else panic("the ledger hands back the version that it was given")
     filing = Filing {
       spec_version: under.version,
@@ -126,7 +126,7 @@ fn file_report(
       filed_by: mixer.id(),
     }
 
-    episode.submit(new_id, filing, under.limits)
+    history.submit(new_id, filing, under.limits)
   })
 
   report = find(mixer.viewer(), edit tx, report_id)

@@ -54,6 +54,6 @@ fn decide(
   now = row.required(tx.one<Moment>("select now()"))
   review = Review { verdict, note: remarks.note, reviewed_by: reviewer.id(), reviewed_at: now }
   key = reviewer.key_of_episode_with(edit tx, id)
-  ledger.update(edit tx, key, none, (episode, _) => episode.decide(id, review))
+  ledger.update(edit tx, key, none, (history, _) => history.decide(id, review))
   reports.find(reviewer.viewer(), edit tx, id)
 }
