@@ -134,12 +134,19 @@ fn History.file(edit self, id: Int, filing: Filing, limits: Limits) {
   claim fails == ((old @reports).size >= max_reports)
   claim if succeeds and (old self).is_valid() { @is_valid() }
 
+  // ## What's filed
+
   // It's kept as it was filed, and passes exactly when it's within the limits.
   claim if succeeds {
     @reports[id].filing == filing
       and @reports[id].standing != :superseded
       and @reports[id].passes == loudness.is_within(filing.levels, limits)
   }
+
+  // It starts without a verdict, so it can't inherit an acceptance.
+  claim if succeeds { @reports[id].review.verdict == :pending }
+
+  // ## Standing
 
   // It supersedes the report that has its spec version and duration, and leaves all others alone.
   claim every earlier_id, earlier in old @reports {
@@ -154,7 +161,15 @@ fn History.file(edit self, id: Int, filing: Filing, limits: Limits) {
     }
   }
 
-  // Any other resubmission is flagged. An episode's first report isn't.
+  // If it supersedes nothing, it's current unless its spec version has a current report already.
+  claim if succeeds and @reports[id].supersedes is none {
+    (@reports[id].standing == :set_aside)
+      == (old @reports).any((_, earlier) => is_current_for(filing.spec_version, earlier))
+  }
+
+  // ## When it's flagged
+
+  // A resubmission that supersedes nothing is flagged. An episode's first report isn't.
   claim if succeeds and not (old @reports).any((_, earlier) => may_supersede(filing, earlier)) {
     @reports[id].supersedes is none and @reports[id].is_flagged == ((old @reports).size > 0)
   }
@@ -167,11 +182,9 @@ fn History.file(edit self, id: Int, filing: Filing, limits: Limits) {
     }
   }
 
-  // It's current unless its spec version has a current report already.
-  claim if succeeds and @reports[id].supersedes is none {
-    (@reports[id].standing == :set_aside)
-      == (old @reports).any((_, earlier) => is_current_for(filing.spec_version, earlier))
-  }
+  // ## What a reviewer never misses
+  // The two claims above don't say all of these, which hold even of a history that isn't valid, and
+  // would catch a slip in `is_plain_to_correct`.
 
   // No filing hides a flag from the reviewer.
   claim every earlier_id, earlier in old @reports {
@@ -182,9 +195,6 @@ fn History.file(edit self, id: Int, filing: Filing, limits: Limits) {
       @reports[id].is_flagged
     }
   }
-
-  // It starts without a verdict, so it can't inherit an acceptance.
-  claim if succeeds { @reports[id].review.verdict == :pending }
 
   // A new report is never set aside without a flag.
   claim if succeeds and @reports[id].standing != :current { @reports[id].is_flagged }

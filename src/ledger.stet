@@ -28,19 +28,9 @@ fn keep_rules<T: Owned>(
   filed_under: Published?,
   change: pure fn(edit History, Published?) -> T fails error.Error,
 ) -> T {
-  claim if succeeds and (old history).is_valid() { history.is_valid() }
+  // ## What's kept
 
-  // There's at most one current report for each spec version.
-  claim every id, report in history.reports {
-    every other_id, other in history.reports {
-      if succeeds
-          and (old history).is_valid()
-          and report.standing == :current
-          and other.standing == :current {
-        id == other_id or report.filing.spec_version != other.filing.spec_version
-      }
-    }
-  }
+  claim if succeeds and (old history).is_valid() { history.is_valid() }
 
   // No report is lost or rewritten.
   claim every id, earlier in old history.reports {
@@ -54,70 +44,7 @@ fn keep_rules<T: Owned>(
     }
   }
 
-  // A verdict is final.
-  claim every id, earlier in old history.reports {
-    if succeeds and earlier.review.verdict != :pending {
-      history.reports[id].review == earlier.review
-    }
-  }
-
-  // A failing report is never accepted without a reason. One that already was stays so.
-  claim every id, earlier in old history.reports {
-    if succeeds
-        and not earlier.passes
-        and earlier.review.verdict != :accepted
-        and history.reports[id].review.verdict == :accepted {
-      history.reports[id].review.note is not none
-    }
-  }
-
-  // A change gives one verdict at most, so no report is judged along with another.
-  claim every id, earlier in old history.reports {
-    every other_id, other in old history.reports {
-      if succeeds and id != other_id {
-        history.reports[id].review == earlier.review
-          or history.reports[other_id].review == other.review
-      }
-    }
-  }
-
-  // A report is only superseded by a new one that has its spec version and its duration.
-  claim every id, earlier in old history.reports {
-    if succeeds
-        and earlier.standing != :superseded
-        and history.reports[id].standing == :superseded {
-      history.reports.any(
-        (new_id, new) => not (old history).reports.has(new_id)
-          and new.supersedes == id
-          and new.filing.spec_version == earlier.filing.spec_version
-          and new.filing.duration_ms == earlier.filing.duration_ms
-      )
-    }
-  }
-
-  // An acceptance is never lost unseen. Whatever takes that report's place waits for a reviewer.
-  claim every id, earlier in old history.reports {
-    if succeeds
-        and earlier.review.verdict == :accepted
-        and earlier.standing != :superseded
-        and history.reports[id].standing == :superseded {
-      history.reports.any(
-        (_, new) => new.supersedes == id
-          and new.is_flagged
-          and new.review.verdict == :pending
-          and new.standing != :superseded
-      )
-    }
-  }
-
-  // A new report passes exactly when it's within the limits of the spec version that it names.
-  claim every id, new in history.reports {
-    if succeeds and not (old history).reports.has(id) {
-      filed_under is some(published)
-        and new.filing.spec_version == published.version
-        and new.passes == loudness.is_within(new.filing.levels, published.limits)
-    }
-  }
+  // ## Filing
 
   // A change adds one report at most, so the claims below need only compare it with the old ones.
   claim every id, _ in history.reports {
@@ -127,6 +54,15 @@ fn keep_rules<T: Owned>(
           and not (old history).reports.has(other_id) {
         id == other_id
       }
+    }
+  }
+
+  // A new report passes exactly when it's within the limits of the spec version that it names.
+  claim every id, new in history.reports {
+    if succeeds and not (old history).reports.has(id) {
+      filed_under is some(published)
+        and new.filing.spec_version == published.version
+        and new.passes == loudness.is_within(new.filing.levels, published.limits)
     }
   }
 
@@ -175,9 +111,81 @@ fn keep_rules<T: Owned>(
     }
   }
 
+  // An acceptance is never lost unseen. Whatever takes that report's place waits for a reviewer.
+  claim every id, earlier in old history.reports {
+    if succeeds
+        and earlier.review.verdict == :accepted
+        and earlier.standing != :superseded
+        and history.reports[id].standing == :superseded {
+      history.reports.any(
+        (_, new) => new.supersedes == id
+          and new.is_flagged
+          and new.review.verdict == :pending
+          and new.standing != :superseded
+      )
+    }
+  }
+
+  // ## Verdicts
+
   // Nobody files a report that has its verdict already.
   claim every id, new in history.reports {
     if succeeds and not (old history).reports.has(id) { new.review == Review {} }
+  }
+
+  // A change gives one verdict at most, so no report is judged along with another.
+  claim every id, earlier in old history.reports {
+    every other_id, other in old history.reports {
+      if succeeds and id != other_id {
+        history.reports[id].review == earlier.review
+          or history.reports[other_id].review == other.review
+      }
+    }
+  }
+
+  // A verdict is final.
+  claim every id, earlier in old history.reports {
+    if succeeds and earlier.review.verdict != :pending {
+      history.reports[id].review == earlier.review
+    }
+  }
+
+  // A failing report is never accepted without a reason. One that already was stays so.
+  claim every id, earlier in old history.reports {
+    if succeeds
+        and not earlier.passes
+        and earlier.review.verdict != :accepted
+        and history.reports[id].review.verdict == :accepted {
+      history.reports[id].review.note is not none
+    }
+  }
+
+  // ## Standing
+
+  // There's at most one current report for each spec version.
+  claim every id, report in history.reports {
+    every other_id, other in history.reports {
+      if succeeds
+          and (old history).is_valid()
+          and report.standing == :current
+          and other.standing == :current {
+        id == other_id or report.filing.spec_version != other.filing.spec_version
+      }
+    }
+  }
+
+  // A report is only superseded by a new one that has its spec version and its duration.
+  claim every id, earlier in old history.reports {
+    if succeeds
+        and earlier.standing != :superseded
+        and history.reports[id].standing == :superseded {
+      history.reports.any(
+        (new_id, new) => not (old history).reports.has(new_id)
+          and new.supersedes == id
+          and new.filing.spec_version == earlier.filing.spec_version
+          and new.filing.duration_ms == earlier.filing.duration_ms
+      )
+    }
   }
 
   // A current report only gives way to another cut when that one is accepted.
