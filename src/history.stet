@@ -229,6 +229,17 @@ fn History.file(edit self, id: Int, filing: Filing, limits: Limits) {
   }
 }
 
+// Whether `filing`, which would supersede this report, needn't be filed. A report that's set aside
+// with no flag is in front of nobody, so sending it again is how a mixer goes back to its cut.
+fn Report.is_repeated_by(self, filing: Filing) -> Bool {
+  claim if may_supersede(filing, self) { result == is_exact_repeat(filing, self) }
+
+  if @filing != filing or @review.verdict != :pending { return false }
+
+  // It has no verdict and isn't superseded, so its flag alone puts it on the flagged list.
+  @standing == :current or @is_flagged
+}
+
 // Files a report under `id`, unless it's an exact repeat of one that's here. Returns the id that it
 // has in either case.
 pub fn History.submit(edit self, id: Int, filing: Filing, limits: Limits) -> Int {
@@ -261,12 +272,8 @@ pub fn History.submit(edit self, id: Int, filing: Filing, limits: Limits) -> Int
     }
   }
 
-  if @predecessor_of(filing) is some(earlier_id) {
-    earlier = @reports[earlier_id]
-    is_in_view = earlier.standing == :current or earlier.is_flagged
-    if earlier.review.verdict == :pending and is_in_view and earlier.filing == filing {
-      return earlier_id
-    }
+  if @predecessor_of(filing) is some(earlier_id) and @reports[earlier_id].is_repeated_by(filing) {
+    return earlier_id
   }
 
   @file(id, filing, limits)
