@@ -7,10 +7,10 @@ import server/db { Page, Tx }
 import server/http { Created, Request, Response }
 import server/members
 import server/members_sql
-import server/owned
 import server/verbs { Verbs }
 import ./access { Administrator, PostHouse, Role }
 import ./database { accounts }
+import ./inputs { Name, Paging }
 import ./invitations
 
 pub fn add_routes(edit router: http.Router<Text>) {
@@ -25,10 +25,7 @@ pub fn add_routes(edit router: http.Router<Text>) {
   router.change("POST /people/:id/enable", enable)
 }
 
-type Paging = owned.Wanted<100>
-
-type HouseName = Text where not it.is_blank() and it.char_count() <= 200
-data NewHouse is Json { name: HouseName }
+data NewHouse is Json { name: Name }
 
 fn add_house(admin: Administrator, edit tx: Tx, new: NewHouse) -> Created<PostHouse> {
   Created(

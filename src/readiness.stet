@@ -6,10 +6,10 @@ import json { Json }
 import sql { Row }
 import server/db { Page, Tx }
 import server/http { Request }
-import server/owned
 import server/verbs { Verbs }
 import ./access { Season, Viewer }
 import ./airing { Current, Progress, Reason }
+import ./inputs { Paging }
 import ./reports { ReportView }
 import ./reviews
 import ./seasons { Episode }
@@ -120,7 +120,7 @@ fn show_readiness(
   request: Request,
   id: Int,
   filter: Filter,
-  paging: owned.Wanted<100>,
+  paging: Paging,
 ) -> Readiness {
   viewer.while_signed_in(request, () => {
     db.snapshot(tx => readiness_of(viewer, edit tx, id, filter.reason, paging.page()))

@@ -5,11 +5,11 @@ import sql { Row }
 import server/db { Page, Tx }
 import server/http { Request, Response }
 import server/members_sql
-import server/owned
 import server/row_ids { Id }
 import server/verbs { Verbs }
 import ./access { Mixer, Reports, Viewer }
 import ./history { DurationMs, Filing, Standing, Verdict }
+import ./inputs { Paging }
 import ./ledger
 import ./loudness { Level, Levels, Spread }
 import ./specs
@@ -64,12 +64,7 @@ fn show_report(viewer: Viewer, request: Request, id: Int) -> ReportView {
 }
 
 // Oldest first.
-fn list_history(
-  viewer: Viewer,
-  request: Request,
-  id: Int,
-  paging: owned.Wanted<100>,
-) -> Page<ReportView> {
+fn list_history(viewer: Viewer, request: Request, id: Int, paging: Paging) -> Page<ReportView> {
   viewer.while_signed_in(request, () => db.snapshot(tx => {
     _ = error.found(tx.one<Int>("select id from {viewer.episodes()} where id = {id}"))
     tx.page<ReportView>(visible_to(viewer).where("episode_id = {id}"), "id", paging.page())
@@ -103,7 +98,7 @@ fn file_report(
   new: NewReport,
   body: http.Later<json.Doc>,
 ) -> Submitted {
-  specs.refuse_decimal_levels(body)
+  inputs.refuse_decimal_levels(body)
   published = error.check_field(
     "spec_version",
     specs.find(edit tx, new.spec_version),

@@ -3,11 +3,11 @@ import json { Json }
 import sql
 import server/db { Page, Tx }
 import server/http { Request }
-import server/owned
 import server/row
 import server/verbs { Verbs }
 import ./access { Reviewer, Viewer }
 import ./history { Review, Verdict }
+import ./inputs { Paging }
 import ./ledger
 import ./reports { ReportView }
 
@@ -24,11 +24,7 @@ pub fn waiting(viewer: Viewer) -> sql.Rows<ReportView> {
 }
 
 // Oldest first.
-fn list_flagged(
-  reviewer: Reviewer,
-  request: Request,
-  paging: owned.Wanted<100>,
-) -> Page<ReportView> {
+fn list_flagged(reviewer: Reviewer, request: Request, paging: Paging) -> Page<ReportView> {
   viewer = reviewer.viewer()
   viewer.while_signed_in(request, () => db.page<ReportView>(waiting(viewer), "id", paging.page()))
 }

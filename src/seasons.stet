@@ -5,10 +5,10 @@ import json { Json }
 import sql { Row }
 import server/db { Page, Tx }
 import server/http { Created, Request }
-import server/owned
 import server/row_ids { Id }
 import server/verbs { Verbs }
 import ./access { Administrator, Episodes, PostHouse, Season, Viewer }
+import ./inputs { Name, Paging }
 import ./ledger
 import ./specs
 
@@ -22,11 +22,9 @@ pub fn add_routes(edit router: http.Router<Text>) {
   router.change("POST /episodes/:id/remove", remove_episode)
 }
 
-type Paging = owned.Wanted<100>
-type Title = Text where not it.is_blank() and it.char_count() <= 200
 type Number = Int where 0 <= it <= 1_000_000  // A pilot may be episode 0.
 
-data NewSeason is Json { series: Title, number: Number }
+data NewSeason is Json { series: Name, number: Number }
 
 fn add_season(admin: Administrator, edit tx: Tx, new: NewSeason) -> Created<Season> {
   Created(
@@ -78,7 +76,7 @@ fn check_house(admin: Administrator, edit tx: Tx, house_id: Int) {
   _ = error.check_field("house_id", house, "names no post house")
 }
 
-data NewEpisode is Json { number: Number, title: Title, house_id: Int }
+data NewEpisode is Json { number: Number, title: Name, house_id: Int }
 
 fn add_episode(admin: Administrator, edit tx: Tx, id: Int, new: NewEpisode) -> Created<Episode> {
   _ = error.found(tx.find<Season>(admin.seasons(), id))

@@ -5,9 +5,9 @@ import json { Json }
 import unicode
 import server/db { Page, Tx }
 import server/http { Created, Request }
-import server/owned
 import server/verbs { Verbs }
 import ./access { Administrator, LoudnessSpec, Viewer }
+import ./inputs { Paging }
 import ./loudness { Level, Limits, Spread }
 
 pub fn add_routes(edit router: http.Router<Text>) {
@@ -30,7 +30,7 @@ fn publish(
   new: NewSpec,
   body: http.Later<json.Doc>,
 ) -> Created<LoudnessSpec> {
-  refuse_decimal_levels(body)
+  inputs.refuse_decimal_levels(body)
   Created(
     tx.execute_one<LoudnessSpec>("""
       insert into {admin.specs()} (version, target_tenths, tolerance_tenths, ceiling_tenths)
@@ -41,7 +41,7 @@ fn publish(
   )
 }
 
-fn list_specs(viewer: Viewer, request: Request, paging: owned.Wanted<100>) -> Page<LoudnessSpec> {
+fn list_specs(viewer: Viewer, request: Request, paging: Paging) -> Page<LoudnessSpec> {
   viewer.while_signed_in(request, () => {
     db.page<LoudnessSpec>(access.specs(), "version", paging.page())
   })
@@ -54,13 +54,4 @@ pub check Published { pub readonly version: Text, pub readonly limits: Limits }
 pub fn find(edit tx: Tx, version: Str) -> Published? {
   limits = try tx.one<Limits>("select * from {access.specs()} spec where version = {version}")
   Published { version, limits }
-}
-
-// A record's reader takes -23.0 for the integer -23. But whoever wrote that meant -23.0 LUFS, which
-// is -230 tenths, so this fails with 400 if a level has a decimal point.
-pub fn refuse_decimal_levels(body: http.Later<json.Doc>) {
-  sent = body.read()
-  for member in sent.root().entries() {
-    if member.name.ends_with("_tenths") { _ = member.value.int() }
-  }
 }
