@@ -14,6 +14,7 @@ import server/session { Sessions }
 import server/session_sql
 import ./access { Role }
 import ./database { accounts }
+import ./houses
 import ./ledger
 import ./people
 import ./readiness
@@ -60,6 +61,7 @@ fn add_routes(edit router: http.Router<Text>) {
   }
 
   sessions.add_routes(edit router)
+  houses.add_routes(edit router)
   people.add_routes(edit router)
   specs.add_routes(edit router)
   seasons.add_routes(edit router)

@@ -1,46 +1,26 @@
-// An administrator adds post houses, invites their mixers and the broadcaster's reviewers, and
-// shuts out those who leave.
+// An administrator invites the post houses' mixers and the broadcaster's reviewers, and shuts out
+// those who leave.
 import error
 import json { Json }
 import sql { Row }
 import server/db { Page, Tx }
-import server/http { Created, Request, Response }
+import server/http { Request, Response }
 import server/members
 import server/members_sql
 import server/verbs { Verbs }
-import ./access { Administrator, PostHouse, Role }
+import ./access { Administrator, Role }
 import ./database { accounts }
-import ./inputs { Name, Paging }
+import ./houses
+import ./inputs { Paging }
 import ./invitations
 
 pub fn add_routes(edit router: http.Router<Text>) {
-  router.change("POST /houses", add_house)
-  router.read("GET /houses", list_houses)
-
   // A code is never stored, so a retry can't be sent the same one.
   router.change("POST /people", invite, key: :ignored)
   router.change("POST /people/:id/invite-again", invite_again, key: :ignored)
   router.read("GET /people", list_people)
   router.change_after("POST /people/:id/disable", find_target, disable)
   router.change("POST /people/:id/enable", enable)
-}
-
-data NewHouse is Json { name: Name }
-
-fn add_house(admin: Administrator, edit tx: Tx, new: NewHouse) -> Created<PostHouse> {
-  Created(
-    tx.execute_one<PostHouse>("""
-      insert into {admin.post_houses()} (name) values ({new.name})
-      on conflict (name) do nothing returning *
-      """)
-      else fail error.conflict(code: "taken")
-  )
-}
-
-fn list_houses(admin: Administrator, request: Request, paging: Paging) -> Page<PostHouse> {
-  admin.viewer().while_signed_in(request, () => {
-    db.page<PostHouse>(admin.post_houses(), "id", paging.page())
-  })
 }
 
 type Status = invited | active | disabled
@@ -82,11 +62,7 @@ fn invite(admin: Administrator, edit tx: Tx, new: NewPerson) -> Response {
 
   members.set_role(edit tx, member.id, Int(new.role), admin.over_people(), accounts)
   if new.house_id is some(house_id) {
-    _ = error.check_field(
-      "house_id",
-      tx.find<PostHouse>(admin.post_houses(), house_id),
-      "names no post house",
-    )
+    houses.check_exists(admin, edit tx, house_id)
     tx.execute(
       "insert into {admin.mixers()} (member_id, house_id) values ({member.id}, {house_id})"
     )
@@ -143,9 +119,9 @@ fn page_of_people(admin: Administrator, paging: Paging) -> Page<Person> {
   page = members_sql.list(wanted.after else "", wanted.limit)
   ids = page.items.map(member => copy member.id)
   employments = db.all<Employment>("select * from {admin.mixers()} where member_id = any({ids})")
-  houses = Map.of(employments, each => (copy each.member_id, each.house_id))
+  house_ids = Map.of(employments, each => (copy each.member_id, each.house_id))
   Page {
-    items: page.items.map(member => Person.of(member, houses.get(member.id))),
+    items: page.items.map(member => Person.of(member, house_ids.get(member.id))),
     next: page.next,
   }
 }

@@ -7,7 +7,8 @@ import server/db { Page, Tx }
 import server/http { Created, Request }
 import server/row_ids { Id }
 import server/verbs { Verbs }
-import ./access { Administrator, Episodes, PostHouse, Season, Viewer }
+import ./access { Administrator, Episodes, Season, Viewer }
+import ./houses
 import ./inputs { Name, Paging }
 import ./ledger
 import ./specs
@@ -71,16 +72,11 @@ pub data Episode is Json, Row {
   house_id: Int,
 }
 
-fn check_house(admin: Administrator, edit tx: Tx, house_id: Int) {
-  house = tx.find<PostHouse>(admin.post_houses(), house_id)
-  _ = error.check_field("house_id", house, "names no post house")
-}
-
 data NewEpisode is Json { number: Number, title: Name, house_id: Int }
 
 fn add_episode(admin: Administrator, edit tx: Tx, id: Int, new: NewEpisode) -> Created<Episode> {
   _ = error.found(tx.find<Season>(admin.seasons(), id))
-  check_house(admin, edit tx, new.house_id)
+  houses.check_exists(admin, edit tx, new.house_id)
 
   Created(
     tx.execute_one<Episode>("""
@@ -105,7 +101,7 @@ fn move_episode(admin: Administrator, edit tx: Tx, id: Int, to: Destination) -> 
   claim Administrator.seasons never called
 
   episode = error.found(tx.find<Episode>(admin.episodes(), id))
-  check_house(admin, edit tx, to.house_id)
+  houses.check_exists(admin, edit tx, to.house_id)
   if episode.house_id == to.house_id { return episode }
 
   // No post house may see another's reports, so an episode stays with the house that filed them.
