@@ -19,7 +19,7 @@ import ./loudness { Level, Spread }
 
 // ## Callers
 
-// In order of rank, since the library knows a role by its number.
+// In order of rank, since the library knows a role by its number. It adds everyone at the first.
 pub type Role = mixer | reviewer | administrator
 pub Role is Json
 

@@ -38,44 +38,42 @@ fn Person.of(member: members.Member, house_id: Int?) -> Person {
   Person { id: member.id, name: member.name, role: access.role_of(member.role), house_id, status }
 }
 
-fn house_of(admin: Administrator, edit tx: Tx, id: Str) -> Int? {
-  tx.one<Int>("select house_id from {admin.mixers()} where member_id = {id}")
+data NewPerson is Json { name: Text, role: Role, house_id: Int? }
+
+fn NewPerson.check_role(self) {
+  error.check(@role != :administrator, "An administrator is added by the server's settings.")
+  error.check(
+    (@role == :mixer) == (@house_id is not none),
+    "A mixer needs a house_id, and only a mixer has one.",
+  )
 }
 
-data NewPerson is Json { name: Text, role: Role, house_id: Int? }
+// Whether the library has only just added this member. It adds everyone at rank 0, which is a
+// mixer's, and `invite` then gives them a higher rank or a post house in the same change.
+fn is_new(admin: Administrator, edit tx: Tx, member: members.Member) -> Bool {
+  member.role == Int(Role.mixer)
+    and tx.one<Int>("select house_id from {admin.mixers()} where member_id = {member.id}") is none
+}
+
+fn add_to_house(admin: Administrator, edit tx: Tx, id: Str, house_id: Int) {
+  houses.check_exists(admin, edit tx, house_id)
+  tx.execute("insert into {admin.mixers()} (member_id, house_id) values ({id}, {house_id})")
+}
 
 // Replies with a code, which the administrator hands over.
 fn invite(admin: Administrator, edit tx: Tx, new: NewPerson) -> Response {
-  error.check(new.role != :administrator, "An administrator is added by the server's settings.")
-  error.check(
-    (new.role == :mixer) == (new.house_id is not none),
-    "A mixer needs a house_id, and only a mixer has one.",
-  )
-
+  new.check_role()
   (member, code) = invitations.issue(admin, edit tx, new.name)
 
   // The library takes the name of someone who hasn't accepted yet as a second invitation to them.
   // Here that could give them another role or post house.
-  if member.role != Int(Role.mixer) or house_of(admin, edit tx, member.id) is not none {
-    fail error.conflict(code: "taken")
-  }
+  if not is_new(admin, edit tx, member) { fail error.conflict(code: "taken") }
 
-  members.set_role(edit tx, member.id, Int(new.role), admin.over_people(), accounts)
-  if new.house_id is some(house_id) {
-    houses.check_exists(admin, edit tx, house_id)
-    tx.execute(
-      "insert into {admin.mixers()} (member_id, house_id) values ({member.id}, {house_id})"
-    )
-  }
+  role = Int(new.role)
+  members.set_role(edit tx, member.id, role, admin.over_people(), accounts)
+  if new.house_id is some(house_id) { add_to_house(admin, edit tx, member.id, house_id) }
 
-  person = Person {
-    id: member.id,
-    name: member.name,
-    role: new.role,
-    house_id: new.house_id,
-    status: :invited,
-  }
-
+  person = Person.of(members.Member { ..member, role }, new.house_id)
   http.json(201, json.encode(person)).with_token("code", code)
 }
 
