@@ -21,7 +21,7 @@ import ./readiness
 import ./readiness_sheet
 import ./reports
 import ./reviews
-import ./season_sheet
+import ./report_sheet
 import ./seasons
 import ./sessions
 import ./specs
@@ -67,7 +67,7 @@ fn add_routes(edit router: http.Router<Text>) {
   seasons.add_routes(edit router)
   reports.add_routes(edit router)
   reviews.add_routes(edit router)
-  season_sheet.add_routes(edit router)
+  report_sheet.add_routes(edit router)
   readiness.add_routes(edit router)
   readiness_sheet.add_routes(edit router)
   router.health("/healthz", () => true)

@@ -8,7 +8,7 @@ import server/sheets
 import server/verbs { Verbs }
 import ./access { PostHouse, Reviewer, Season }
 import ./readiness { Item, Requirement, batch_size }
-import ./season_sheet { decibels, yes_or_no }
+import ./report_sheet { decibels, yes_or_no }
 import ./seasons { Episode }
 
 pub fn add_routes(edit router: http.Router<Text>) {
