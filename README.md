@@ -1,16 +1,168 @@
 # Loudness Delivery Portal
 
-An HTTP service on Postgres. Mixers at post houses file loudness reports for their episodes.
-The broadcaster's reviewers accept or return them, and download a season's reports as a spreadsheet.
-An administrator sets up the people, specs and episodes, and ends a leaver's sessions. Anyone who's
-signed in can ask which episodes are ready to air.
+Post houses deliver finished episodes to a broadcaster, with a loudness report for each mix. This HTTP
+service collects those reports in Postgres, and tells the broadcaster which episodes are ready to air.
 
-## Running it
-Postgres 14 or later has to be installed. `stet build` writes tmp/main, and this runs it at
-http://127.0.0.1:8080, on a development database:
+A **mixer** at a post house files the reports for its episodes, and the portal says whether each one
+meets its loudness spec. A **reviewer** at the broadcaster accepts or returns them, and downloads a
+season as a spreadsheet. An **administrator** sets up the people, specs and episodes, and ends the
+sessions of anyone who leaves.
 
+A mixer often files more than once for an episode. A new report **supersedes**, or replaces, an earlier
+one only if both have the same spec version and the same duration. Any other resubmission is kept
+beside the earlier ones and **flagged**, so that a reviewer looks at it.
+
+## Filing and reviewing a report
+You need Stet, Postgres 14 or later, Python 3, and curl 7.82 or later. From the project's folder, build
+the server and run it on a new development database. It listens at http://127.0.0.1:8080.
+
+    stet build
     ADMIN_NAME=admin ADMIN_PASSWORD='a long admin password' kit/bin/with-database tmp/main
 
+In a second terminal, sign in as the administrator. Set up a spec, a post house and a season with one
+episode, and invite the mixer Ann. Levels are whole tenths, so -23.0 LUFS is `-230`.
+
+    get() { curl -s "127.0.0.1:8080$2" -H "Authorization: Bearer $1"; }
+    post() { curl -s "127.0.0.1:8080$2" -H "Authorization: Bearer $1" --json "$3"; echo; }
+    show() { python3 -c 'import json, sys; print(*map(json.load(sys.stdin).get, sys.argv[1:]))' "$@"; }
+
+    admin=$(post '' /sign-in '{"name": "admin", "password": "a long admin password"}' | show token)
+    post $admin /specs '{"version": "tv", "target_tenths": -230, "tolerance_tenths": 5, "ceiling_tenths": -10}'
+    post $admin /houses '{"name": "Soho Sound"}'
+    post $admin /seasons '{"series": "Harbor", "number": 1}'
+    post $admin /seasons/1/required-specs '{"versions": ["tv"]}'
+    post $admin /seasons/1/episodes '{"number": 1, "title": "Low Tide", "house_id": 1}'
+    code=$(post $admin /people '{"name": "ann", "role": "mixer", "house_id": 1}' | show code)
+    post '' /accept-invitation '{"code": "'$code'", "password": "faders all the way up"}'
+
+Ann files a mix that's too loud, and then corrects it. The administrator, who may also review, accepts
+the correction, downloads the season, and asks whether it's ready to air.
+
+    ann=$(post '' /sign-in '{"name": "ann", "password": "faders all the way up"}' | show token)
+    post $ann /episodes/1/reports '{"spec_version": "tv", "duration_ms": 2640000,
+      "integrated_tenths": -210, "range_tenths": 84, "true_peak_tenths": -18}' | show id passes
+    post $ann /episodes/1/reports '{"spec_version": "tv", "duration_ms": 2640000,
+      "integrated_tenths": -232, "range_tenths": 84, "true_peak_tenths": -18}' | show id passes
+
+    post $admin /reports/2/accept '{}' | show verdict
+    get $admin /seasons/1/reports.csv | cut -d, -f4,7,10,11,16
+    get $admin /seasons/1/readiness | show ready
+
+That prints the following. The second report has superseded the first, and the season is ready.
+
+    1 False
+    2 True
+    accepted
+    report_id,integrated_lufs,passes,standing,verdict
+    "1","-21.0","no","superseded","pending"
+    "2","-23.2","yes","current","accepted"
+    True
+
+## What happens to a report
+A report **passes** when its integrated loudness is within its spec's target, plus or minus the
+tolerance, and its true peak is at or below the ceiling. One that fails is filed like any other.
+
+Its `standing` is `current`, `set_aside` or `superseded`. An episode has at most one current report for
+each spec version. A new report's standing and its flag depend on what the episode already has:
+
+| The episode has | The new report is | It's flagged |
+|-|-|-|
+| No reports | Current | No |
+| A report with the same spec version and duration | Given that one's standing, and supersedes it | If that one was accepted, was set aside or was on the flagged list |
+| Reports under that spec version, but only of other durations | Set aside | Yes |
+| Reports under other spec versions only | Current | Yes |
+
+A superseded report stays in the episode's history. A flagged report is on the **flagged list** until it
+gets a verdict or is superseded.
+
+A report's `verdict` starts as `pending`, and a reviewer makes it `accepted` or `returned`. A verdict is
+final, and a superseded report can't get one. Returning a report leaves its standing alone. Accepting one
+that was set aside makes it current, and sets aside the one that was. Accepting one that fails is a
+**waiver**, which needs a note, and the report still shows as not passing.
+
+Filing a report gets 201. An **exact repeat** files nothing, and gets 200 with the report that's already
+there, even if the episode is full. It's an exact repeat when the report that it would supersede has
+no verdict, is current or on the flagged list, was filed by the same person, and has the same three
+levels. So to go back to a cut that was set aside, send its report again, and it's filed and flagged.
+
+## When an episode is ready to air
+Each season has a list of the spec versions that it requires. An episode is `ready` when it has no
+`reasons`, and it has all of these that apply, in this order:
+
+| Reason | When |
+|-|-|
+| `no_requirements` | Its season requires no spec |
+| `missing` | A required version has no current report |
+| `returned` | A required version's current report was returned |
+| `pending` | A required version's current report has no verdict |
+| `flagged` | One of its reports, under any version, is on the flagged list |
+| `cuts_differ` | Two required versions' current reports have different durations |
+
+A waiver counts as accepted. A report under a version that isn't required is still filed, and only holds
+its episode back while it's on the flagged list.
+
+Episodes are listed by number. Each one's `required` has every required `spec_version`, in order, with
+its current `report` or null. Beside the `items` are the counts `episodes` and `ready_episodes`, and
+the season's `ready`, which is true when those are equal and above zero. They ignore the page and the
+filter. For a mixer, all of it covers only their post house's episodes, and a season where it has none
+gets 404.
+
+## Routes
+Bodies are JSON, and a session's token goes in an `Authorization: Bearer` header. A list comes a page
+of `items` at a time, so pass its `next` as `?after=` for more. To retry a report safely, send an
+`Idempotency-Key` header. Adding a spec, post house, season, episode or person that's already there gets
+409 `taken`.
+
+| Who | Route | Body, or what it does |
+|-|-|-|
+| Anyone | `POST /accept-invitation` | `code`, `password` |
+| | `POST /sign-in` | `name`, `password`. Replies with the `token` of a new session |
+| | `GET /healthz` | |
+| Signed in | `GET /me`, `POST /sign-out` | Signing out ends only this session |
+| | `POST /change-password` | `old_password`, `new_password`. Ends every session, and replies with a new `token` |
+| | `GET /specs`, `GET /seasons`, `GET /seasons/:id/episodes` | A mixer sees only their post house's seasons and episodes |
+| | `GET /episodes/:id/reports`, `GET /reports/:id` | An episode's history, oldest first, or one report |
+| | `GET /seasons/:id/readiness` | Which episodes are ready to air, and why the others aren't. `?reason=` lists only those with that reason |
+| Mixer | `POST /episodes/:id/reports` | `spec_version`, `duration_ms`, `integrated_tenths`, `range_tenths`, `true_peak_tenths` |
+| Reviewer or administrator | `GET /flagged-reports` | The flagged reports that are waiting for a verdict |
+| | `POST /reports/:id/accept`, `POST /reports/:id/return` | `note`, or just `{}`. Accepting a report that doesn't pass needs a `note` |
+| | `GET /seasons/:id/reports.csv` | Every report of the season, with levels in LUFS, LU and dBTP |
+| | `GET /seasons/:id/readiness.csv` | A row for each episode and required version, or for each episode if nothing is required |
+| Administrator | `POST /specs` | `version`, `target_tenths`, `tolerance_tenths`, `ceiling_tenths` |
+| | `POST /houses`, `GET /houses` | `name` |
+| | `POST /seasons` | `series`, `number` |
+| | `POST /seasons/:id/required-specs` | `versions`, a list of up to ten published ones, each once. It replaces the season's `required_specs`, which start empty |
+| | `POST /seasons/:id/episodes` | `number`, `title`, and the `house_id` that delivers it |
+| | `POST /episodes/:id/move` | The `house_id` that's to deliver it from now on. Replies with the episode. One that has any report can't go to another house, and gets 409 `has_reports` |
+| | `POST /episodes/:id/remove` | Removes an episode that was added by mistake, and gets 204. One that has any report stays, and gets 409 `has_reports` |
+| | `POST /people`, `GET /people` | `name`, `role` (`mixer` or `reviewer`), and a mixer's `house_id`. Replies with a `code` to hand over |
+| | `POST /people/:id/invite-again` | Clears their password, ends their sessions, and replies with a new `code`. Not for an administrator |
+| | `POST /people/:id/disable`, `POST /people/:id/enable` | Ends a leaver's sessions and the unused codes that they made, and shuts them out, or lets them sign in again. For anyone but yourself |
+
+A moved episode keeps its id, season, number and title. Its new house's mixers reach it in the sessions
+that they already have, and its old house's get 404. Naming the house that it's already at gets 200
+and changes nothing, even if it has reports.
+
+A removed episode gets 404 everywhere, and is in no list, count or spreadsheet. Its number is free
+again, but its id is never reused.
+
+## Limits
+- A request's body takes 65,536 bytes, and a larger one gets 413.
+- A page has up to 100 items. `?limit=` takes 1 to 100, and any other number gets 400.
+- A season's or an episode's number is from 0 to 1,000,000, and any other gets 400.
+- A title, a series or a post house's name takes 200 characters, a spec version 64, and a note 2,000.
+  None can be blank.
+- A level is at most 10,000 tenths either way. One that's written with a decimal point, even -23.0, is
+  refused and not rounded.
+- An episode takes 1,000 reports, and then refuses more with 409. A full one can't be corrected, or go
+  back to a cut whose report has to be filed again.
+- An invitation's code works once, within seven days, and a session lasts 30 days.
+- Signing in leaves a person's other sessions alone, up to a ceiling of 10,000. Past that, each sign-in
+  ends the least recently used of their 32 oldest.
+- A season's spreadsheets are built in memory. Somewhere past 125 MB, or some 900,000 reports with no
+  notes, a download fails with 507, and there's no way to ask for part of one.
+
+## Deploying it
 **To deploy it,** build it with `stet release`, and run out/main, beside the other files in out/, with
 settings like these. `HOSTS` has the names that it answers to.
 
@@ -44,100 +196,9 @@ so also disable, or invite again, anyone whose account they may have taken.
 **To upgrade from a build that didn't end those codes,** stop all of its copies first, since they'd
 still accept one. It won't start on that database again.
 
-On the development server, this sets up an episode, files a report, accepts it, downloads the season and
-shows that it's ready to air:
-
-    post() { curl -s "127.0.0.1:8080$2" -H "Authorization: Bearer $1" --json "$3"; echo; }
-    field() { python3 -c "import json, sys; print(json.load(sys.stdin)['$1'])"; }
-
-    admin=$(post '' /sign-in '{"name": "admin", "password": "a long admin password"}' | field token)
-    post $admin /specs '{"version": "R128-2023", "target_tenths": -230, "tolerance_tenths": 5, "ceiling_tenths": -10}'
-    post $admin /houses '{"name": "Soho Sound"}'
-    post $admin /seasons '{"series": "Harbor", "number": 1}'
-    post $admin /seasons/1/episodes '{"number": 1, "title": "Low Tide", "house_id": 1}'
-    code=$(post $admin /people '{"name": "ann", "role": "mixer", "house_id": 1}' | field code)
-
-    post '' /accept-invitation '{"code": "'$code'", "password": "faders all the way up"}'
-    ann=$(post '' /sign-in '{"name": "ann", "password": "faders all the way up"}' | field token)
-    post $ann /episodes/1/reports '{"spec_version": "R128-2023", "duration_ms": 2640000,
-      "integrated_tenths": -232, "range_tenths": 84, "true_peak_tenths": -18}'
-
-    post $admin /reports/1/accept '{}'
-    curl -s 127.0.0.1:8080/seasons/1/reports.csv -H "Authorization: Bearer $admin"
-
-    post $admin /seasons/1/required-specs '{"versions": ["R128-2023"]}'
-    curl -s 127.0.0.1:8080/seasons/1/readiness -H "Authorization: Bearer $admin"
-
-The last reply ends with `"episodes":1,"ready_episodes":1,"ready":true}`.
-
-## Routes
-Bodies are JSON, and levels are whole tenths, so -23.0 LUFS is `-230`. A list has up to 100 `items`.
-Pass its `next` as `?after=` for more. To retry a report safely, send an `Idempotency-Key` header.
-
-| Who | Route | Body, or what it does |
-|-|-|-|
-| Anyone | `POST /accept-invitation` | `code`, `password` |
-| | `POST /sign-in` | `name`, `password`. Replies with the `token` of a new session |
-| | `GET /healthz` | |
-| Signed in | `GET /me`, `POST /sign-out` | Signing out ends only this session |
-| | `POST /change-password` | `old_password`, `new_password`. Ends every session, and replies with a new `token` |
-| | `GET /specs`, `GET /seasons`, `GET /seasons/:id/episodes` | A mixer sees only their post house's seasons and episodes |
-| | `GET /episodes/:id/reports`, `GET /reports/:id` | An episode's history, oldest first, or one report |
-| | `GET /seasons/:id/readiness` | Which episodes are ready to air, and why the others aren't. `?reason=` lists only those with that reason |
-| Mixer | `POST /episodes/:id/reports` | `spec_version`, `duration_ms`, `integrated_tenths`, `range_tenths`, `true_peak_tenths` |
-| Reviewer or administrator | `GET /flagged-reports` | The flagged reports that are waiting for a verdict |
-| | `POST /reports/:id/accept`, `POST /reports/:id/return` | `note`, or just `{}`. Accepting a report that doesn't pass needs a `note` |
-| | `GET /seasons/:id/reports.csv` | Every report of the season, with levels in LUFS, LU and dBTP |
-| | `GET /seasons/:id/readiness.csv` | A row for each episode and required version, or for each episode if nothing is required |
-| Administrator | `POST /specs` | `version`, `target_tenths`, `tolerance_tenths`, `ceiling_tenths` |
-| | `POST /houses`, `GET /houses` | `name` |
-| | `POST /seasons` | `series`, `number` |
-| | `POST /seasons/:id/required-specs` | `versions`, a list of up to ten published ones, each once. It replaces the season's `required_specs`, which start empty |
-| | `POST /seasons/:id/episodes` | `number`, `title`, and the `house_id` that delivers it |
-| | `POST /episodes/:id/move` | The `house_id` that's to deliver it from now on. Replies with the episode. One that has any report can't go to another house, and gets 409 `has_reports` |
-| | `POST /episodes/:id/remove` | Removes an episode that was added by mistake, and gets 204. One that has any report stays, and gets 409 `has_reports` |
-| | `POST /people`, `GET /people` | `name`, `role` (`mixer` or `reviewer`), and a mixer's `house_id`. Replies with a `code` to hand over |
-| | `POST /people/:id/invite-again` | Clears their password, ends their sessions, and replies with a new `code`. Not for an administrator |
-| | `POST /people/:id/disable`, `POST /people/:id/enable` | Ends a leaver's sessions and the unused codes that they made, and shuts them out, or lets them sign in again. For anyone but yourself |
-
-Signing in leaves a person's other sessions alone, up to a ceiling of 10,000. Past that, each sign-in
-ends the least recently used of their 32 oldest.
-
-A report's `standing` is `current`, `superseded`, or `set_aside` if another duration's report is
-current for its spec version. Its `verdict` is `pending`, `accepted` or `returned`.
-
-Filing a report gets 201. An exact repeat files nothing, and gets 200 with the report that's already
-there, even if the episode is full. It's an exact repeat when the report that it would supersede has
-no verdict, is current or on the flagged list, was filed by the same person, and has the same three
-levels. So to go back to a cut that was set aside, send its report again, and it's filed and flagged.
-Reports that aren't repeats can still fill an episode, which takes 1,000 and then refuses more with 409.
-
-A moved episode keeps its id, season, number and title. Its new house's mixers reach it in the sessions
-that they already have, and its old house's get 404. Naming the house that it's already at gets 200
-and changes nothing, even if it has reports.
-
-A removed episode gets 404 everywhere, and is in no list, count or spreadsheet. Its number is free
-again, but its id is never reused.
-
-## Readiness
-An episode is `ready` when it has no `reasons`. It has all of these that apply, in this order:
-
-| Reason | When |
-|-|-|
-| `no_requirements` | Its season requires no spec |
-| `missing` | A required version has no current report |
-| `returned` | A required version's current report was returned |
-| `pending` | A required version's current report has no verdict |
-| `flagged` | One of its reports, under any version, is on the flagged list |
-| `cuts_differ` | Two required versions' current reports have different durations |
-
-Episodes are listed by number. Each one's `required` has every required `spec_version`, in order, with
-its current `report` or null. Beside the `items` are the counts `episodes` and `ready_episodes`, and
-the season's `ready`, which is true when those are equal and above zero. They ignore the page and the
-filter. For a mixer, all of it covers only their post house's episodes, and a season where it has none
-gets 404.
-
 ## What's proved, and what's tested
+A proof covers every input, and a test covers only those that it tries.
+
 **Proved** of the code that decides each filing and verdict, if the episode kept these rules before:
 - A new report passes exactly when its loudness is within the target plus or minus the tolerance,
   and its true peak is at or below the ceiling, by the limits that were looked up for its version.
@@ -219,6 +280,8 @@ it supersedes the report that it should, or that one which is marked as supersed
   once, even on two servers, one stays. Of a move and a first report at once, only one happens.
 - A removal takes just that episode out of every reply, and a refused one changes nothing. Of a removal
   and a first report at once, even on two servers, only one happens.
-- The limits on required specs, titles, names of post houses, versions, notes and levels.
+- The limits on bodies, pages, numbers, required specs, titles, names of post houses, versions, notes
+  and levels.
+- The example at the top of this page prints what it shows.
 
-`stet prove` checks the proofs, and `stet test --scripts` runs the tests, which need `psql` too.
+`stet prove` checks the proofs, and `stet test --scripts` runs the tests, which need `psql` and `curl` too.

@@ -4,18 +4,16 @@
 import shlex
 import time
 from concurrent.futures import ThreadPoolExecutor
-from pathlib import Path
 from threading import Event
 
-from harness import PORTS, Client, two_servers
+from harness import PORTS, README, Client, two_servers
 
 STRANGER, OWNER = "203.0.113.9", "198.51.100.7"
 
 
 def readme_settings():
     """Returns them all, but for the database and the port, which have to be this test's."""
-    readme = (Path(__file__).parent.parent / "README.md").read_text()
-    block = readme.split("**To deploy it,**")[1].split("\n\n")[1]
+    block = README.split("**To deploy it,**")[1].split("\n\n")[1]
     given = dict(word.split("=", 1) for word in shlex.split(block))
     del given["DATABASE_URL"], given["PORT"]
     return given

@@ -10,10 +10,12 @@ import subprocess
 import time
 from concurrent.futures import ThreadPoolExecutor
 from contextlib import contextmanager
+from pathlib import Path
 
 PORTS = [int(os.environ["PORT"]), int(os.environ["PORT"]) + 1]
 ADMINS = dict(zip(PORTS, ["admin", "admin2"]))  # Each copy's settings name another administrator.
 PASSWORD = "a password for this test"
+README = (Path(__file__).parent.parent / "README.md").read_text(encoding="utf-8")
 COUNT_WAITING = """
     select count(*) from pg_locks where not granted and pid in (
         select pid from pg_locks join pg_database on pg_database.oid = database where datname = current_database());"""
