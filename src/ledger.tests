@@ -1,5 +1,5 @@
 // The proofs stop at the ledger. This compares what the whole server says with a plain list, which
-// is written from SPEC.md and NOTES.md and uses none of the server's code.
+// is written from SPEC.md, README.md and NOTES.md, and uses none of the server's code.
 import csv
 import server/scenarios { Reply, TestClient, kill, start }
 import ./scenes { Portal, add_person, mix, with_portal }
