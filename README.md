@@ -152,8 +152,8 @@ again, but its id is never reused.
 - A season's or an episode's number is from 0 to 1,000,000, and any other gets 400.
 - A title, a series or a post house's name takes 200 characters, a spec version 64, and a note 2,000.
   None can be blank.
-- A level is at most 10,000 tenths either way. One that's written with a decimal point, even -23.0, is
-  refused and not rounded.
+- A level is in whole tenths of a LUFS, LU or dBTP, and is at most 10,000 either way. One that's written
+  with a decimal point, even -23.0, is refused and not rounded.
 - An episode takes 1,000 reports, and then refuses more with 409. A full one can't be corrected, or go
   back to a cut whose report has to be filed again.
 - An invitation's code works once, within seven days, and a session lasts 30 days.
