@@ -53,9 +53,17 @@ test "two reviewers and a mixer at once give a report one verdict at most" {
 
 test "whatever fails, a report that's sent again under its key is filed once" {
   set_time_limit(5m)
-  with_portal((portal, episode) => {
+
+  // Each fault runs the scene again, and with the whole portal to set up, not all would be tried.
+  with_server(() => {
+    admin = sign_in("admin")
+    expect scenes.publish_spec(admin, "tv").status() == 201
+    house_id = scenes.add_house(admin, "Soho Sound")
+    id = scenes.add_episode(admin, scenes.add_season(admin, "Harbor"), 1, house_id).int_at("id")
+    episode = scenes.TestEpisode { id, mixer: add_person(admin, "ann", house_id), reviewer: admin }
+
     _ = episode.file(mix(range: 81))
-    ann = portal.ann.with_header("idempotency-key", "second try")
+    ann = episode.mixer.with_header("idempotency-key", "second try")
     _ = simulate(() => ann.post(episode.reports_path(), mix()))
     expect ann.post(episode.reports_path(), mix()).status() == 201
     expect episode.column("standing") == "superseded current"
